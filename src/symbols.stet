@@ -1,0 +1,64 @@
+// A release's lookup table, which says which function each address is in.
+import json { Json }
+import ./reports { Address }
+
+// It has the addresses from `start` up to, but not including, `end`.
+pub data Function { name: Text, start: Address, end: Address, is_library: Bool = false }
+
+Function is Json { is_library as "library" }
+
+data TableFile is Json { functions: List<Function> }
+
+pub type Table { pub readonly functions: List<Function> }
+  claim are_apart(@functions)
+
+// Each function ends before any later one starts, so no address is in two of them.
+spec fn are_apart(functions: [Function]) -> Bool {
+  (every function in functions { function.start.value < function.end.value })
+    and every later in 0..functions.size {
+      every earlier in 0..later { functions[earlier].end.value <= functions[later].start.value }
+    }
+}
+
+pub type BadTable = empty_function(Text) | overlap(Text, Text)
+
+pub BadTable is Shown {
+  fn text(self) -> LogLine {
+    match self {
+      :empty_function(name) => "the function {name} doesn't end after it starts"
+      :overlap(first, second) => "the functions {first} and {second} overlap"
+    }
+  }
+}
+
+pub fn parse(source: [u8]) -> Table { Table.new(json.decode<TableFile>(source).functions) }
+
+// An ambiguous table is refused. Its reports can wait for a mended one, but they can't be taken
+// back out of the wrong issue.
+pub fn Table.new(take functions: List<Function>) -> Table {
+  functions.sort_by(function => function.start.value)
+  for at, function in functions {
+    invariant are_apart(functions[..at])
+
+    if function.end.value <= function.start.value { fail BadTable.empty_function(function.name) }
+    if at > 0 and function.start.value < functions[at - 1].end.value {
+      fail BadTable.overlap(functions[at - 1].name, function.name)
+    }
+  }
+
+  Table { functions }
+}
+
+spec fn Function.covers(self, address: Address) -> Bool {
+  @start.value <= address.value < @end.value
+}
+
+pub fn Table.function_at(self, address: Address) -> read Function? {
+  claim if result is some(found) { @functions.has(found) and found.covers(address) }
+  claim if result is none {
+    every function in @functions { not function.covers(address) }
+  }
+
+  function = try @functions.get(@functions.partition_point(f => f.end.value <= address.value))
+  if function.start.value <= address.value { function } else { none }
+}

@@ -1,0 +1,39 @@
+fn function(name: Str, start: u64, end: u64) -> Function {
+  Function { name, start: Address { value: start }, end: Address { value: end } }
+}
+
+fn Table.name_at(self, value: u64) -> Text { @function_at(Address { value })?.name else "nothing" }
+
+test "a function has its start but not its end, in whatever order it's listed" {
+  symbols = Table.new([function("c", 40, 50), function("a", 10, 20), function("b", 20, 30)])
+  addresses: List<u64> = [9, 10, 19, 20, 29, 30, 39, 40, 49, 50]
+  expect addresses.map(address => symbols.name_at(address)).join(" ")
+    == "nothing a a b b nothing nothing c c nothing"
+}
+
+test "a table is read from JSON" {
+  symbols = parse(`{"functions":[{"name":"malloc","start":"0x10","end":"0x20","library":true}]}`)
+  expect symbols.functions == [Function { ..function("malloc", 16, 32), is_library: true }]
+}
+
+test "a table that's ambiguous or cut short is refused" {
+  expect Table.new([function("b", 19, 30), function("a", 10, 20)]) fails :overlap("a", "b")
+  expect Table.new([function("a", 10, 10)]) fails :empty_function("a")
+  expect parse(`{"functions":[{"name":"a","start":"0x10","end":"0x20"}`) fails json.Error { .. }
+  expect parse(`{}`) fails json.Error { .. }
+}
+
+test "any functions that don't overlap make a table that finds each one" (spans: List<(u8, u8)>) {
+  var functions = List<Function>(), end: u64 = 0
+  for index, (gap, extra) in spans {
+    start = end + u64(gap)
+    end = start + u64(extra) + 1
+    functions.push(function("f{index}", start, end))
+  }
+
+  symbols = Table.new(functions.reversed())
+  for listed in functions {
+    expect symbols.name_at(listed.start.value) == listed.name
+    expect symbols.name_at(listed.end.value - 1) == listed.name
+  }
+}
