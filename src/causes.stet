@@ -1,0 +1,69 @@
+// Reduces a list of addresses to its cause, which is what reports are grouped by.
+import codec
+import sha256
+import ./reports { Address }
+import ./symbols { Table }
+
+// The names of the app's own functions, starting with the one nearest to the crash.
+pub type Cause = List<Text>
+
+// The name for an address that's in none of the table's functions. It can't be the address itself,
+// which would split one cause into many.
+const unknown = "<unknown>"
+
+pub fn cause_of(symbols: Table, addresses: [Address]) -> Cause {
+  collapse_recursion(addresses.filter_map(address => app_function(symbols, address)))
+}
+
+// Returns none for a library's function.
+fn app_function(symbols: Table, address: Address) -> Text? {
+  function = symbols.function_at(address) else return unknown
+  if function.is_library { none } else { function.name }
+}
+
+// Stacks that pass through the same functions have the same cause, even across releases.
+pub proof fn addresses_are_ignored(
+  symbols: Table,
+  stack: [Address],
+  other: Table,
+  moved: [Address],
+) {
+  require stack.size == moved.size
+  require every at in 0..stack.size {
+    symbols.function_at(stack[at])?.name == other.function_at(moved[at])?.name
+      and symbols.function_at(stack[at])?.is_library == other.function_at(moved[at])?.is_library
+  }
+
+  claim cause_of(symbols, stack) == cause_of(other, moved)
+
+  prove every at in 0..stack.size {
+    app_function(symbols, stack[at]) == app_function(other, moved[at])
+  }
+
+  prove stack.filter_map(address => app_function(symbols, address))
+    == moved.filter_map(address => app_function(other, address))
+}
+
+// Cuts out every chain of calls that leads back to the function that it started from. That covers
+// direct and mutual recursion of any depth, and what's left is still a path of real calls.
+fn collapse_recursion(names: [Text]) -> Cause {
+  var innermost_call = Map<Str, Size>()
+  for at, name in reverse names { innermost_call[name] = at }
+
+  var cause = Cause(), left = names.size
+  while left > 0 {
+    name = names[left - 1]
+    cause.push(name)
+    left = innermost_call.get(name) else panic("every name was recorded")
+  }
+
+  cause.reverse()
+  cause
+}
+
+// A short name for the cause's issue, which is the same in every run and on every machine.
+pub fn issue_id(cause: [Text]) -> Text {
+  // The sizes keep ["ab", "c"] apart from ["a", "bc"].
+  spelled_out = cause.map(name => "{name.size}:{name}").join("")
+  codec.hex(sha256.sha256(spelled_out)[..8])
+}

@@ -1,0 +1,83 @@
+import ./symbols { Function }
+
+// Gives each function 16 addresses. Those whose names begin with "lib" are a library's.
+pub fn table_of(names: Str, first_address: u64 = 0) -> Table {
+  var functions = List<Function>(), start = first_address
+  for name in names.words() {
+    functions.push(Function {
+      name,
+      start: Address { value: start },
+      end: Address { value: start + 16 },
+      is_library: name.starts_with("lib"),
+    })
+
+    start += 16
+  }
+
+  Table.new(functions) catch e { panic("{e}") }
+}
+
+fn cause_at(symbols: Table, addresses: [u64]) -> Text {
+  cause_of(symbols, addresses.map(value => Address { value })).join(" ")
+}
+
+fn collapsed(names: Str) -> Text {
+  collapse_recursion(names.words().map(name => copy name)).join(" ")
+}
+
+test "the same functions are the same cause in releases that are laid out differently" {
+  expect cause_at(table_of("main draw"), [17, 3]) == "draw main"
+  expect cause_at(table_of("draw save main", 1000), [1015, 1032]) == "draw main"
+}
+
+test "library functions are ignored, even in the middle of a recursion" {
+  symbols = table_of("main draw lib_sort")
+  expect cause_at(symbols, [32, 16, 33, 17, 0, 34]) == "draw main"
+  expect cause_at(symbols, [32, 33]) == ""
+}
+
+test "unknown addresses all have one name" {
+  expect cause_at(table_of("main"), [500, 600, 0]) == "<unknown> main"
+}
+
+expect collapsed("") == ""
+expect collapsed("crash walk walk walk main") == "crash walk main"
+expect collapsed("crash odd even odd even odd even main") == "crash odd even main"
+expect collapsed("crash eval call eval branch eval call eval main") == "crash eval main"
+
+type Name = a | b | c | d | e  // With only five, most lists have recursion in them.
+
+fn texts(names: [Name]) -> List<Text> { names.map(name => copy name.name) }
+
+test "the depth of a recursion makes no difference" (
+  inner: List<Name>,
+  cycle: List<Name>,
+  outer: List<Name>,
+) {
+  expect collapse_recursion(texts(inner + cycle + cycle + outer))
+    == collapse_recursion(texts(inner + cycle + outer))
+}
+
+test "collapsing agrees with following the calls one at a time" (names: List<Name>) {
+  var path = List<Name>()
+  for _, name in reverse names {
+    if path.find(name) is some(at) { path.truncate(at) }
+    path.push(name)
+  }
+
+  expect collapse_recursion(texts(names)) == texts(path.reversed())
+}
+
+test "collapsing keeps the function that crashed, and invents no call" (names: List<Name>) {
+  calls = texts(names)
+  cause = collapse_recursion(calls)
+  expect cause.first() == calls.first() and cause.last() == calls.last()
+  for at in 1..cause.size {
+    expect calls.join(" ").contains("{cause[at - 1]} {cause[at]}")
+  }
+}
+
+test "an issue's id never changes, and depends on where each name ends" {
+  expect issue_id(["draw", "main"]) == "426432afb25caf4b"
+  expect issue_id(["ab", "c"]) != issue_id(["a", "bc"])
+}
