@@ -1,0 +1,153 @@
+// The bounded area where reports wait for their release's table.
+//
+// Reports with the same stack share one entry, so a flood of one crash takes no more room than a
+// few reports do. When the area is full it discards details, which costs no issue a report. Only if
+// the stacks alone don't fit does it give up some of those.
+import ./issues { Batch, Count, max_examples }
+import ./reports { Release, Report, Stack }
+
+// `last_arrival` is the area's `arrivals` as of this stack's latest report.
+data Entry { count: Count, last_arrival: Int, details: List<Text> = [], detail_bytes: Size = 0 }
+
+pub type WaitingArea {
+  pub readonly count: Int = 0,
+  pub readonly stack_bytes: Int = 0,
+  pub readonly detail_bytes: Int = 0,
+  entries: Map<Stack, Entry> = Map(),
+  arrivals: Int = 0,
+}
+  claim @count == @entries.values().sum(entry => entry.count)
+  claim @stack_bytes == @entries.entry_list().sum(pair => size_of_stack(pair.key))
+  claim @detail_bytes == @entries.values().sum(entry => entry.detail_bytes)
+
+// These estimate the memory that's used, including the bookkeeping.
+fn size_of_stack(stack: Stack) -> Int { 160 + 8 * stack.addresses.size }
+fn size_of_details(details: Str) -> Int { 48 + details.size }
+
+pub fn WaitingArea.new() -> WaitingArea { WaitingArea {} }
+
+pub fn WaitingArea.bytes(self) -> Int { @stack_bytes + @detail_bytes }
+
+pub fn WaitingArea.count_of(self, stack: Stack) -> Int { @entries.get(stack)?.count else 0 }
+
+pub fn WaitingArea.releases(self) -> Set<Release> {
+  Set.of(@entries.map((stack, _) => stack.release))
+}
+
+// Whether a report with this stack can be held without giving up any report.
+pub fn WaitingArea.has_room(self, stack: Stack, limit: Size) -> Bool {
+  @entries.has(stack) or @stack_bytes + size_of_stack(stack) <= limit
+}
+
+// Returns how many reports it had to give up, which the caller has to count.
+pub fn WaitingArea.hold(edit self, report: Report, limit: Size) -> Int {
+  claim result >= 0 and @count + result == old @count + 1
+
+  // An earlier run with a higher limit may have left it over this one.
+  claim @bytes() <= max(limit, (old self).bytes())
+
+  // Discarding details lowers no count.
+  claim if (old self).has_room(report.stack, limit) {
+    result == 0 and every stack: Stack {
+      @count_of(stack) == (old self).count_of(stack) + if stack == report.stack { 1 } else { 0 }
+    }
+  }
+
+  var given_up = 0
+  if not @entries.has(report.stack) {
+    needed = size_of_stack(report.stack)
+    if needed > limit { return 1 }
+    if @bytes() + needed > limit { @discard_details() }
+
+    // Freeing an eighth at once keeps the sorting rare, and gives new stacks time to repeat.
+    if @bytes() + needed > limit {
+      given_up = @discard_rarest(max(limit - limit / 8 - needed, 0))
+    }
+  }
+
+  @add(report.stack)
+  if report.details is some(details) { @offer_details(report.stack, details, limit) }
+  given_up
+}
+
+fn WaitingArea.add(edit self, stack: Stack) {
+  if edit @entries.get(stack) is some(entry) {
+    entry.count += 1
+    entry.last_arrival = @arrivals
+  } else {
+    @entries[stack] = Entry { count: 1, last_arrival: @arrivals }
+    @stack_bytes += size_of_stack(stack)
+  }
+
+  @count += 1
+  @arrivals += 1
+}
+
+// Details are only taken while the area is at most half full, or a flood would have it collecting
+// and discarding them over and over.
+fn WaitingArea.offer_details(edit self, stack: Stack, details: Str, limit: Size) {
+  needed = size_of_details(details)
+  if @bytes() + needed > limit / 2 { return }
+
+  edit entry = @entries.get(stack) else panic("its report was just added")
+  if entry.details.size >= max_examples or entry.details.has(details) { return }
+  entry.details.push(details)
+  entry.detail_bytes += needed
+  @detail_bytes += needed
+}
+
+fn WaitingArea.discard_details(edit self) {
+  claim @detail_bytes == 0 and @stack_bytes == old @stack_bytes and @count == old @count
+  claim every stack: Stack { @count_of(stack) == (old self).count_of(stack) }
+
+  if @detail_bytes == 0 { return }
+  for _, edit entry in @entries {
+    entry.details = []
+    entry.detail_bytes = 0
+  }
+
+  @detail_bytes = 0
+}
+
+// Gives up the stacks that have the fewest reports, and among equals those that were seen longest
+// ago, until the rest fit. Returns how many reports they had.
+fn WaitingArea.discard_rarest(edit self, target_bytes: Size) -> Int {
+  claim result >= 0 and @count + result == old @count
+  claim @bytes() <= target_bytes
+
+  var ranked = @entries.entry_list()
+  ranked.sort_by(pair => (pair.value.count, pair.value.last_arrival))
+
+  count_before = @count
+  for at, pair in ranked {
+    invariant every stack, _ in @entries { ranked[at..].any(later => later.key == stack) }
+
+    if @bytes() <= target_bytes { break }
+    _ = @remove(pair.key)
+  }
+
+  count_before - @count
+}
+
+// Removes the release's reports, and returns them in the order in which each stack was last seen.
+pub fn WaitingArea.remove_release(edit self, release: Release) -> List<Batch> {
+  claim @count + result.sum(batch => batch.count) == old @count
+  claim @bytes() <= (old self).bytes()
+  claim every batch in result { batch.stack.release == release }
+
+  var stacks =
+    @entries.filter_map((stack, _) => if stack.release == release { stack } else { none })
+  stacks.sort_by(stack => @entries[stack].last_arrival)
+
+  var batches = List<Batch>()
+  for stack in stacks { batches.push(@remove(stack)) }
+  batches
+}
+
+fn WaitingArea.remove(edit self, stack: Stack) -> Batch {
+  entry = @entries.swap_remove(stack) else panic("only stacks that are waiting are removed")
+  @count -= entry.count
+  @stack_bytes -= size_of_stack(stack)
+  @detail_bytes -= entry.detail_bytes
+  Batch { stack, count: entry.count, details: entry.details }
+}
