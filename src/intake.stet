@@ -41,6 +41,8 @@ pub fn Intake.receive(edit self, report: Report) -> Bool {
   @fetches.want(release)
 }
 
+pub fn Intake.snapshot(self) -> Ledger { @ledger }
+
 pub fn Intake.is_expecting_table(self) -> Bool { @fetches.is_expecting() }
 
 pub fn Intake.start_fetch(edit self, now: MonotonicTime) -> Release? { @fetches.start_next(now) }

@@ -1,0 +1,100 @@
+// The worker's tasks. One reads reports while several others fetch tables.
+import io
+import streams
+import system
+import tasks
+import ./intake { Intake }
+import ./ledger { Ledger }
+import ./reports
+import ./reports { Release }
+import ./table_server { TableServer }
+
+const max_fetches = 8
+const max_logged_lines = 10
+
+const table_wanted = tasks.Notify.new()
+const fetch_ended = tasks.Notify.new()
+
+shared port Desk = Intake {
+  receive,
+  is_expecting_table,
+  start_fetch,
+  table_arrived,
+  fetch_failed,
+  snapshot,
+}
+
+pub data Options { server: TableServer, waiting_limit: Size, patience: Duration }
+
+pub data Outcome { ledger: Ledger, rejected_lines: Int, read_failure: Text? }
+
+// Works until the input has ended.
+pub fn run(options: Options) -> Outcome {
+  with Desk = Intake.new(options.waiting_limit) {
+    var reader = Reader { patience: options.patience }
+    tasks.cancel_when(
+      () => reader.run(),
+      () => tasks.each_index(max_fetches, _ => keep_fetching(options.server)),
+    )
+
+    Outcome {
+      ledger: Desk.snapshot(),
+      rejected_lines: reader.rejected_lines,
+      read_failure: reader.failure,
+    }
+  }
+}
+
+type Reader { patience: Duration, rejected_lines: Int = 0, failure: Text? = none }
+
+fn Reader.run(edit self) {
+  var input = io.stdin(), lines = streams.LineReader.new(system.no_limit)
+  {
+    while lines.next(() => next_chunk(edit input)) { @handle_line(lines.number, lines.line()) }
+  } catch e {
+    @failure = "{e}"
+  }
+
+  _ = fetch_ended.wait_until(@patience, () => not Desk.is_expecting_table())
+}
+
+// Reading a file or a full pipe never waits, so this gives the other tasks their turn.
+fn next_chunk(edit input: io.Reader) -> List<u8>? {
+  _ = tasks.yield_now()
+  input.next()
+}
+
+fn Reader.handle_line(edit self, number: Int, line: [u8]) {
+  if line.trim().is_empty() { return }
+  report = reports.parse(line) catch e {
+    @rejected_lines += 1
+    if @rejected_lines <= max_logged_lines { Log.line("line {number} isn't a report: {e}") }
+    return
+  }
+
+  if Desk.receive(report) { table_wanted.wake_all() }
+}
+
+fn keep_fetching(server: TableServer) {
+  while not tasks.is_canceled() {
+    if Desk.start_fetch(Clock.monotonic()) is some(release) {
+      fetch(server, release)
+      fetch_ended.wake_all()
+    } else {
+      _ = table_wanted.wait(250ms)  // Nothing wakes it when a retry falls due.
+    }
+  }
+}
+
+fn fetch(server: TableServer, release: Release) {
+  symbols = server.fetch(release) catch e {
+    is_news = Desk.fetch_failed(release, e.setback, Clock.monotonic())
+    if is_news and not tasks.is_canceled() {
+      Log.line("release {release} is waiting for its table: {system.unquoted_line(e.reason)}")
+    }
+
+    return
+  }
+
+  Desk.table_arrived(release, symbols)
+}
