@@ -2,7 +2,7 @@
 import lru { Lru }
 import ./fetches { Fetches, Setback }
 import ./ledger { Ledger }
-import ./reports { Release, Report }
+import ./reports { Release, Report, Stack }
 import ./symbols { Table }
 
 // A table that's pushed out is fetched again when its release next crashes.
@@ -16,6 +16,11 @@ pub type Intake {
 }
 
 pub fn Intake.new(waiting_limit: Size) -> Intake { Intake { ledger: Ledger.new(), waiting_limit } }
+
+// Whether a report with this stack can be received without leaving any report ungrouped.
+pub fn Intake.has_room(self, stack: Stack) -> Bool {
+  @tables.peek_index(stack.release) is not none or @ledger.waiting.has_room(stack, @waiting_limit)
+}
 
 // Returns true if there's now another table to fetch.
 pub fn Intake.receive(edit self, report: Report) -> Bool {
@@ -42,6 +47,8 @@ pub fn Intake.receive(edit self, report: Report) -> Bool {
 }
 
 pub fn Intake.snapshot(self) -> Ledger { @ledger }
+
+pub fn Intake.want_table(edit self, release: Release) -> Bool { @fetches.want(release) }
 
 pub fn Intake.is_expecting_table(self) -> Bool { @fetches.is_expecting() }
 

@@ -104,6 +104,46 @@ test "a table that's uploaded late gets the reports that waited for it" with sce
   })
 }
 
+// 256 crashes in draw, each with a different stack.
+fn flood(release: Int) -> Text {
+  List.filled_by(256, n => crash(release, "1{(n / 16).hex(1)} 0{(n % 16).hex(1)}")).join("")
+}
+
+test "a full area pauses the input for a table that's on its way" with scenarios {
+  room = each(0, 2)
+  with_tool(() => {
+    set_peer("tables", :slow(5s))
+    expect summary_of_intake(flood(1) + flood(2), "--waiting-kib {room}") == "512 open draw<main"
+  })
+}
+
+test "a flood for a table that never comes is counted, and spares other releases" with scenarios {
+  Peers.responses[1] = FakeResponse { status: each(404, 500) }
+  with_tool(() => {
+    process = start_command(intake_command("--waiting-kib 2"))
+    process.type_text(flood(2) + flood(1) + flood(2))
+    process.close_input()
+
+    // That allows for one pause, and for the wait at the end.
+    expect process.wait_for_exit(61s) == 0
+    expect summary(process.stdout()) == "512 open draw<main, 10 waiting, 246 ungrouped"
+  })
+}
+
+test "a flood of one crash keeps its whole count, however long its table takes" with scenarios {
+  Peers.responses[1] = FakeResponse { status: 404 }
+  with_tool(() => {
+    process = start_command(intake_command("--waiting-kib 1"))
+    process.type_text(crash(1, "10 00").repeat(2000))
+    wait(1m)
+    Peers.responses.clear()
+    wait(1m)
+    process.close_input()
+    expect process.wait_for_exit(1s) == 0
+    expect summary(process.stdout()) == "2000 open draw<main"
+  })
+}
+
 test "lines that aren't reports are skipped, and only a few are logged" with scenarios {
   with_tool(() => {
     input = "\n" + "nonsense\n".repeat(50) + crash(1, "00").trim()

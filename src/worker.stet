@@ -6,7 +6,7 @@ import tasks
 import ./intake { Intake }
 import ./ledger { Ledger }
 import ./reports
-import ./reports { Release }
+import ./reports { Release, Stack }
 import ./table_server { TableServer }
 
 const max_fetches = 8
@@ -16,7 +16,9 @@ const table_wanted = tasks.Notify.new()
 const fetch_ended = tasks.Notify.new()
 
 shared port Desk = Intake {
+  has_room,
   receive,
+  want_table,
   is_expecting_table,
   start_fetch,
   table_arrived,
@@ -45,7 +47,12 @@ pub fn run(options: Options) -> Outcome {
   }
 }
 
-type Reader { patience: Duration, rejected_lines: Int = 0, failure: Text? = none }
+type Reader {
+  patience: Duration,
+  next_pause: MonotonicTime = MonotonicTime.distant_past(),
+  rejected_lines: Int = 0,
+  failure: Text? = none,
+}
 
 fn Reader.run(edit self) {
   var input = io.stdin(), lines = streams.LineReader.new(system.no_limit)
@@ -72,7 +79,23 @@ fn Reader.handle_line(edit self, number: Int, line: [u8]) {
     return
   }
 
+  if not Desk.has_room(report.stack) { @pause_for_tables(report.stack) }
   if Desk.receive(report) { table_wanted.wake_all() }
+}
+
+// Stops reading while a table that's on its way may make room, since the alternative is to leave
+// reports ungrouped. A pause that runs out of patience rules out others for ten times as long, so
+// that a dead server can't keep the input blocked.
+fn Reader.pause_for_tables(edit self, stack: Stack) {
+  if Clock.monotonic() < @next_pause { return }
+  if Desk.want_table(stack.release) { table_wanted.wake_all() }
+
+  if not fetch_ended.wait_until(
+    @patience,
+    () => Desk.has_room(stack) or not Desk.is_expecting_table(),
+  ) {
+    @next_pause = Clock.monotonic() + @patience * 10
+  }
 }
 
 fn keep_fetching(server: TableServer) {
