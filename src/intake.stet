@@ -15,7 +15,11 @@ pub type Intake {
   fetches: Fetches = Fetches.new(),
 }
 
-pub fn Intake.new(waiting_limit: Size) -> Intake { Intake { ledger: Ledger.new(), waiting_limit } }
+pub fn Intake.new(take ledger: Ledger, waiting_limit: Size) -> Intake {
+  var fetches = Fetches.new()
+  for release in ledger.waiting.releases() { _ = fetches.want(release) }
+  Intake { ledger, waiting_limit, fetches }
+}
 
 // Whether a report with this stack can be received without leaving any report ungrouped.
 pub fn Intake.has_room(self, stack: Stack) -> Bool {
@@ -47,6 +51,11 @@ pub fn Intake.receive(edit self, report: Report) -> Bool {
 }
 
 pub fn Intake.snapshot(self) -> Ledger { @ledger }
+
+pub fn Intake.encode_ledger(self) -> List<u8> { @ledger.encode() }
+
+// Every change to the ledger changes this, since it receives a report or groups waiting ones.
+pub fn Intake.revision(self) -> (Int, Int) { (@ledger.received, @ledger.waiting.count) }
 
 pub fn Intake.want_table(edit self, release: Release) -> Bool { @fetches.want(release) }
 

@@ -16,7 +16,7 @@ fn Intake.deliver_tables(edit self) -> List<Release> {
 }
 
 test "reports wait for their table, and later ones are grouped at once" {
-  var intake = Intake.new(1000)
+  var intake = Intake.new(Ledger.new(), 1000)
   expect intake.receive(crash(7))
   expect not intake.receive(crash(7))
   expect intake.ledger.waiting.count == 2 and intake.is_expecting_table()
@@ -27,7 +27,7 @@ test "reports wait for their table, and later ones are grouped at once" {
 }
 
 test "a table that was pushed out of memory is fetched again" {
-  var intake = Intake.new(1000)
+  var intake = Intake.new(Ledger.new(), 1000)
   for release in 0..=max_tables {
     _ = intake.receive(crash(release))
     _ = intake.deliver_tables()
@@ -39,7 +39,7 @@ test "a table that was pushed out of memory is fetched again" {
 }
 
 test "a flood of made-up releases wants only the tables that reports still wait for" {
-  var intake = Intake.new(1000)
+  var intake = Intake.new(Ledger.new(), 1000)
   for release in 0..1000 { _ = intake.receive(crash(release)) }
   still_waiting = intake.ledger.waiting.releases()
   expect Set.of(intake.deliver_tables()) == still_waiting

@@ -1,4 +1,5 @@
 // What's known about one cause: how often it crashed each release, and a few examples.
+import bytes { Bytes }
 import ./reports { Release, Report, Stack }
 
 pub const max_examples = 3
@@ -23,6 +24,8 @@ pub type Issue {
 }
   claim @count == @by_release.values().sum()
   claim @examples.size <= max_examples
+
+pub Issue is Bytes
 
 pub fn Issue.new() -> Issue { Issue {} }
 

@@ -1,4 +1,5 @@
 // The account of every report that has been received.
+import bytes { Bytes }
 import ./causes { Cause, cause_of }
 import ./issues { Batch, Issue }
 import ./reports { Release, Report }
@@ -19,9 +20,13 @@ pub type Ledger {
     every cause: Cause { count_in(@issues, cause) >= count_in(old @issues, cause) }
   }
 
+pub Ledger is Bytes { is_saved = true }
+
 spec fn count_in(issues: Map<Cause, Issue>, cause: Cause) -> Int { issues.get(cause)?.count else 0 }
 
 pub fn Ledger.new() -> Ledger { Ledger {} }
+
+pub fn Ledger.encode(self) -> List<u8> { bytes.encode(self) }
 
 // Receives a report whose release's table is at hand.
 pub fn Ledger.group(edit self, report: Report, symbols: Table) {

@@ -1,28 +1,44 @@
-// crashes intake --tables URL < REPORTS
+// crashes intake --state FOLDER --tables URL < REPORTS
+// crashes list --state FOLDER
 import cli
 import client
 import io
 import settings
 import system
+import ./ledger { Ledger }
 import ./listing { Listing }
+import ./state_folder { StateError, StateFolder }
 import ./table_server { TableServer }
 import ./worker
 
 // Groups crash reports into issues.
 type Command =
   | intake(IntakeOptions)  // read reports from standard input, and then print the issues
+  | list(StateOption)      // print the issues
 
 data IntakeOptions {
+  state: cli.File,                 // where the issues and the waiting reports are kept
   tables: cli.Setting,             // the address below which each release has a RELEASE.json
   waiting_kib: Kibibytes = 32768,  // the room for reports whose table is missing
   patience: Patience = 30s,        // how long to wait for tables that are on their way
+}
+
+data StateOption {
+  state: cli.File,  // the folder that intake was given
 }
 
 type Kibibytes = Int where 0 <= it <= 1 << 46  // More wouldn't fit in a Size.
 type Patience = Duration where it >= 0s
 
 Command is cli.Cli
-IntakeOptions is cli.Cli { tables as "--tables URL", patience as "--patience DURATION" }
+
+IntakeOptions is cli.Cli {
+  state as "--state FOLDER"
+  tables as "--tables URL"
+  patience as "--patience DURATION"
+}
+
+StateOption is cli.Cli { state as "--state FOLDER" }
 
 table Exit   | code: u8 {
   refused    | 1
@@ -33,28 +49,47 @@ table Exit   | code: u8 {
 data Failure { exit: Exit, message: Text }
 
 fn intake(options: IntakeOptions) {
-  bad_address = Failure { exit: :unreadable, message: "--tables must be an http or https address" }
-  address = settings.parse_url(options.tables.setting()) else fail bad_address
-  server = TableServer.at(address) catch _ { fail bad_address }
+  server = table_server_at(options.tables)
+  folder = StateFolder.at(options.state.path())
+  _lock = folder.lock()
+  earlier = folder.load_ledger() else Ledger.new()
 
   // The worker logs a failed fetch itself, once and not at each try.
   outcome = with Http = client.new_pool(quiet: true) {
-    worker.run(worker.Options {
+    worker.run(earlier, worker.Options {
       server,
+      folder,
       waiting_limit: options.waiting_kib * 1024,
       patience: options.patience,
     })
   }
 
-  print(Listing.of(outcome.ledger, Map()).to_json())
+  folder.save_ledger(outcome.ledger.encode()) catch e {
+    print_issues(outcome.ledger)
+    fail Failure { exit: :unwritable, message: "the latest counts may not have been saved: {e}" }
+  }
+
+  print_issues(outcome.ledger)
   if outcome.read_failure is some(message) { fail Failure { exit: :unreadable, message } }
   if outcome.rejected_lines > 0 {
-    fail Failure {
-      exit: :refused,
-      message: "rejected {outcome.rejected_lines.with_noun("line", "lines")}",
-    }
+    message = "rejected {outcome.rejected_lines.with_noun("line", "lines")}"
+    fail Failure { exit: :refused, message }
   }
 }
+
+fn table_server_at(setting: cli.Setting) -> TableServer {
+  bad_address = Failure { exit: :unreadable, message: "--tables must be an http or https address" }
+  address = settings.parse_url(setting.setting()) else fail bad_address
+  TableServer.at(address) catch _ { fail bad_address }
+}
+
+// A mistyped folder mustn't look like an app that never crashes.
+fn saved_ledger(folder: StateFolder) -> Ledger {
+  folder.load_ledger()
+    else fail StateError { message: "no intake has saved anything in that folder" }
+}
+
+fn print_issues(ledger: Ledger) { print(Listing.of(ledger, Map()).to_json()) }
 
 fn print(text: Str) {
   io.write_stdout(text) catch e {
@@ -62,14 +97,24 @@ fn print(text: Str) {
   }
 }
 
+fn run(command: Command) {
+  match command {
+    :intake(options) => intake(options)
+    :list(options) => print_issues(saved_ledger(StateFolder.at(options.state.path())))
+  }
+}
+
+fn report(exit: Exit, message: Str) -> u8 {
+  io.report(exit.code, "crashes: {system.unquoted_line(message)}")
+}
+
 fn main() -> u8 {
   command = cli.read<Command>("crashes") catch e { return cli.report(e) }
-  {
-    match command {
-      :intake(options) => intake(options)
+  run(command) catch e {
+    return match e {
+      Failure(failure) => report(failure.exit, failure.message)
+      StateError(failure) => report(:unreadable, failure.message)
     }
-  } catch e {
-    return io.report(e.exit.code, "crashes: {system.unquoted_line(e.message)}")
   }
 
   0

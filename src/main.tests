@@ -2,7 +2,7 @@
 import json
 import server/scenarios {
   CommandResult, FakeResponse, PeerRequest, Peers, peer_address, run_command, set_peer,
-  start_command, wait,
+  start_command, wait, power_loss, read_file_bytes, set_disk_fault, write_file,
 }
 
 // Release N has main, draw, save and the library's sort at 0xN00, 0xN10, 0xN20 and 0xN30.
@@ -36,7 +36,7 @@ fn with_tool(scene: fn()) {
 }
 
 fn intake_command(options: Str = "") -> Text {
-  "intake --tables {peer_address("tables")} {options}"
+  "intake --state s --tables {peer_address("tables")} {options}"
 }
 
 // A report's line. `places` are the last two digits of each address.
@@ -156,11 +156,99 @@ test "lines that aren't reports are skipped, and only a few are logged" with sce
 
 test "a wrong command line is refused" with scenarios {
   with_tool(() => {
-    expect run_command("intake --tables here") == CommandResult {
+    expect run_command("intake --state s --tables here") == CommandResult {
       exit_code: 2,
       stderr: "crashes: --tables must be an http or https address\n",
     }
 
     expect run_command(intake_command("--waiting-kib -1")).exit_code == 2
+  })
+}
+
+fn listed() -> Text {
+  ran = run_command("list --state s")
+  expect ran.exit_code == 0
+  summary(ran.stdout)
+}
+
+test "the next run carries on with the counts and the waiting reports" with scenarios {
+  Peers.responses[2] = FakeResponse { status: 404 }
+  with_tool(() => {
+    expect summary_of_intake(crash(1, "00") + crash(2, "00")) == "1 open main, 1 waiting"
+    expect listed() == "1 open main, 1 waiting"
+    Peers.responses.clear()
+    expect summary_of_intake("") == "2 open main"
+  })
+}
+
+test "a running worker's counts can be listed, and survive a power cut" with scenarios {
+  with_tool(() => {
+    process = start_command(intake_command())
+    for count in 1..=2 {
+      process.type_text(crash(1, "00"))
+      wait(3s)
+      expect listed() == "{count} open main"
+    }
+
+    power_loss()
+    expect summary_of_intake(crash(1, "00")) == "3 open main"
+  })
+}
+
+test "a second worker is kept out of the folder" with scenarios {
+  with_tool(() => {
+    _ = start_command(intake_command())
+    wait(1s)
+    expect run_command(intake_command(), input: crash(1, "00"))
+      == CommandResult { exit_code: 2, stderr: "crashes: another intake is using s\n" }
+  })
+}
+
+test "counting goes on while the disk is full" with scenarios {
+  with_tool(() => {
+    process = start_command(intake_command())
+    wait(1s)
+    set_disk_fault(:full)
+    process.type_text(crash(1, "00"))
+    wait(1m)
+    expect process.stderr().count("can't save") == 1
+
+    set_disk_fault(:ok)
+    wait(3s)
+    expect listed() == "1 open main"
+  })
+}
+
+test "if the last save fails, the issues are still printed" with scenarios {
+  with_tool(() => {
+    process = start_command(intake_command())
+    wait(1s)
+    set_disk_fault(:full)
+    process.type_text(crash(1, "00"))
+    process.close_input()
+    expect process.wait_for_exit(1m) == 3
+    expect summary(process.stdout()) == "1 open main"
+  })
+}
+
+test "a damaged ledger is refused and left alone" with scenarios {
+  with_tool(() => {
+    expect run_command("list --state s").exit_code == 2
+    _ = summary_of_intake(crash(1, "00"))
+    saved = read_file_bytes("s/ledger") else panic("it was saved")
+    write_file("s/ledger", saved[..saved.size - 1])
+
+    expect run_command(intake_command()).exit_code == 2
+    expect read_file_bytes("s/ledger") == copy saved[..saved.size - 1]
+  })
+}
+
+test "whatever fails, saved counts are kept and no report is counted twice" with scenarios {
+  with_tool(() => {
+    _ = summary_of_intake(crash(1, "00"))
+    ran = simulate(() => run_command(intake_command(), input: crash(2, "00") + crash(3, "00")))
+
+    after = summary_of_intake("")
+    expect after == "3 open main" or (ran.exit_code != 0 and after == "1 open main")
   })
 }

@@ -3,6 +3,7 @@
 // Reports with the same stack share one entry, so a flood of one crash takes no more room than a
 // few reports do. When the area is full it discards details, which costs no issue a report. Only if
 // the stacks alone don't fit does it give up some of those.
+import bytes { Bytes }
 import ./issues { Batch, Count, max_examples }
 import ./reports { Release, Report, Stack }
 
@@ -19,6 +20,8 @@ pub type WaitingArea {
   claim @count == @entries.values().sum(entry => entry.count)
   claim @stack_bytes == @entries.entry_list().sum(pair => size_of_stack(pair.key))
   claim @detail_bytes == @entries.values().sum(entry => entry.detail_bytes)
+
+pub WaitingArea is Bytes
 
 // These estimate the memory that's used, including the bookkeeping.
 fn size_of_stack(stack: Stack) -> Int { 160 + 8 * stack.addresses.size }

@@ -1,4 +1,4 @@
-// The worker's tasks. One reads reports while several others fetch tables.
+// The worker's tasks. One reads reports, several fetch tables, and one saves the ledger.
 import io
 import streams
 import system
@@ -7,10 +7,12 @@ import ./intake { Intake }
 import ./ledger { Ledger }
 import ./reports
 import ./reports { Release, Stack }
+import ./state_folder { StateFolder }
 import ./table_server { TableServer }
 
 const max_fetches = 8
 const max_logged_lines = 10
+const save_interval = 2s
 
 const table_wanted = tasks.Notify.new()
 const fetch_ended = tasks.Notify.new()
@@ -24,19 +26,31 @@ shared port Desk = Intake {
   table_arrived,
   fetch_failed,
   snapshot,
+  encode_ledger,
+  revision,
 }
 
-pub data Options { server: TableServer, waiting_limit: Size, patience: Duration }
+pub data Options {
+  server: TableServer,
+  folder: StateFolder,
+  waiting_limit: Size,
+  patience: Duration,
+}
 
 pub data Outcome { ledger: Ledger, rejected_lines: Int, read_failure: Text? }
 
-// Works until the input has ended.
-pub fn run(options: Options) -> Outcome {
-  with Desk = Intake.new(options.waiting_limit) {
+// Works until the input has ended. The last save is left to the caller.
+pub fn run(take ledger: Ledger, options: Options) -> Outcome {
+  with Desk = Intake.new(ledger, options.waiting_limit) {
     var reader = Reader { patience: options.patience }
     tasks.cancel_when(
       () => reader.run(),
-      () => tasks.each_index(max_fetches, _ => keep_fetching(options.server)),
+      () => {
+        _ = tasks.all(
+          () => keep_saving(options.folder),
+          () => tasks.each_index(max_fetches, _ => keep_fetching(options.server)),
+        )
+      },
     )
 
     Outcome {
@@ -120,4 +134,23 @@ fn fetch(server: TableServer, release: Release) {
   }
 
   Desk.table_arrived(release, symbols)
+}
+
+// A disk that fails doesn't stop the counting, since a later save makes up for it.
+fn keep_saving(folder: StateFolder) {
+  var saved: (Int, Int)? = none, is_failing = false
+  while tasks.sleep(save_interval) is :woke {
+    revision = Desk.revision()
+    if saved == revision { continue }
+    folder.save_ledger(Desk.encode_ledger()) catch e {
+      if not is_failing and not tasks.is_canceled() {
+        Log.line("can't save, and will keep trying: {e}")
+      }
+
+      is_failing = true
+      continue
+    }
+
+    (saved, is_failing) = (revision, false)
+  }
 }

@@ -14,7 +14,10 @@ expect_text() {
 
 # The worker's retries cover the time that the server takes to start.
 printf '{"release":%s,"addresses":["%s"]}\n' 1 0x10 1 0x1f 2 0x10 > reports
-"$PROGRAM" intake --tables "$URL" < reports > out 2> err
+"$PROGRAM" intake --state state --tables "$URL" < reports > out 2> err
 expect_text out '"count": 2'
 expect_text out '"waiting": 1'
 expect_text err 'release 2 is waiting for its table'
+
+"$PROGRAM" list --state state > listed
+cmp out listed
