@@ -4,7 +4,9 @@ import cli
 import client
 import io
 import settings
+import sockets
 import system
+import tasks
 import ./ledger { Ledger }
 import ./listing { Listing }
 import ./state_folder { StateError, StateFolder }
@@ -46,6 +48,9 @@ table Exit   | code: u8 {
   unwritable | 3
 }
 
+// How long the last save and the output may take after a signal.
+const grace = 1m
+
 data Failure { exit: Exit, message: Text }
 
 fn intake(options: IntakeOptions) {
@@ -64,6 +69,10 @@ fn intake(options: IntakeOptions) {
     })
   }
 
+  tasks.uncanceled(forever, () => finish_intake(folder, outcome))
+}
+
+fn finish_intake(folder: StateFolder, outcome: worker.Outcome) {
   folder.save_ledger(outcome.ledger.encode()) catch e {
     print_issues(outcome.ledger)
     fail Failure { exit: :unwritable, message: "the latest counts may not have been saved: {e}" }
@@ -97,11 +106,20 @@ fn print(text: Str) {
   }
 }
 
-fn run(command: Command) {
-  match command {
-    :intake(options) => intake(options)
-    :list(options) => print_issues(saved_ledger(StateFolder.at(options.state.path())))
+fn run(command: Command) -> u8 {
+  {
+    match command {
+      :intake(options) => intake(options)
+      :list(options) => print_issues(saved_ledger(StateFolder.at(options.state.path())))
+    }
+  } catch e {
+    return match e {
+      Failure(failure) => report(failure.exit, failure.message)
+      StateError(failure) => report(:unreadable, failure.message)
+    }
   }
+
+  0
 }
 
 fn report(exit: Exit, message: Str) -> u8 {
@@ -110,12 +128,8 @@ fn report(exit: Exit, message: Str) -> u8 {
 
 fn main() -> u8 {
   command = cli.read<Command>("crashes") catch e { return cli.report(e) }
-  run(command) catch e {
-    return match e {
-      Failure(failure) => report(failure.exit, failure.message)
-      StateError(failure) => report(:unreadable, failure.message)
-    }
-  }
 
-  0
+  // A signal is the usual way to stop a worker, so the exit code still says how its work went.
+  (exit_code, _) = sockets.until_signal([:int, :term, :hup], grace, () => run(command))
+  exit_code
 }

@@ -252,3 +252,16 @@ test "whatever fails, saved counts are kept and no report is counted twice" with
     expect after == "3 open main" or (ran.exit_code != 0 and after == "1 open main")
   })
 }
+
+test "a signal stops the worker, which saves and prints all that it has read" with scenarios {
+  Peers.responses[2] = FakeResponse { body: table_json(2), delay_ms: 5000 }
+  with_tool(() => {
+    process = start_command(intake_command())
+    process.type_text(crash(1, "00") + crash(2, "00") + `{"release":`)
+    wait(1s)
+    process.signal(each(:term, :int, :hup))
+    expect process.wait_for_exit(1s) == 0 and process.stderr() == ""
+    expect summary(process.stdout()) == "1 open main, 1 waiting"
+    expect summary_of_intake("") == "2 open main"
+  })
+}

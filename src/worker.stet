@@ -39,7 +39,7 @@ pub data Options {
 
 pub data Outcome { ledger: Ledger, rejected_lines: Int, read_failure: Text? }
 
-// Works until the input has ended. The last save is left to the caller.
+// Works until the input has ended or the task is canceled. The last save is left to the caller.
 pub fn run(take ledger: Ledger, options: Options) -> Outcome {
   with Desk = Intake.new(ledger, options.waiting_limit) {
     var reader = Reader { patience: options.patience }
@@ -73,15 +73,16 @@ fn Reader.run(edit self) {
   {
     while lines.next(() => next_chunk(edit input)) { @handle_line(lines.number, lines.line()) }
   } catch e {
-    @failure = "{e}"
+    if not tasks.is_canceled() { @failure = "{e}" }
   }
 
   _ = fetch_ended.wait_until(@patience, () => not Desk.is_expecting_table())
 }
 
-// Reading a file or a full pipe never waits, so this gives the other tasks their turn.
+// Reading a file or a full pipe never waits, so this gives the other tasks their turn. A cancel is
+// only noticed between chunks, so that every whole line which has left the pipe is counted.
 fn next_chunk(edit input: io.Reader) -> List<u8>? {
-  _ = tasks.yield_now()
+  if not tasks.yield_now() { fail NoAnswer {} }
   input.next()
 }
 
