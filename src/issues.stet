@@ -55,6 +55,9 @@ fn offer_examples(edit examples: List<Report>, batch: Batch) {
   examples.truncate(max_examples)
 }
 
+// The fixing release of each issue that has been fixed, by the issue's id.
+pub type Fixes = Map<Text, Release>
+
 pub type Status = open | fixed | reopened
 
 // The status is worked out from the counts each time, so it can't depend on whether a crash was

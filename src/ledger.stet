@@ -1,6 +1,6 @@
 // The account of every report that has been received.
 import bytes { Bytes }
-import ./causes { Cause, cause_of }
+import ./causes { Cause, cause_of, issue_id }
 import ./issues { Batch, Issue }
 import ./reports { Release, Report }
 import ./symbols { Table }
@@ -25,6 +25,14 @@ pub Ledger is Bytes { is_saved = true }
 spec fn count_in(issues: Map<Cause, Issue>, cause: Cause) -> Int { issues.get(cause)?.count else 0 }
 
 pub fn Ledger.new() -> Ledger { Ledger {} }
+
+pub fn Ledger.issue_with_id(self, id: Str) -> read Issue? {
+  for cause, issue in @issues {
+    if issue_id(cause) == id { return issue }
+  }
+
+  none
+}
 
 pub fn Ledger.encode(self) -> List<u8> { bytes.encode(self) }
 

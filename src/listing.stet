@@ -1,12 +1,9 @@
 // The program's output: the list of issues, as JSON.
 import json { Json }
 import ./causes { Cause, issue_id }
-import ./issues { Issue, Status }
+import ./issues { Fixes, Issue, Status }
 import ./ledger { Ledger }
 import ./reports { Address, Release }
-
-// The fixing release of each issue that has been fixed, by the issue's id.
-pub type Fixes = Map<Text, Release>
 
 pub data Listing is Json { received: Int, waiting: Int, ungrouped: Int, issues: List<ListedIssue> }
 

@@ -1,5 +1,6 @@
 // crashes intake --state FOLDER --tables URL < REPORTS
 // crashes list --state FOLDER
+// crashes fix ISSUE --state FOLDER --release N
 import cli
 import client
 import io
@@ -9,14 +10,16 @@ import system
 import tasks
 import ./ledger { Ledger }
 import ./listing { Listing }
+import ./reports { Release }
 import ./state_folder { StateError, StateFolder }
 import ./table_server { TableServer }
 import ./worker
 
 // Groups crash reports into issues.
 type Command =
-  | intake(IntakeOptions)  // read reports from standard input, and then print the issues
-  | list(StateOption)      // print the issues
+  | intake(IntakeOptions)         // read reports from standard input, and then print the issues
+  | list(StateOption)             // print the issues
+  | fix(issue: Text, FixOptions)  // record which release fixes an issue
 
 data IntakeOptions {
   state: cli.File,                 // where the issues and the waiting reports are kept
@@ -27,6 +30,11 @@ data IntakeOptions {
 
 data StateOption {
   state: cli.File,  // the folder that intake was given
+}
+
+data FixOptions {
+  state: cli.File,   // the folder that intake was given
+  release: Release,  // the first release that has the fix
 }
 
 type Kibibytes = Int where 0 <= it <= 1 << 46  // More wouldn't fit in a Size.
@@ -41,6 +49,7 @@ IntakeOptions is cli.Cli {
 }
 
 StateOption is cli.Cli { state as "--state FOLDER" }
+FixOptions is cli.Cli { state as "--state FOLDER" }
 
 table Exit   | code: u8 {
   refused    | 1
@@ -74,11 +83,11 @@ fn intake(options: IntakeOptions) {
 
 fn finish_intake(folder: StateFolder, outcome: worker.Outcome) {
   folder.save_ledger(outcome.ledger.encode()) catch e {
-    print_issues(outcome.ledger)
+    print_issues(outcome.ledger, folder)
     fail Failure { exit: :unwritable, message: "the latest counts may not have been saved: {e}" }
   }
 
-  print_issues(outcome.ledger)
+  print_issues(outcome.ledger, folder)
   if outcome.read_failure is some(message) { fail Failure { exit: :unreadable, message } }
   if outcome.rejected_lines > 0 {
     message = "rejected {outcome.rejected_lines.with_noun("line", "lines")}"
@@ -92,13 +101,35 @@ fn table_server_at(setting: cli.Setting) -> TableServer {
   TableServer.at(address) catch _ { fail bad_address }
 }
 
+fn list(folder: StateFolder) { print_issues(saved_ledger(folder), folder) }
+
+fn fix(id: Str, options: FixOptions) {
+  folder = StateFolder.at(options.state.path())
+  saved = saved_ledger(folder)
+  issue = saved.issue_with_id(id)
+    else fail Failure { exit: :refused, message: "there's no issue {id}" }
+  folder.record_fix(id, options.release) catch io.Error(e) {
+    fail Failure { exit: :unwritable, message: "the fix may not have been saved: {e}" }
+  }
+
+  if issue.status(options.release) is :reopened {
+    print(
+      "{id} is reopened, since it has already crashed release {options.release} or a later one\n"
+    )
+  } else {
+    print("{id} is fixed in release {options.release}\n")
+  }
+}
+
 // A mistyped folder mustn't look like an app that never crashes.
 fn saved_ledger(folder: StateFolder) -> Ledger {
   folder.load_ledger()
     else fail StateError { message: "no intake has saved anything in that folder" }
 }
 
-fn print_issues(ledger: Ledger) { print(Listing.of(ledger, Map()).to_json()) }
+fn print_issues(ledger: Ledger, folder: StateFolder) {
+  print(Listing.of(ledger, folder.load_fixes()).to_json())
+}
 
 fn print(text: Str) {
   io.write_stdout(text) catch e {
@@ -110,7 +141,8 @@ fn run(command: Command) -> u8 {
   {
     match command {
       :intake(options) => intake(options)
-      :list(options) => print_issues(saved_ledger(StateFolder.at(options.state.path())))
+      :list(options) => list(StateFolder.at(options.state.path()))
+      :fix(issue, options) => fix(issue, options)
     }
   } catch e {
     return match e {

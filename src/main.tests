@@ -1,8 +1,10 @@
 // These tests run the real main on a simulated machine, against a fake server of tables.
 import json
+import ./causes { issue_id }
 import server/scenarios {
-  CommandResult, FakeResponse, PeerRequest, Peers, peer_address, run_command, set_peer,
-  start_command, wait, power_loss, read_file_bytes, set_disk_fault, write_file,
+  CommandResult, FakeResponse, PeerRequest, Peers, peer_address, run_command, check_all_or_nothing,
+  check_concurrent, set_peer, start_command, wait, power_loss, read_file_bytes, set_disk_fault,
+  write_file,
 }
 
 // Release N has main, draw, save and the library's sort at 0xN00, 0xN10, 0xN20 and 0xN30.
@@ -263,5 +265,71 @@ test "a signal stops the worker, which saves and prints all that it has read" wi
     expect process.wait_for_exit(1s) == 0 and process.stderr() == ""
     expect summary(process.stdout()) == "1 open main, 1 waiting"
     expect summary_of_intake("") == "2 open main"
+  })
+}
+
+fn fix_command(function: Str, release: Int) -> Text {
+  "fix {issue_id([copy function])} --state s --release {release}"
+}
+
+test "a fix lasts until a crash from its release or a later one" with scenarios {
+  later = each(5, 6)
+  with_tool(() => {
+    _ = summary_of_intake(crash(3, "10"))
+    expect run_command(fix_command("draw", 5))
+      == CommandResult { stdout: "{issue_id(["draw"])} is fixed in release 5\n" }
+    expect summary_of_intake(crash(4, "10") + crash(5, "20")) == "2 fixed draw, 1 open save"
+    expect summary_of_intake(crash(later, "10")) == "3 reopened draw, 1 open save"
+
+    expect run_command(fix_command("draw", later)).stdout.contains("is reopened")
+    expect run_command(fix_command("draw", 7)).exit_code == 0
+    expect listed() == "3 fixed draw, 1 open save"
+  })
+}
+
+test "a fix that's recorded while a worker runs applies to its waiting reports" with scenarios {
+  for release in [4, 5] { Peers.responses[release] = FakeResponse { status: 404 } }
+  with_tool(() => {
+    process = start_command(intake_command())
+    process.type_text(crash(3, "10") + crash(4, "10") + crash(5, "10"))
+    wait(3s)
+    expect run_command(fix_command("draw", 5)).exit_code == 0
+
+    Peers.responses.swap_remove(4)
+    wait(1m)
+    expect listed() == "2 fixed draw, 1 waiting"
+
+    Peers.responses.swap_remove(5)
+    wait(1m)
+    process.close_input()
+    expect process.wait_for_exit(1s) == 0
+    expect summary(process.stdout()) == "3 reopened draw"
+  })
+}
+
+test "a fix is refused for an unknown issue, or if the earlier fixes are damaged" with scenarios {
+  with_tool(() => {
+    _ = summary_of_intake(crash(3, "10"))
+    expect run_command("fix abc --state s --release 5")
+      == CommandResult { exit_code: 1, stderr: "crashes: there's no issue abc\n" }
+
+    write_file("s/fixes", "damaged")
+    expect run_command(fix_command("draw", 5)).exit_code == 2
+    expect read_file_bytes("s/fixes") == copy "damaged".bytes
+  })
+}
+
+test "two fixes at once are both kept" with scenarios {
+  with_tool(() => {
+    _ = summary_of_intake(crash(3, "10") + crash(3, "20"))
+    check_concurrent(fix_command("draw", 5), fix_command("save", 6), reads: ["list --state s"])
+  })
+}
+
+test "whatever fails, a fix is recorded whole or not at all" with scenarios {
+  with_tool(() => {
+    _ = summary_of_intake(crash(3, "10") + crash(3, "20"))
+    _ = run_command(fix_command("save", 6))
+    check_all_or_nothing(fix_command("draw", 5), reads: ["list --state s"])
   })
 }
