@@ -333,3 +333,16 @@ test "whatever fails, a fix is recorded whole or not at all" with scenarios {
     check_all_or_nothing(fix_command("draw", 5), reads: ["list --state s"])
   })
 }
+
+test "every report is counted once while the server fails and fetches overlap" with scenarios {
+  with_tool(() => {
+    set_peer("tables", :flaky(40), optional: true)
+    input = List.filled_by(36, n => crash(n % 12, "1{n / 12} 00")).join("")
+    _ = simulate(only: [], () => summary_of_intake(input, "--waiting-kib 2 --patience 2s"))
+
+    set_peer("tables", :ok)
+    after = json.decode<Listing>(run_command(intake_command()).stdout)
+    expect after.received == 36 and after.waiting == 0
+    expect after.issues.map(issue => issue.count) == [36 - after.ungrouped]
+  })
+}
