@@ -18,3 +18,29 @@
 4. A fixed issue reopens for a crash from the fixing release or a later one, and for no other.
 5. The waiting area never grows past its limit.
 6. A table that's missing, slow or broken doesn't stop the reports of other releases.
+
+## Other rules
+- Collapsing recursion cuts out any chain of calls that returns to a function that's already on the
+  stack, so `main`, `a`, `b`, `a`, `c` is `main`, `a`, `c`. Library functions are removed first.
+- An address that's in no function is named `<unknown>`. Addresses are looked up exactly as given.
+- Reports that have only library functions, or no addresses, share one issue with no functions.
+- An issue's id is a hash of its functions, so it's the same in every state folder.
+- Examples from later releases are preferred, then those with details, and then the earliest. An
+  example whose details were discarded still has its release and addresses.
+- Details that aren't a string are kept as their JSON text. A report's other fields are ignored.
+- Blank lines are skipped. Other lines that aren't reports aren't counted, and the first ten are
+  logged.
+- A second fix of an issue replaces the first. An issue can be fixed once `list` shows it.
+- A table in which functions overlap, or one has no addresses, is treated as missing. A release's
+  table is taken never to change once it has been fetched.
+- Eight tables are fetched at once. A fetch fails after 10 seconds of silence or 10 minutes in all,
+  and is tried again after 1 second, doubling up to 30. Redirects aren't followed.
+- A table is "on its way" unless its last try found it broken or got a 3xx or 4xx, apart from 408
+  and 429. At the end of its input, the worker waits up to `--patience` for those that are.
+- After a pause that ran out of patience, there's no other for ten times as long.
+- The 64 most recently used tables are kept in memory, and none on disk.
+- Waiting reports never expire. A run with a lower `--waiting-kib` keeps them until it needs room.
+- Reports have no ids, so one that's sent twice is counted twice.
+- SIGTERM, SIGINT and SIGHUP lose only a line that's half read, and the exit code is the usual one.
+  A kill or a power cut loses the reports that were read since the last save.
+- Only one `intake` may use a state folder at a time. If a save fails, it carries on and tries again.
