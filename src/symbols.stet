@@ -38,8 +38,6 @@ pub fn parse(source: [u8]) -> Table { Table.new(json.decode<TableFile>(source).f
 pub fn Table.new(take functions: List<Function>) -> Table {
   functions.sort_by(function => function.start.value)
   for at, function in functions {
-    invariant are_apart(functions[..at])
-
     if function.end.value <= function.start.value { fail BadTable.empty_function(function.name) }
     if at > 0 and function.start.value < functions[at - 1].end.value {
       fail BadTable.overlap(functions[at - 1].name, function.name)
