@@ -42,5 +42,6 @@
 - Waiting reports never expire. A run with a lower `--waiting-kib` keeps them until it needs room.
 - Reports have no ids, so one that's sent twice is counted twice.
 - SIGTERM, SIGINT and SIGHUP lose only a line that's half read, and the exit code is the usual one.
-  A kill or a power cut loses the reports that were read since the last save.
+  A pause that's under way is finished first. A kill or a power cut loses the reports that were read
+  since the last save.
 - Only one `intake` may use a state folder at a time. If a save fails, it carries on and tries again.

@@ -7,7 +7,6 @@ import io
 import settings
 import sockets
 import system
-import tasks
 import ./ledger { Ledger }
 import ./listing { Listing }
 import ./reports { Release }
@@ -57,9 +56,6 @@ table Exit   | code: u8 {
   unwritable | 3
 }
 
-// How long the last save and the output may take after a signal.
-const grace = 1m
-
 data Failure { exit: Exit, message: Text }
 
 fn intake(options: IntakeOptions) {
@@ -78,11 +74,10 @@ fn intake(options: IntakeOptions) {
     })
   }
 
-  tasks.uncanceled(forever, () => finish_intake(folder, outcome))
-}
-
-fn finish_intake(folder: StateFolder, outcome: worker.Outcome) {
-  folder.save_ledger(outcome.ledger.encode()) catch e {
+  sockets.ignore_signals(
+    worker.stop_signals,
+    () => folder.save_ledger(outcome.ledger.encode()),
+  ) catch e {
     print_issues(outcome.ledger, folder)
     fail Failure { exit: :unwritable, message: "the latest counts may not have been saved: {e}" }
   }
@@ -160,8 +155,5 @@ fn report(exit: Exit, message: Str) -> u8 {
 
 fn main() -> u8 {
   command = cli.read<Command>("crashes") catch e { return cli.report(e) }
-
-  // A signal is the usual way to stop a worker, so the exit code still says how its work went.
-  (exit_code, _) = sockets.until_signal([:int, :term, :hup], grace, () => run(command))
-  exit_code
+  run(command)
 }

@@ -346,3 +346,15 @@ test "every report is counted once while the server fails and fetches overlap" w
     expect after.issues.map(issue => issue.count) == [36 - after.ungrouped]
   })
 }
+
+test "a signal during a pause leaves no report ungrouped" with scenarios {
+  with_tool(() => {
+    set_peer("tables", :slow(5s))
+    process = start_command(intake_command("--waiting-kib 0"))
+    process.type_text(crash(1, "10 00") + crash(1, "11 00"))
+    wait(1s)
+    process.signal(:term)
+    expect process.wait_for_exit(5s) == 0
+    expect summary(process.stdout()) == "2 open draw<main"
+  })
+}

@@ -1,8 +1,10 @@
 // The worker's tasks. One reads reports, several fetch tables, and one saves the ledger.
 import io
+import sockets
 import streams
 import system
 import tasks
+import unix
 import ./intake { Intake }
 import ./ledger { Ledger }
 import ./reports
@@ -13,6 +15,8 @@ import ./table_server { TableServer }
 const max_fetches = 8
 const max_logged_lines = 10
 const save_interval = 2s
+
+pub const stop_signals: List<unix.SignalKind> = [:int, :term, :hup]
 
 const table_wanted = tasks.Notify.new()
 const fetch_ended = tasks.Notify.new()
@@ -39,12 +43,15 @@ pub data Options {
 
 pub data Outcome { ledger: Ledger, rejected_lines: Int, read_failure: Text? }
 
-// Works until the input has ended or the task is canceled. The last save is left to the caller.
+// Works until the input has ended or a signal comes. The last save is left to the caller.
 pub fn run(take ledger: Ledger, options: Options) -> Outcome {
   with Desk = Intake.new(ledger, options.waiting_limit) {
     var reader = Reader { patience: options.patience }
     tasks.cancel_when(
-      () => reader.run(),
+      // A signal cancels only the reader, so that a pause can still get its table.
+      () => {
+        _ = sockets.until_signal(stop_signals, forever, () => reader.run())
+      },
       () => {
         _ = tasks.all(
           () => keep_saving(options.folder),
@@ -105,12 +112,11 @@ fn Reader.pause_for_tables(edit self, stack: Stack) {
   if Clock.monotonic() < @next_pause { return }
   if Desk.want_table(stack.release) { table_wanted.wake_all() }
 
-  if not fetch_ended.wait_until(
-    @patience,
-    () => Desk.has_room(stack) or not Desk.is_expecting_table(),
-  ) {
-    @next_pause = Clock.monotonic() + @patience * 10
-  }
+  has_ended_in_time = tasks.uncanceled(forever, () => {
+    fetch_ended.wait_until(@patience, () => Desk.has_room(stack) or not Desk.is_expecting_table())
+  })
+
+  if not has_ended_in_time { @next_pause = Clock.monotonic() + @patience * 10 }
 }
 
 fn keep_fetching(server: TableServer) {
