@@ -40,6 +40,38 @@ test "unknown addresses all have one name" {
   expect cause_at(table_of("main"), [500, 600, 0]) == "<unknown> main"
 }
 
+// It lists the app's functions, but not the system's.
+pub const app_table_json = `{"functions":[`
+  + `{"name":"main","start":"0x1000","end":"0x1100"},`
+  + `{"name":"draw","start":"0x1100","end":"0x1200"},`
+  + `{"name":"save","start":"0x1200","end":"0x1300"},`
+  + `{"name":"memcpy","start":"0x9000","end":"0x9100","library":true}]}`
+
+fn issue_at(addresses: [u64]) -> Text {
+  cause = cause_of(symbols.parse(app_table_json), addresses.map(value => Address { value }))
+  "{cause.join(" ")}: {issue_id(cause)}"
+}
+
+test "an unknown address is never a return to an earlier call" {
+  expect issue_at([0x0, 0x1120, 0x1008, 0x7f00])
+    == "<unknown> draw main <unknown>: cf208f4f880a953b"
+  expect issue_at([0x0, 0x1220, 0x1008, 0x7f00])
+    == "<unknown> save main <unknown>: 419b9e1f0cfdbd37"
+  expect issue_at([0x1220, 0x7000, 0x1120, 0x1008, 0x7f00])
+    == "save <unknown> draw main <unknown>: 6201fe7ed7334c8b"
+}
+
+test "unknown addresses with only library functions between them become one" {
+  expect issue_at([0x0, 0x8, 0x1008]) == "<unknown> main: e8a10d35da561a0d"
+  expect issue_at([0x7000, 0x9010, 0x7100, 0x1120, 0x1008, 0x7f00, 0x7f80])
+    == "<unknown> draw main <unknown>: cf208f4f880a953b"
+}
+
+test "a return to a named function cuts out the unknown addresses in between" {
+  expect issue_at([0x1220, 0x7000, 0x1120, 0x7000, 0x1120, 0x7100, 0x1120, 0x1008, 0x7f00])
+    == "save <unknown> draw main <unknown>: 6201fe7ed7334c8b"
+}
+
 expect collapsed("") == ""
 expect collapsed("crash walk walk walk main") == "crash walk main"
 expect collapsed("crash odd even odd even odd even main") == "crash odd even main"

@@ -1,6 +1,6 @@
 // These tests run the real main on a simulated machine, against a fake server of tables.
 import json
-import ./causes { issue_id }
+import ./causes { app_table_json, issue_id }
 import server/scenarios {
   CommandResult, FakeResponse, PeerRequest, Peers, peer_address, run_command, check_all_or_nothing,
   check_concurrent, set_peer, start_command, wait, power_loss, read_file_bytes, set_disk_fault,
@@ -304,6 +304,23 @@ test "a fix that's recorded while a worker runs applies to its waiting reports" 
     process.close_input()
     expect process.wait_for_exit(1s) == 0
     expect summary(process.stdout()) == "3 reopened draw"
+  })
+}
+
+// Both begin and end at addresses that are in none of `app_table_json`'s functions.
+const crash_under_draw = `{"release":1,"addresses":["0x0","0x1120","0x1008","0x7f00"]}` + "\n"
+const crash_under_save = `{"release":2,"addresses":["0x0","0x1220","0x1008","0x7f00"]}` + "\n"
+
+test "a fix isn't undone by another crash that's also between unknown addresses" with scenarios {
+  for release in [1, 2] {
+    Peers.responses[release] = FakeResponse { body: app_table_json }
+  }
+
+  with_tool(() => {
+    _ = summary_of_intake(crash_under_draw)
+    expect run_command("fix cf208f4f880a953b --state s --release 2").exit_code == 0
+    expect summary_of_intake(crash_under_save)
+      == "1 open <unknown><save<main<<unknown>, 1 fixed <unknown><draw<main<<unknown>"
   })
 }
 
