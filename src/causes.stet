@@ -44,9 +44,48 @@ pub proof fn addresses_are_ignored(
     == moved.filter_map(address => app_function(other, address))
 }
 
+// One of the app's functions is left out of a cause only if it's inside a recursion: the stack has
+// the same named function on both sides of it.
+pub proof fn only_recursion_is_left_out(symbols: Table, stack: [Address], at: Size, name: Text) {
+  require at < stack.size and app_name_at(symbols, stack[at]) == name
+  claim if cause_of(symbols, stack) returns cause {
+    cause.has(name) or any caller in stack[at + 1..] {
+      app_name_at(symbols, caller) is some(recursive)
+        and any callee in stack[..at] { app_name_at(symbols, callee) == recursive }
+    }
+  }
+
+  names = stack.filter_map(address => app_function(symbols, address))
+  inner = stack[..at].filter_map(address => app_function(symbols, address))
+  outer = stack[at + 1..].filter_map(address => app_function(symbols, address))
+  prove stack == stack[..at] + [stack[at]] + stack[at + 1..]
+  prove names == inner + [name] + outer
+  prove names[inner.size] == name
+    and names[..inner.size] == inner
+    and names[inner.size + 1..] == outer
+  prove if cause_of(symbols, stack) returns cause { cause.has(name) or recurs_across(inner, outer) }
+  prove every called in inner {
+    called == unknown or any callee in stack[..at] { app_name_at(symbols, callee) == called }
+  }
+
+  prove every called in outer {
+    called == unknown or any caller in stack[at + 1..] { app_name_at(symbols, caller) == called }
+  }
+}
+
+// It's none for an unknown address, as well as for a library's function.
+spec fn app_name_at(symbols: Table, address: Address) -> Text? {
+  function = try symbols.function_at(address)
+  if function.is_library { none } else { function.name }
+}
+
 // Cuts out every chain of calls that leads back to the function that it started from. That covers
 // direct and mutual recursion of any depth, and what's left is still a path of real calls.
 fn collapse_recursion(names: [Text]) -> Cause {
+  claim every at, name in names {
+    result.has(name) or recurs_across(names[..at], names[at + 1..])
+  }
+
   var innermost_call = Map<Str, Size>()
   for at, name in reverse names { innermost_call[name] = at }
 
@@ -59,6 +98,10 @@ fn collapse_recursion(names: [Text]) -> Cause {
 
   cause.reverse()
   cause
+}
+
+spec fn recurs_across(inner: [Text], outer: [Text]) -> Bool {
+  any name in outer { name != unknown and inner.has(name) }
 }
 
 // A short name for the cause's issue, which is the same in every run and on every machine.

@@ -77,9 +77,11 @@ expect collapsed("crash walk walk walk main") == "crash walk main"
 expect collapsed("crash odd even odd even odd even main") == "crash odd even main"
 expect collapsed("crash eval call eval branch eval call eval main") == "crash eval main"
 
-type Name = a | b | c | d | e  // With only five, most lists have recursion in them.
+type Name = unknown | a | b | c | d | e  // With so few, most lists have recursion in them.
 
-fn texts(names: [Name]) -> List<Text> { names.map(name => copy name.name) }
+fn texts(names: [Name]) -> List<Text> {
+  names.map(name => if name is :unknown { "<unknown>" } else { copy name.name })
+}
 
 test "the depth of a recursion makes no difference" (
   inner: List<Name>,
@@ -93,10 +95,11 @@ test "the depth of a recursion makes no difference" (
 test "collapsing agrees with following the calls one at a time" (names: List<Name>) {
   var path = List<Name>()
   for _, name in reverse names {
-    if path.find(name) is some(at) { path.truncate(at) }
+    if name is not :unknown and path.find(name) is some(at) { path.truncate(at) }
     path.push(name)
   }
 
+  path.dedup()  // Only unknown addresses can still be next to each other.
   expect collapse_recursion(texts(names)) == texts(path.reversed())
 }
 

@@ -2,7 +2,7 @@ import ./causes { table_of }
 import ./reports { stack_of }
 
 type Few = Int where 0 <= it <= 2
-type Name = main | draw | save | lib_sort
+type Name = main | draw | save | lib_sort | unknown  // The last is past the end of each table.
 type Step = crash(release: Few, names: List<Name>, offset: Few, details: Text?) | table_arrives(Few)
 
 // Each release has the same functions, at different addresses.
@@ -17,9 +17,14 @@ fn report_for(release: Few, names: [Name], offset: Few, details: Text?) -> Repor
 fn model_cause(names: [Name]) -> List<Text> {
   var path = List<Text>()
   for _, name in reverse names {
-    if name is :lib_sort { continue }
-    if path.find(name.name) is some(at) { path.truncate(at) }
-    path.push(name.name)
+    match name {
+      :lib_sort => {}
+      :unknown => if path.last() != "<unknown>" { path.push("<unknown>") }
+      else => {
+        if path.find(name.name) is some(at) { path.truncate(at) }
+        path.push(name.name)
+      }
+    }
   }
 
   path.reversed()
