@@ -18,11 +18,19 @@
 4. A fixed issue reopens for a crash from the fixing release or a later one, and for no other.
 5. The waiting area never grows past its limit.
 6. A table that's missing, slow or broken doesn't stop the reports of other releases.
+7. A named function of the app is left out of a cause only when it lies inside a real recursion of a
+   named function.
+8. The depth of a recursion makes no difference to the issue, even if it passes through unknown
+   addresses.
 
 ## Other rules
-- Collapsing recursion cuts out any chain of calls that returns to a function that's already on the
-  stack, so `main`, `a`, `b`, `a`, `c` is `main`, `a`, `c`. Library functions are removed first.
 - An address that's in no function is named `<unknown>`. Addresses are looked up exactly as given.
+- Library functions are removed first. Unknown addresses that are then next to each other become one
+  `<unknown>`.
+- Collapsing recursion cuts out any chain of calls that returns to a named function that's already
+  on the stack, including any `<unknown>` in it, so `main`, `a`, `b`, `a`, `c` is `main`, `a`, `c`.
+  An unknown address is never such a return, so `<unknown>`, `a`, `<unknown>` keeps all three.
+- A function that a table itself names `<unknown>` is grouped like an unknown address.
 - Reports that have only library functions, or no addresses, share one issue with no functions.
 - An issue's id is a hash of its functions, so it's the same in every state folder.
 - Examples from later releases are preferred, then those with details, and then the earliest. An

@@ -50,12 +50,14 @@ estimate of the area's memory, and doesn't cover tables or issues.
   by one, whichever examples are kept.
 - Two reports whose addresses are in the same functions have the same cause, even in different
   releases. A report whose table is at hand is counted in that cause's issue, and in no other.
+- One of the app's functions is left out of a cause only if it's inside a recursion, with the same
+  named function of the app on both sides of it. Unknown addresses never make a recursion.
 - A lookup finds the table's function for an address whenever there is one.
 - A fixed issue is reopened exactly when it has a crash from the fixing release or a later one.
 - The waiting area's recorded size never grows past its limit. While its lists of addresses fit, no
   waiting report loses its count.
 
-These are only tested: reading reports and tables, ignoring library functions, collapsing
-recursion, that a report which waited reaches the right issue, that the area's recorded size
-matches its details, the choice of examples, fetching and pausing, signals, and saving through
-kills, power cuts and a failing disk.
+These are only tested: reading reports and tables, ignoring library functions, that a recursion is
+cut out whatever its depth, where `<unknown>` appears in a cause, that a report which waited reaches
+the right issue, that the area's recorded size matches its details, the choice of examples, fetching
+and pausing, signals, and saving through kills, power cuts and a failing disk.

@@ -81,19 +81,36 @@ spec fn app_name_at(symbols: Table, address: Address) -> Text? {
 
 // Cuts out every chain of calls that leads back to the function that it started from. That covers
 // direct and mutual recursion of any depth, and what's left is still a path of real calls.
+// Two unknown addresses needn't be in the same function, so they never make such a chain, but
+// those that are next to each other become one.
 fn collapse_recursion(names: [Text]) -> Cause {
   claim every at, name in names {
     result.has(name) or recurs_across(names[..at], names[at + 1..])
   }
 
   var innermost_call = Map<Str, Size>()
-  for at, name in reverse names { innermost_call[name] = at }
+  for at, name in reverse names {
+    invariant every called, inner in innermost_call {
+      inner < names.size and names[inner] == called
+    }
+
+    innermost_call[name] = at
+  }
 
   var cause = Cause(), left = names.size
   while left > 0 {
+    invariant every at in left..names.size {
+      cause.has(names[at]) or recurs_across(names[..at], names[at + 1..])
+    }
+
     name = names[left - 1]
-    cause.push(name)
-    left = innermost_call.get(name) else panic("every name was recorded")
+    if name == unknown {
+      if cause.last() != unknown { cause.push(name) }
+      left -= 1
+    } else {
+      cause.push(name)
+      left = innermost_call.get(name) else panic("every name was recorded")
+    }
   }
 
   cause.reverse()

@@ -40,6 +40,11 @@ test "unknown addresses all have one name" {
   expect cause_at(table_of("main"), [500, 600, 0]) == "<unknown> main"
 }
 
+test "a table's own <unknown> is grouped like an unknown address" {
+  expect cause_at(table_of("<unknown> draw <unknown>"), [0, 500, 16, 32])
+    == "<unknown> draw <unknown>"
+}
+
 // It lists the app's functions, but not the system's.
 pub const app_table_json = `{"functions":[`
   + `{"name":"main","start":"0x1000","end":"0x1100"},`
