@@ -33,6 +33,8 @@
 - A function that a table itself names `<unknown>` is grouped like an unknown address.
 - Reports that have only library functions, or no addresses, share one issue with no functions.
 - An issue's id is a hash of its functions, so it's the same in every state folder.
+- Saved issues and their fixes are never regrouped, even if an earlier version grouped them by
+  another rule. They keep their ids and counts. New and waiting reports follow the rules above.
 - Examples from later releases are preferred, then those with details, and then the earliest. An
   example whose details were discarded still has its release and addresses.
 - Details that aren't a string are kept as their JSON text. A report's other fields are ignored.

@@ -1,4 +1,5 @@
 // These tests run the real main on a simulated machine, against a fake server of tables.
+import codec
 import json
 import ./causes { app_table_json, issue_id }
 import server/scenarios {
@@ -321,6 +322,35 @@ test "a fix isn't undone by another crash that's also between unknown addresses"
     expect run_command("fix cf208f4f880a953b --state s --release 2").exit_code == 0
     expect summary_of_intake(crash_under_save)
       == "1 open <unknown><save<main<<unknown>, 1 fixed <unknown><draw<main<<unknown>"
+  })
+}
+
+// An earlier version saved these, in hex. It put a crash under draw and one under save, both from
+// release 1, in the issue <unknown>, which was then fixed in release 2. `crash_under_save` waits.
+const earlier_ledger =
+  "841e365e3e268672e803006261493c756e6b6e6f776e3e834596cec445e4620102a202ae01c2aa8248be"
+    + "78c5016443307830463078313132304630783130303846307837663030e08248be78c501644330783046"
+    + "3078313232304630783130303846307837663030e002853c40af5495b745e4abed0018c00301628248be"
+    + "78c5026443307830463078313232304630783130303846307837663030841a213c40c2aa45e402006001"
+
+const earlier_fixes = "8149b262503732303731383431653936393832393502"
+
+test "saved issues and fixes stay as they are, whatever rule grouped them" with scenarios {
+  for release in [1, 2] {
+    Peers.responses[release] = FakeResponse { body: app_table_json }
+  }
+
+  with_tool(() => {
+    write_file("s/ledger", codec.from_hex(earlier_ledger) else panic("it's hex"))
+    write_file("s/fixes", codec.from_hex(earlier_fixes) else panic("it's hex"))
+    expect listed() == "2 fixed <unknown>, 1 waiting"
+
+    ran = run_command(intake_command(), input: crash_under_draw)
+    expect summary(ran.stdout)
+      == "2 fixed <unknown>, 1 open <unknown><save<main<<unknown>, "
+        + "1 open <unknown><draw<main<<unknown>"
+    expect json.decode<Listing>(ran.stdout).issues.map(issue => issue.id)
+      == ["72071841e9698295", "419b9e1f0cfdbd37", "cf208f4f880a953b"]
   })
 }
 
