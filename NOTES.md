@@ -1,14 +1,9 @@
 # Notes
 
 ## Open questions
-- **Is a release number a whole number?** It's taken to be one, such as a build number, so "later"
-  means larger. A report with a release such as "1.2.3" is rejected.
-- **What if the waiting area has no details left to discard?** A bounded area can't hold every
-  distinct list of addresses, and without its addresses a report can never find its issue. Such
-  reports are counted as `ungrouped`, so the total stays exact, but no issue gets them.
-- **Does a crash that came before the fix was recorded reopen the issue?** It does if it's from the
-  fixing release or a later one, since it shows that the fix didn't work. So the order of reports,
-  tables and fixes makes no difference to an issue's status.
+- **Are two functions with the same name in one table the same function?** They're taken to be,
+  since only names carry over from one release to the next. So a stack that has both looks like a
+  recursion, and a table has to give functions different names to keep them apart.
 
 ## Rules that must always hold
 1. Every report is counted exactly once: in an issue, as waiting, or as ungrouped.
@@ -24,6 +19,9 @@
    addresses.
 
 ## Other rules
+- A release is a whole number, and "later" means larger. A report with one like "1.2.3" is rejected.
+- A crash from the fixing release or a later one reopens an issue whenever it arrived, even if that
+  was before the fix was recorded.
 - An address that's in no function is named `<unknown>`. Addresses are looked up exactly as given.
 - Library functions are removed first. Unknown addresses that are then next to each other become one
   `<unknown>`.

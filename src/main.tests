@@ -325,6 +325,46 @@ test "a fix isn't undone by another crash that's also between unknown addresses"
   })
 }
 
+const without_tables = "intake --state s --tables http://127.0.0.1:1 --patience 0s"
+
+fn no_issues(received: Int, waiting: Int, ungrouped: Int) -> Text {
+  """
+    \{
+      "received": {received},
+      "waiting": {waiting},
+      "ungrouped": {ungrouped},
+      "issues": []
+    \}
+
+    """
+}
+
+test "reports that wait for their table have no issue to fix yet" with scenarios {
+  with_tool(() => {
+    ran = run_command(without_tables, input: crash_under_draw + crash_under_save)
+    expect ran.exit_code == 0 and ran.stdout == no_issues(received: 2, waiting: 2, ungrouped: 0)
+    expect run_command("fix cf208f4f880a953b --state s --release 2")
+      == CommandResult { exit_code: 1, stderr: "crashes: there's no issue cf208f4f880a953b\n" }
+  })
+}
+
+test "a report whose release isn't a whole number is rejected" with scenarios {
+  with_tool(() => {
+    input = `{"release":"1.2.3","addresses":["0x0"]}` + "\n" + crash_under_draw
+    ran = run_command(without_tables, input: input)
+    expect ran.exit_code == 1 and ran.stdout == no_issues(received: 1, waiting: 1, ungrouped: 0)
+    expect ran.stderr.lines().any(line => line.contains("line 1 ") and line.contains("release"))
+  })
+}
+
+test "reports whose addresses had to be given up count as ungrouped" with scenarios {
+  with_tool(() => {
+    input = crash_under_draw + crash_under_save
+    ran = run_command("{without_tables} --waiting-kib 0", input: input)
+    expect ran.exit_code == 0 and ran.stdout == no_issues(received: 2, waiting: 0, ungrouped: 2)
+  })
+}
+
 // An earlier version saved these, in hex. It put a crash under draw and one under save, both from
 // release 1, in the issue <unknown>, which was then fixed in release 2. `crash_under_save` waits.
 const earlier_ledger =
