@@ -58,11 +58,7 @@ pub proof fn only_recursion_is_left_out(symbols: Table, stack: [Address], at: Si
   names = stack.filter_map(address => app_function(symbols, address))
   inner = stack[..at].filter_map(address => app_function(symbols, address))
   outer = stack[at + 1..].filter_map(address => app_function(symbols, address))
-  prove stack == stack[..at] + [stack[at]] + stack[at + 1..]
   prove names == inner + [name] + outer
-  prove names[inner.size] == name
-    and names[..inner.size] == inner
-    and names[inner.size + 1..] == outer
   prove if cause_of(symbols, stack) returns cause { cause.has(name) or recurs_across(inner, outer) }
   prove every called in inner {
     called == unknown or any callee in stack[..at] { app_name_at(symbols, callee) == called }
