@@ -1,4 +1,6 @@
 // Reduces a list of addresses to its cause, which is what reports are grouped by.
+part proofs/causes
+
 import codec
 import sha256
 import ./reports { Address }
@@ -12,7 +14,36 @@ pub type Cause = List<Text>
 const unknown = "<unknown>"
 
 pub fn cause_of(symbols: Table, addresses: [Address]) -> Cause {
+  claim result == plain_cause(symbols, addresses)
+
   collapse_recursion(addresses.filter_map(address => app_function(symbols, address)))
+}
+
+// What a cause is, for claims. It's slow, and shares no code with `cause_of` but the lookup.
+pub spec fn plain_cause(symbols: Table, stack: [Address]) -> [Text] {
+  without_recursion(app_calls(symbols, stack))
+}
+
+// The stack's names, without those of library functions.
+spec fn app_calls(symbols: Table, stack: [Address]) -> [Text] {
+  stack.filter_map(address => match symbols.function_at(address) {
+    none => some(unknown)
+    some(function) => if function.is_library { none } else { some(function.name) }
+  })
+}
+
+// From the outermost call inward, a named function skips to its innermost call.
+spec fn without_recursion(names: [Text]) -> [Text] {
+  outermost = names.last() else return []
+  if outermost == unknown {
+    return ending_in_unknown(without_recursion(names[..names.size - 1]))
+  }
+
+  without_recursion(names[..names.find(outermost) else 0]) + [outermost]
+}
+
+spec fn ending_in_unknown(names: [Text]) -> [Text] {
+  if names.last() == unknown { names } else { names + [unknown] }
 }
 
 // Returns none for a library's function.
@@ -42,6 +73,49 @@ pub proof fn addresses_are_ignored(
 
   prove stack.filter_map(address => app_function(symbols, address))
     == moved.filter_map(address => app_function(other, address))
+}
+
+// Neither does it matter which library functions they pass through, or how many.
+pub proof fn libraries_are_ignored(
+  symbols: Table,
+  stack: [Address],
+  other: Table,
+  moved: [Address],
+) {
+  require app_calls(symbols, stack) == app_calls(other, moved)
+  claim cause_of(symbols, stack) == cause_of(other, moved)
+}
+
+// A library's function can be taken out of a stack anywhere, and the cause is the same.
+pub proof fn a_library_call_changes_nothing(
+  symbols: Table,
+  stack: [Address],
+  at: Size,
+  without: [Address],
+) {
+  require at < stack.size and symbols.function_at(stack[at])?.is_library == true
+  require without == stack[..at] + stack[at + 1..]
+  claim cause_of(symbols, stack) == cause_of(symbols, without)
+}
+
+// A cause names only functions of the app that are on the stack, and each of them once.
+pub proof fn only_the_apps_functions_are_named(symbols: Table, stack: [Address], name: Text) {
+  require name != unknown
+  claim if cause_of(symbols, stack) returns cause and cause.has(name) {
+    cause.count_of(name) == 1 and any address in stack { app_name_at(symbols, address) == name }
+  }
+
+  kept_once(app_calls(symbols, stack), name)
+}
+
+// Without recursion or unknown addresses, the cause is all of the app's calls, in their order. So
+// two such stacks with different calls never share a cause.
+pub proof fn other_calls_are_all_kept(symbols: Table, stack: [Address], calls: [Text]) {
+  require calls == app_calls(symbols, stack)
+  require every at, name in calls { name != unknown and not calls[..at].has(name) }
+  claim cause_of(symbols, stack) == calls
+
+  all_kept(calls)
 }
 
 // One of the app's functions is left out of a cause only if it's inside a recursion: the stack has
@@ -80,6 +154,7 @@ spec fn app_name_at(symbols: Table, address: Address) -> Text? {
 // Two unknown addresses needn't be in the same function, so they never make such a chain, but
 // those that are next to each other become one.
 fn collapse_recursion(names: [Text]) -> Cause {
+  claim result == without_recursion(names)
   claim every at, name in names {
     result.has(name) or recurs_across(names[..at], names[at + 1..])
   }
@@ -90,6 +165,10 @@ fn collapse_recursion(names: [Text]) -> Cause {
       inner < names.size and names[inner] == called
     }
 
+    invariant every later in at..names.size {
+      innermost_call.get(names[later]) is some(inner) and inner <= later
+    }
+
     innermost_call[name] = at
   }
 
@@ -98,6 +177,13 @@ fn collapse_recursion(names: [Text]) -> Cause {
     invariant every at in left..names.size {
       cause.has(names[at]) or recurs_across(names[..at], names[at + 1..])
     }
+
+    invariant without_recursion(names)
+      == if cause.last() == unknown {
+        ending_in_unknown(without_recursion(names[..left])) + cause[..cause.size - 1].reversed()
+      } else {
+        without_recursion(names[..left]) + cause.reversed()
+      }
 
     name = names[left - 1]
     if name == unknown {
