@@ -118,6 +118,29 @@ pub proof fn other_calls_are_all_kept(symbols: Table, stack: [Address], calls: [
   all_kept(calls)
 }
 
+// Going round a recursion any number of times gives the same cause as going round it once. The
+// cycle may have unknown addresses, and the two stacks may be from different releases.
+pub proof fn depth_is_ignored(
+  symbols: Table,
+  shallow: [Address],
+  other: Table,
+  deep: [Address],
+  inner: [Text],
+  cycle: [Text],
+  outer: [Text],
+  depth: Size,
+) {
+  require app_calls(symbols, shallow) == inner + cycle + outer
+  require depth >= 1 and app_calls(other, deep) == inner + repeated(cycle, depth) + outer
+  claim cause_of(symbols, shallow) == cause_of(other, deep)
+
+  any_depth(inner, cycle, outer, depth)
+}
+
+spec fn repeated(cycle: [Text], times: Int) -> [Text] {
+  if times <= 0 { [] } else { repeated(cycle, times - 1) + cycle }
+}
+
 // One of the app's functions is left out of a cause only if it's inside a recursion: the stack has
 // the same named function on both sides of it.
 pub proof fn only_recursion_is_left_out(symbols: Table, stack: [Address], at: Size, name: Text) {

@@ -19,3 +19,79 @@ proof fn all_kept(names: [Text]) {
 
   if names.size > 0 { all_kept(names[..names.size - 1]) }
 }
+
+proof fn any_depth(inner: [Text], cycle: [Text], outer: [Text], depth: Int) {
+  require depth >= 1
+  claim without_recursion(inner + repeated(cycle, depth) + outer)
+    == without_recursion(inner + cycle + outer)
+
+  if depth > 1 {
+    any_depth(inner, cycle, outer, depth - 1)
+    start = inner + repeated(cycle, depth - 2)
+    prove inner + repeated(cycle, depth - 1) == start + cycle
+    prove inner + repeated(cycle, depth) == start + cycle + cycle
+    second_round(start, cycle, cycle.size)
+    prove cycle[..cycle.size] == cycle
+    same_callers(start + cycle, cycle, outer)
+  } else {
+    prove repeated(cycle, depth) == cycle
+  }
+}
+
+// Partway through a second round, the cause is what it was at that point in the first. Until the
+// round has reached a named function, it has only added an unknown address.
+proof fn second_round(inner: [Text], cycle: [Text], done: Int) {
+  require 0 <= done <= cycle.size
+  claim if any name in cycle[..done] { name != unknown } {
+    without_recursion(inner + cycle + cycle[..done]) == without_recursion(inner + cycle[..done])
+  } else if done > 0 {
+    without_recursion(inner + cycle + cycle[..done])
+        == ending_in_unknown(without_recursion(inner + cycle))
+      and without_recursion(inner + cycle[..done]) == ending_in_unknown(without_recursion(inner))
+  } else {
+    true
+  }
+
+  if done > 0 {
+    second_round(inner, cycle, done - 1)
+    name = cycle[done - 1]
+    first = inner + cycle[..done]
+    second = inner + cycle + cycle[..done]
+    prove first[..first.size - 1] == inner + cycle[..done - 1]
+    prove second[..second.size - 1] == inner + cycle + cycle[..done - 1]
+    prove second == first + (cycle[done..] + cycle[..done])
+    if name != unknown { back_to(first, cycle[done..] + cycle[..done], name) }
+  }
+}
+
+// What lies outside a function's innermost call is cut out when it's called again.
+proof fn back_to(names: [Text], more: [Text], name: Text) {
+  require name != unknown and names.has(name) and (names + more).last() == name
+  claim without_recursion(names + more)
+    == without_recursion(names[..names.find(name) else 0]) + [name]
+
+  prove (names + more).find(name) == names.find(name)
+  prove (names + more)[..names.find(name) else 0] == names[..names.find(name) else 0]
+}
+
+// Calls that changed nothing and brought no new name still change nothing, whatever called them.
+proof fn same_callers(names: [Text], again: [Text], outer: [Text]) {
+  require without_recursion(names + again) == without_recursion(names)
+  require every name in again { names.has(name) }
+  claim without_recursion(names + again + outer) == without_recursion(names + outer)
+
+  if outer.last() is some(name) {
+    if name != unknown and names.has(name) {
+      back_to(names, outer, name)
+      back_to(names, again + outer, name)
+      prove names + again + outer == names + (again + outer)
+    } else {
+      at = if name == unknown { outer.size - 1 } else { outer.find(name) else 0 }
+      same_callers(names, again, outer[..at])
+      prove name == unknown or (names + outer).find(name) == names.size + at
+      prove name == unknown or (names + again + outer).find(name) == names.size + again.size + at
+      prove (names + outer)[..names.size + at] == names + outer[..at]
+      prove (names + again + outer)[..names.size + again.size + at] == names + again + outer[..at]
+    }
+  }
+}
