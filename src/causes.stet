@@ -21,6 +21,7 @@ pub fn cause_of(symbols: Table, addresses: [Address]) -> Cause {
 
 // What a cause is, for claims. It's slow, and shares no code with `cause_of` but the lookup.
 pub spec fn plain_cause(symbols: Table, stack: [Address]) -> [Text] {
+  opaque
   without_recursion(app_calls(symbols, stack))
 }
 

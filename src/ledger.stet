@@ -1,8 +1,10 @@
 // The account of every report that has been received.
+part proofs/ledger
+
 import bytes { Bytes }
-import ./causes { Cause, cause_of, issue_id }
+import ./causes { Cause, cause_of, issue_id, plain_cause }
 import ./issues { Batch, Issue }
-import ./reports { Release, Report }
+import ./reports { Release, Report, Stack }
 import ./symbols { Table }
 import ./waiting { WaitingArea }
 
@@ -23,6 +25,40 @@ pub type Ledger {
 pub Ledger is Bytes { is_saved = true }
 
 spec fn count_in(issues: Map<Cause, Issue>, cause: Cause) -> Int { issues.get(cause)?.count else 0 }
+
+// How many of the release's reports are in the cause's issue.
+pub spec fn crashes_in(issues: Map<Cause, Issue>, cause: Cause, release: Release) -> Int {
+  issue = issues.get(cause) else return 0
+  issue.by_release.get(release) else 0
+}
+
+// How many of the reports that wait for this table have this cause.
+pub spec fn waiting_with(
+  waiting: WaitingArea,
+  release: Release,
+  symbols: Table,
+  cause: Cause,
+) -> Int {
+  waiting.stacks_of(release).sum(stack => if plain_cause(symbols, stack.addresses) == cause {
+    waiting.count_of(stack)
+  } else {
+    0
+  })
+}
+
+// The cause's issue has exactly `added` more reports, and they're all counted under this release.
+pub spec fn is_raised(
+  after: Map<Cause, Issue>,
+  before: Map<Cause, Issue>,
+  cause: Cause,
+  release: Release,
+  added: Int,
+) -> Bool {
+  count_in(after, cause) == count_in(before, cause) + added and every other: Release {
+    crashes_in(after, cause, other)
+      == crashes_in(before, cause, other) + if other == release { added } else { 0 }
+  }
+}
 
 pub fn Ledger.new() -> Ledger { Ledger {} }
 
@@ -63,9 +99,53 @@ pub fn Ledger.hold(edit self, report: Report, waiting_limit: Size) {
 pub fn Ledger.group_waiting(edit self, release: Release, symbols: Table) {
   claim @received == old @received and @ungrouped == old @ungrouped
 
-  for batch in @waiting.remove_release(release) { add_to_issue(edit @issues, batch, symbols) }
+  // Each issue gets just the reports that have its cause.
+  claim every cause: Cause {
+    is_raised(
+      @issues,
+      old @issues,
+      cause,
+      release,
+      waiting_with(old @waiting, release, symbols, cause),
+    )
+  }
+
+  // None of the release's reports is left waiting, and all the others are.
+  claim every stack: Stack {
+    @waiting.count_of(stack)
+      == if stack.release == release { 0 } else { (old @waiting).count_of(stack) }
+  }
+
+  batches = @waiting.remove_release(release)
+  for at, batch in batches {
+    invariant @issues.values().sum(issue => issue.count)
+      == (old @issues).values().sum(issue => issue.count) + batches[..at].sum(done => done.count)
+    invariant every cause: Cause {
+      is_raised(@issues, old @issues, cause, release, count_with(batches[..at], symbols, cause))
+    }
+
+    add_to_issue(edit @issues, batch, symbols)
+  }
+
+  prove every cause: Cause {
+    count_with(batches, symbols, cause) == waiting_with(old @waiting, release, symbols, cause)
+  } by {
+    batches_are_what_waited(batches, old @waiting, release, symbols, cause)
+  }
 }
 
 fn add_to_issue(edit issues: Map<Cause, Issue>, batch: Batch, symbols: Table) {
+  claim issues.values().sum(issue => issue.count)
+    == (old issues).values().sum(issue => issue.count) + batch.count
+  claim every cause: Cause {
+    is_raised(
+      issues,
+      old issues,
+      cause,
+      batch.stack.release,
+      if plain_cause(symbols, batch.stack.addresses) == cause { batch.count } else { 0 },
+    )
+  }
+
   issues.get_or_insert(cause_of(symbols, batch.stack.addresses), Issue.new()).add(batch)
 }

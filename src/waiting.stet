@@ -33,6 +33,11 @@ pub fn WaitingArea.bytes(self) -> Int { @stack_bytes + @detail_bytes }
 
 pub fn WaitingArea.count_of(self, stack: Stack) -> Int { @entries.get(stack)?.count else 0 }
 
+// The different stacks that wait for this release's table.
+pub spec fn WaitingArea.stacks_of(self, release: Release) -> [Stack] {
+  @entries.keys().filter(stack => stack.release == release)
+}
+
 pub fn WaitingArea.releases(self) -> Set<Release> {
   Set.of(@entries.map((stack, _) => stack.release))
 }
@@ -138,12 +143,31 @@ pub fn WaitingArea.remove_release(edit self, release: Release) -> List<Batch> {
   claim @bytes() <= (old self).bytes()
   claim every batch in result { batch.stack.release == release }
 
+  // Each of the release's stacks comes out once, with its whole count, and no other is touched.
+  claim is_permutation(result.map(batch => batch.stack), (old self).stacks_of(release))
+  claim every batch in result { batch.count == (old self).count_of(batch.stack) }
+  claim every stack: Stack {
+    @count_of(stack) == if stack.release == release { 0 } else { (old self).count_of(stack) }
+  }
+
   var stacks =
     @entries.filter_map((stack, _) => if stack.release == release { stack } else { none })
+  prove stacks == @stacks_of(release)
   stacks.sort_by(stack => @entries[stack].last_arrival)
+  prove is_permutation(stacks, @stacks_of(release))
 
   var batches = List<Batch>()
-  for stack in stacks { batches.push(@remove(stack)) }
+  for at, stack in stacks {
+    invariant batches.map(batch => batch.stack) == stacks[..at]
+    invariant every batch in batches { batch.count == (old self).count_of(batch.stack) }
+    invariant every other: Stack {
+      @count_of(other) == if stacks[..at].has(other) { 0 } else { (old self).count_of(other) }
+    }
+
+    batches.push(@remove(stack))
+  }
+
+  prove batches.map(batch => batch.stack) == stacks
   batches
 }
 
