@@ -1,7 +1,8 @@
 // All that a running worker knows. It does no waiting, so the worker's tasks can share it.
 import lru { Lru }
+import ./causes { Cause }
 import ./fetches { Fetches, Setback }
-import ./ledger { Ledger }
+import ./ledger { Ledger, is_counted, is_raised, waiting_with }
 import ./reports { Release, Report, Stack }
 import ./symbols { Table }
 
@@ -14,6 +15,11 @@ pub type Intake {
   tables: Lru<Release, Table> = Lru.new(max_tables, max_tables),
   fetches: Fetches = Fetches.new(),
 }
+  claim lru.is_well_formed(@tables) and @tables.max_weight >= 1
+  claim every entry in @tables.entries { lru.never_expires(entry) }
+
+// The table that last arrived for the release, unless it has been pushed out.
+spec fn Intake.table_of(self, release: Release) -> Table? { lru.value_of(@tables, release) }
 
 pub fn Intake.new(take ledger: Ledger, waiting_limit: Size) -> Intake {
   var fetches = Fetches.new()
@@ -30,6 +36,16 @@ pub fn Intake.has_room(self, stack: Stack) -> Bool {
 pub fn Intake.receive(edit self, report: Report) -> Bool {
   claim @ledger.received == old @ledger.received + 1
   claim @ledger.waiting.bytes() <= max(@waiting_limit, (old @ledger).waiting.bytes())
+
+  // It's grouped by its own release's table. Without that table, it's in no issue yet.
+  claim match (old self).table_of(report.stack.release) {
+    some(symbols) => is_counted(@ledger.issues, old @ledger.issues, report.stack, symbols)
+      and identical(@ledger.waiting, old @ledger.waiting)
+    none => identical(@ledger.issues, old @ledger.issues)
+  }
+
+  claim if (old self).has_room(report.stack) { @ledger.ungrouped == old @ledger.ungrouped }
+  claim every release: Release { @table_of(release) == (old self).table_of(release) }
 
   release = report.stack.release
   if @tables.lookup(release) is some(symbols) {
@@ -64,6 +80,23 @@ pub fn Intake.is_expecting_table(self) -> Bool { @fetches.is_expecting() }
 pub fn Intake.start_fetch(edit self, now: MonotonicTime) -> Release? { @fetches.start_next(now) }
 
 pub fn Intake.table_arrived(edit self, release: Release, take symbols: Table) {
+  claim @ledger.received == old @ledger.received and @ledger.ungrouped == old @ledger.ungrouped
+  claim every cause: Cause {
+    is_raised(
+      @ledger.issues,
+      old @ledger.issues,
+      cause,
+      release,
+      waiting_with(old @ledger.waiting, release, old symbols, cause),
+    )
+  }
+
+  // It's kept as this release's table, and as no other's.
+  claim @table_of(release) == old symbols
+  claim every other: Release {
+    other == release or @table_of(other) is none or @table_of(other) == (old self).table_of(other)
+  }
+
   @ledger.group_waiting(release, symbols)
   @fetches.arrived(release)
   _ = @tables.put(release, symbols, weight: 1)

@@ -60,6 +60,24 @@ pub spec fn is_raised(
   }
 }
 
+// The issue of the stack's cause has one more report, under its release, and no other has changed.
+pub spec fn is_counted(
+  after: Map<Cause, Issue>,
+  before: Map<Cause, Issue>,
+  stack: Stack,
+  symbols: Table,
+) -> Bool {
+  every cause: Cause {
+    is_raised(
+      after,
+      before,
+      cause,
+      stack.release,
+      if plain_cause(symbols, stack.addresses) == cause { 1 } else { 0 },
+    )
+  }
+}
+
 pub fn Ledger.new() -> Ledger { Ledger {} }
 
 pub fn Ledger.issue_with_id(self, id: Str) -> read Issue? {
@@ -81,6 +99,9 @@ pub fn Ledger.group(edit self, report: Report, symbols: Table) {
         + if cause == cause_of(symbols, report.stack.addresses) { 1 } else { 0 }
   }
 
+  claim is_counted(@issues, old @issues, report.stack, symbols)
+  claim identical(@waiting, old @waiting) and @ungrouped == old @ungrouped
+
   @received += 1
   add_to_issue(edit @issues, Batch.of(report), symbols)
 }
@@ -90,6 +111,7 @@ pub fn Ledger.hold(edit self, report: Report, waiting_limit: Size) {
   claim @received == old @received + 1
   claim @waiting.bytes() <= max(waiting_limit, (old @waiting).bytes())
   claim if (old @waiting).has_room(report.stack, waiting_limit) { @ungrouped == old @ungrouped }
+  claim identical(@issues, old @issues)
 
   @received += 1
   @ungrouped += @waiting.hold(report, waiting_limit)

@@ -131,6 +131,11 @@ fn keep_fetching(server: TableServer) {
 }
 
 fn fetch(server: TableServer, release: Release) {
+  // A table is only ever handed over for the release that it was fetched for.
+  claim before Desk.table_arrived(arrived, fetched) {
+    TableServer.fetch(_, arrived) returned fetched
+  }
+
   symbols = server.fetch(release) catch e {
     is_news = Desk.fetch_failed(release, e.setback, Clock.monotonic())
     if is_news and not tasks.is_canceled() {
