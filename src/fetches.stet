@@ -20,6 +20,8 @@ pub type Fetches { wanted: Map<Release, Attempts> = Map() }
 
 pub fn Fetches.new() -> Fetches { Fetches {} }
 
+pub spec fn Fetches.is_wanted(self, release: Release) -> Bool { @wanted.has(release) }
+
 // Returns false if the table was wanted already.
 pub fn Fetches.want(edit self, release: Release) -> Bool {
   if @wanted.has(release) { return false }

@@ -17,6 +17,14 @@ pub type Intake {
 }
   claim lru.is_well_formed(@tables) and @tables.max_weight >= 1
   claim every entry in @tables.entries { lru.never_expires(entry) }
+  // No report is left waiting once its table has come.
+  claim every stack: Stack {
+    @ledger.waiting.count_of(stack) == 0 or lru.value_of(@tables, stack.release) is none
+  }
+  // No report waits for a table that nobody is going to fetch.
+  claim every stack: Stack {
+    @ledger.waiting.count_of(stack) == 0 or @fetches.is_wanted(stack.release)
+  }
 
 // The table that last arrived for the release, unless it has been pushed out.
 spec fn Intake.table_of(self, release: Release) -> Table? { lru.value_of(@tables, release) }

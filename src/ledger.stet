@@ -112,6 +112,13 @@ pub fn Ledger.hold(edit self, report: Report, waiting_limit: Size) {
   claim @waiting.bytes() <= max(waiting_limit, (old @waiting).bytes())
   claim if (old @waiting).has_room(report.stack, waiting_limit) { @ungrouped == old @ungrouped }
   claim identical(@issues, old @issues)
+  claim if (old @waiting).has_room(report.stack, waiting_limit) {
+    @waiting.count_of(report.stack) == (old @waiting).count_of(report.stack) + 1
+  }
+
+  claim every stack: Stack {
+    stack == report.stack or @waiting.count_of(stack) <= (old @waiting).count_of(stack)
+  }
 
   @received += 1
   @ungrouped += @waiting.hold(report, waiting_limit)

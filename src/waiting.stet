@@ -39,6 +39,8 @@ pub spec fn WaitingArea.stacks_of(self, release: Release) -> [Stack] {
 }
 
 pub fn WaitingArea.releases(self) -> Set<Release> {
+  claim every stack: Stack { @count_of(stack) == 0 or result.has(stack.release) }
+
   Set.of(@entries.map((stack, _) => stack.release))
 }
 
@@ -59,6 +61,11 @@ pub fn WaitingArea.hold(edit self, report: Report, limit: Size) -> Int {
     result == 0 and every stack: Stack {
       @count_of(stack) == (old self).count_of(stack) + if stack == report.stack { 1 } else { 0 }
     }
+  }
+
+  // Even when it gives some up, no report is moved to another stack.
+  claim every stack: Stack {
+    @count_of(stack) <= (old self).count_of(stack) + if stack == report.stack { 1 } else { 0 }
   }
 
   var given_up = 0
@@ -122,6 +129,7 @@ fn WaitingArea.discard_details(edit self) {
 fn WaitingArea.discard_rarest(edit self, target_bytes: Size) -> Int {
   claim result >= 0 and @count + result == old @count
   claim @bytes() <= target_bytes
+  claim every stack: Stack { @count_of(stack) <= (old self).count_of(stack) }
 
   var ranked = @entries.entry_list()
   ranked.sort_by(pair => (pair.value.count, pair.value.last_arrival))
