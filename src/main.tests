@@ -4,8 +4,8 @@ import json
 import ./causes { app_table_json, issue_id }
 import server/scenarios {
   CommandResult, FakeResponse, PeerRequest, Peers, peer_address, run_command, check_all_or_nothing,
-  check_concurrent, set_peer, start_command, wait, power_loss, read_file_bytes, set_disk_fault,
-  write_file,
+  check_concurrent, set_peer, becomes_true, start_command, wait, power_loss, read_file_bytes,
+  set_disk_fault, write_file,
 }
 
 // Release N has main, draw, save and the library's sort at 0xN00, 0xN10, 0xN20 and 0xN30.
@@ -130,6 +130,71 @@ test "a flood for a table that never comes is counted, and spares other releases
     // That allows for one pause, and for the wait at the end.
     expect process.wait_for_exit(61s) == 0
     expect summary(process.stdout()) == "512 open draw<main, 10 waiting, 246 ungrouped"
+  })
+}
+
+const never_answers = FakeResponse { delay_ms: 3_600_000 }
+
+// The worker asks for a new release's table as soon as it has read one of its reports.
+fn is_read_within(limit: Duration, release: Int) -> Bool {
+  becomes_true(limit, () => Peers.requested.has(release))
+}
+
+test "while the area has room, a bad table doesn't delay another release at all" with scenarios {
+  Peers.responses[1] = each(
+    FakeResponse { status: 404 },
+    FakeResponse { status: 503 },
+    FakeResponse { body: "broken" },
+    never_answers,
+  )
+  with_tool(() => {
+    process = start_command(intake_command())
+    process.type_text(flood(1) + crash(2, "20 00"))
+    expect is_read_within(100ms, 2)
+    wait(2100ms)  // for the next save
+    expect listed() == "1 open save<main, 256 waiting"
+  })
+}
+
+test "with a full area, a stuck table delays another release by one pause" with scenarios {
+  Peers.responses[1] =
+    each(FakeResponse { status: 503 }, FakeResponse { status: 429 }, never_answers)
+  (option, patience) = each(("", 30s), ("--patience 4s", 4s))
+  with_tool(() => {
+    process = start_command(intake_command("--waiting-kib 2 {option}"))
+    process.type_text(flood(1) + crash(2, "20 00"))
+    expect not is_read_within(patience - 100ms, 2)
+    expect is_read_within(200ms, 2)
+    wait(2100ms)
+    expect listed() == "1 open save<main, 10 waiting, 246 ungrouped"
+  })
+}
+
+test "after a pause has run out, there's no other for ten times as long" with scenarios {
+  Peers.responses[1] = each(FakeResponse { status: 503 }, never_answers)
+  with_tool(() => {
+    process = start_command(intake_command("--waiting-kib 2"))
+    process.type_text(flood(1))
+    wait(30s + 299s)
+    process.type_text(flood(1) + crash(2, "20 00"))
+    expect is_read_within(100ms, 2)
+
+    wait(2s)
+    process.type_text(flood(1) + crash(3, "20 00"))
+    expect not is_read_within(30s - 100ms, 3)
+    expect is_read_within(200ms, 3)
+  })
+}
+
+test "a table that never answers takes one of the eight fetches for ten seconds" with scenarios {
+  (stuck, delay) = each((7, 0s), (8, 10s), (16, 20s))
+  for release in 1..=stuck { Peers.responses[release] = never_answers }
+  with_tool(() => {
+    process = start_command(intake_command())
+    process.type_text(List.filled_by(stuck, n => crash(n + 1, "00")).join("") + crash(0, "20 00"))
+    expect is_read_within(delay + 100ms, 0)
+    wait(2100ms)
+    expect listed() == "1 open save<main, {stuck} waiting"
   })
 }
 
