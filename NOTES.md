@@ -4,6 +4,9 @@
 - **Are two functions with the same name in one table the same function?** They're taken to be,
   since only names carry over from one release to the next. So a stack that has both looks like a
   recursion, and a table has to give functions different names to keep them apart.
+- **Should slow tables be able to take all eight fetches?** Today they can. Every eight tables that
+  never answer keep a new release's reports waiting for 10 seconds more, and eight that trickle in
+  can do so for 10 minutes. A shorter bound would mean more connections, or giving up on large tables.
 
 ## Rules that must always hold
 1. Every report is counted exactly once: in an issue, as waiting, or as ungrouped.
@@ -12,7 +15,13 @@
 3. Discarding an example never lowers a count, and no issue's count ever goes down.
 4. A fixed issue reopens for a crash from the fixing release or a later one, and for no other.
 5. The waiting area never grows past its limit.
-6. A table that's missing, slow or broken doesn't stop the reports of other releases.
+6. A table that's missing, slow or broken doesn't stop the reports of other releases. It can delay
+   them in just two ways:
+   - While the waiting area is full and the table is on its way, the input pauses for at most
+     `--patience` (30 seconds by default). After a pause that ran out, there's no other for ten times
+     as long. A pause that ends sooner doesn't rule out the next, so several tables' delays add up.
+   - While eight other tables are being fetched, a new release's reports wait for one of those
+     fetches to end, which takes 10 seconds if the server never answers.
 7. A named function of the app is left out of a cause only when it lies inside a real recursion of a
    named function.
 8. The depth of a recursion makes no difference to the issue, even if it passes through unknown
@@ -45,7 +54,9 @@
   and is tried again after 1 second, doubling up to 30. Redirects aren't followed.
 - A table is "on its way" unless its last try found it broken or got a 3xx or 4xx, apart from 408
   and 429. At the end of its input, the worker waits up to `--patience` for those that are.
-- After a pause that ran out of patience, there's no other for ten times as long.
+- A table isn't fetched again once all of its reports have been given up. For up to 256 such tables,
+  the last try still counts until the next one is 30 seconds overdue, so a missing table doesn't
+  pause the input each time that its release crashes.
 - The 64 most recently used tables are kept in memory, and none on disk.
 - Waiting reports never expire. A run with a lower `--waiting-kib` keeps them until it needs room.
 - Reports have no ids, so one that's sent twice is counted twice.

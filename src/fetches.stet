@@ -4,6 +4,7 @@ import ./reports { Release }
 
 const first_delay = 1s
 const longest_delay = 30s
+const max_set_aside = 256
 
 // Both kinds are tried again. A table that's `unavailable` is missing or broken, so it won't come
 // until somebody uploads it. After an `outage` it may come at the next try.
@@ -16,7 +17,14 @@ data Attempts {
   due: MonotonicTime = MonotonicTime.distant_past(),
 }
 
-pub type Fetches { wanted: Map<Release, Attempts> = Map() }
+pub type Fetches {
+  wanted: Map<Release, Attempts> = Map(),
+  // Tables that failed lately, and that no report waits for now. They aren't fetched. If one is
+  // wanted again it carries on from its last try, or it would count as on its way and pause the
+  // input every time.
+  set_aside: Map<Release, Attempts> = Map(),
+}
+  claim @set_aside.size <= max_set_aside
 
 pub fn Fetches.new() -> Fetches { Fetches {} }
 
@@ -25,12 +33,17 @@ pub spec fn Fetches.is_wanted(self, release: Release) -> Bool { @wanted.has(rele
 // Returns false if the table was wanted already.
 pub fn Fetches.want(edit self, release: Release) -> Bool {
   if @wanted.has(release) { return false }
-  @wanted[release] = Attempts {}
+  @wanted[release] = @set_aside.swap_remove(release) else Attempts {}
   true
 }
 
-// Forgets the other releases, apart from those that are being fetched.
+// Stops wanting the other releases, apart from those that are being fetched.
 pub fn Fetches.keep_only(edit self, releases: Set<Release>) {
+  for release, attempts in @wanted {
+    if attempts.is_running or releases.has(release) { continue }
+    if attempts.failures > 0 and @set_aside.size < max_set_aside { @set_aside[release] = attempts }
+  }
+
   @wanted.retain((release, attempts) => attempts.is_running or releases.has(release))
 }
 
@@ -42,6 +55,9 @@ pub fn Fetches.is_expecting(self) -> Bool {
 // Picks the table that has failed least often, so that hopeless ones don't delay a new release.
 // The caller has to report the outcome by `arrived` or `failed`.
 pub fn Fetches.start_next(edit self, now: MonotonicTime) -> Release? {
+  // An old failure says nothing, since the table may have been uploaded by now.
+  @set_aside.retain((_, attempts) => now < attempts.due + longest_delay)
+
   ready = @wanted.filter_map((release, attempts) => {
     if not attempts.is_running and attempts.due <= now {
       (attempts.failures, release)

@@ -51,3 +51,18 @@ test "a release that nothing waits for is forgotten, unless it's being fetched" 
   fetches.keep_only(Set.of([9]))
   expect fetches.wanted.keys() == [7, 9]
 }
+
+test "a table that's wanted again carries on from its last try, unless that was long ago" {
+  var fetches = wanting([7])
+  _ = fetches.start_next(start)
+  _ = fetches.failed(7, :unavailable, start)
+  fetches.keep_only(Set())
+  expect fetches.want(7) and not fetches.is_expecting()
+  expect fetches.start_next(start + 999ms) is none
+
+  fetches.keep_only(Set())
+  idle = each(30999ms, 31s)
+  expect fetches.start_next(start + idle) is none
+  expect fetches.want(7) and fetches.is_expecting() == (idle == 31s)
+  expect fetches.start_next(start + idle) == 7
+}

@@ -186,6 +186,22 @@ test "after a pause has run out, there's no other for ten times as long" with sc
   })
 }
 
+test "a missing table pauses the input once, even if its reports are all given up" with scenarios {
+  for release in [1, 3] {
+    Peers.responses[release] = FakeResponse { status: 404, delay_ms: 2000 }
+  }
+
+  room = each(0, 2)
+  with_tool(() => {
+    process = start_command(intake_command("--waiting-kib {room}"))
+    process.type_text((flood(1) + flood(3)).repeat(10) + crash(2, "20 00"))
+    expect is_read_within(4100ms, 2)
+    wait(1m)
+    expect listed().starts_with("1 open save<main, ")
+    expect process.stderr().count("is waiting for its table") == 2
+  })
+}
+
 test "a table that never answers takes one of the eight fetches for ten seconds" with scenarios {
   (stuck, delay) = each((7, 0s), (8, 10s), (16, 20s))
   for release in 1..=stuck { Peers.responses[release] = never_answers }
