@@ -2,7 +2,7 @@
 import lru { Lru }
 import ./causes { Cause }
 import ./fetches { Fetches, Setback }
-import ./ledger { Ledger, is_counted, is_raised, waiting_with }
+import ./ledger { Ledger, count_in, is_counted, is_raised, waiting_with }
 import ./reports { Release, Report, Stack }
 import ./symbols { Table }
 
@@ -25,11 +25,20 @@ pub type Intake {
   claim every stack: Stack {
     @ledger.waiting.count_of(stack) == 0 or @fetches.is_wanted(stack.release)
   }
+  // Nothing that the worker does lowers an issue's count.
+  claim every method {
+    every cause: Cause {
+      count_in(@ledger.issues, cause) >= count_in(old @ledger.issues, cause)
+    }
+  }
 
 // The table that last arrived for the release, unless it has been pushed out.
 spec fn Intake.table_of(self, release: Release) -> Table? { lru.value_of(@tables, release) }
 
 pub fn Intake.new(take ledger: Ledger, waiting_limit: Size) -> Intake {
+  claim identical(result.ledger, old ledger) and result.waiting_limit == waiting_limit
+  claim every release: Release { result.table_of(release) is none }
+
   var fetches = Fetches.new()
   for release in ledger.waiting.releases() { _ = fetches.want(release) }
   Intake { ledger, waiting_limit, fetches }
@@ -50,6 +59,10 @@ pub fn Intake.receive(edit self, report: Report) -> Bool {
     some(symbols) => is_counted(@ledger.issues, old @ledger.issues, report.stack, symbols)
       and identical(@ledger.waiting, old @ledger.waiting)
     none => identical(@ledger.issues, old @ledger.issues)
+  }
+
+  claim if (old self).table_of(report.stack.release) is none and (old self).has_room(report.stack) {
+    @ledger.waiting.count_of(report.stack) == (old @ledger).waiting.count_of(report.stack) + 1
   }
 
   claim if (old self).has_room(report.stack) { @ledger.ungrouped == old @ledger.ungrouped }

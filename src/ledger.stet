@@ -24,7 +24,9 @@ pub type Ledger {
 
 pub Ledger is Bytes { is_saved = true }
 
-spec fn count_in(issues: Map<Cause, Issue>, cause: Cause) -> Int { issues.get(cause)?.count else 0 }
+pub spec fn count_in(issues: Map<Cause, Issue>, cause: Cause) -> Int {
+  issues.get(cause)?.count else 0
+}
 
 // How many of the release's reports are in the cause's issue.
 pub spec fn crashes_in(issues: Map<Cause, Issue>, cause: Cause, release: Release) -> Int {
@@ -81,6 +83,11 @@ pub spec fn is_counted(
 pub fn Ledger.new() -> Ledger { Ledger {} }
 
 pub fn Ledger.issue_with_id(self, id: Str) -> read Issue? {
+  claim match result {
+    some(found) => any cause, issue in @issues { issue_id(cause) == id and identical(issue, found) }
+    none => every cause, _ in @issues { issue_id(cause) != id }
+  }
+
   for cause, issue in @issues {
     if issue_id(cause) == id { return issue }
   }

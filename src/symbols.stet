@@ -36,6 +36,8 @@ pub fn parse(source: [u8]) -> Table { Table.new(json.decode<TableFile>(source).f
 // An ambiguous table is refused. Its reports can wait for a mended one, but they can't be taken
 // back out of the wrong issue.
 pub fn Table.new(take functions: List<Function>) -> Table {
+  claim if succeeds { is_permutation(result.functions, old functions) }
+
   functions.sort_by(function => function.start.value)
   for at, function in functions {
     if function.end.value <= function.start.value { fail BadTable.empty_function(function.name) }
