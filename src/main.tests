@@ -526,3 +526,104 @@ test "a signal during a pause leaves no report ungrouped" with scenarios {
     expect summary(process.stdout()) == "2 open draw<main"
   })
 }
+
+test "only a table that may still come is waited for, and no redirect is followed" with scenarios {
+  (status, is_on_its_way) = each((302, false), (403, false), (408, true), (429, true), (503, true))
+  Peers.responses[1] = FakeResponse { status, headers: [("location", "/2.json")] }
+  with_tool(() => {
+    process = start_command(intake_command())
+    process.type_text(crash(1, "00"))
+    process.close_input()
+    expect (process.wait_for_exit(29s) is none) == is_on_its_way
+    expect process.wait_for_exit(2s) == 0
+    expect summary(process.stdout()) == "1 waiting" and not Peers.requested.has(2)
+  })
+}
+
+test "a run with a smaller area keeps the waiting reports until it needs room" with scenarios {
+  Peers.responses[1] = FakeResponse { status: 404 }
+  with_tool(() => {
+    expect summary_of_intake(flood(1)) == "256 waiting"
+    expect summary_of_intake(crash(1, "10 00"), "--waiting-kib 2") == "257 waiting"
+    expect summary_of_intake(crash(1, "20 00"), "--waiting-kib 2") == "11 waiting, 247 ungrouped"
+  })
+}
+
+type Few = Int where 1 <= it <= 3
+type Crashed = draw | save
+type Event = crash(Crashed, release: Few, depth: Few) | upload(Few) | fix(Crashed, Few) | restart
+type Events = List<Event> where it.size <= 12
+
+// What the list should say, worked out from names alone.
+type Model {
+  crashes: List<(Crashed, Int)> = [],
+  uploaded: Set<Int> = Set(),
+  fixes: Map<Crashed, Int> = Map(),
+}
+
+fn Model.releases_of(self, function: Crashed) -> List<Int> {
+  @crashes
+    .filter(((name, release)) => name == function and @uploaded.has(release))
+    .map(pair => pair.1)
+    .sorted()
+}
+
+fn Model.expect_listed(self, output: Str) {
+  listed = json.decode<Listing>(output) catch e { panic("{e}") }
+  expect listed.received == @crashes.size and listed.ungrouped == 0
+  expect listed.waiting == @crashes.count(((_, release)) => not @uploaded.has(release))
+  expect listed.issues.size == Crashed.all.count(function => not @releases_of(function).is_empty())
+  for function in Crashed.all {
+    releases = @releases_of(function)
+    latest = releases.last() else continue
+    issue = listed.issues.first_where(row => row.functions.join(" ") == "{function.name} main")
+      else panic("{function.name} isn't listed")
+    expect issue.count == releases.size
+    expect issue.releases.flat_map(row => List.filled(row.count, Int(row.release))) == releases
+    expect issue.status.name == match @fixes.get(function) {
+      none => "open"
+      some(fixed_in) => if latest < fixed_in { "fixed" } else { "reopened" }
+    }
+  }
+}
+
+test "the list matches a model through late tables, fixes and restarts" (events: Events)
+    with scenarios {
+  for release in 1..=3 { Peers.responses[release] = FakeResponse { status: 404 } }
+  with_tool(() => {
+    var model = Model {}, process = start_command(intake_command())
+    wait(3s)  // for the first save
+    for event in events + [:upload(1), :upload(2), :upload(3)] {
+      match event {
+        :crash(function, release, depth) => {
+          // The function calls itself through the library's sort.
+          process.type_text(
+            crash(release, "3{depth} {Int(function) + 1}{depth} ".repeat(depth) + "00")
+          )
+          model.crashes.push((function, release))
+        }
+        :upload(release) => {
+          Peers.responses.swap_remove(release)
+          model.uploaded.add(release)
+          wait(31s)  // for the next try
+        }
+        :fix(function, release) => {
+          id = issue_id([copy function.name, "main"])
+          is_listed = not model.releases_of(function).is_empty()
+          expect run_command("fix {id} --state s --release {release}").exit_code
+            == if is_listed { 0 } else { 1 }
+          if is_listed { model.fixes[function] = release }
+        }
+        :restart => {
+          process.signal(:term)
+          expect process.wait_for_exit(1s) == 0
+          model.expect_listed(process.stdout())
+          process = start_command(intake_command())
+        }
+      }
+
+      wait(3s)
+      model.expect_listed(run_command("list --state s").stdout)
+    }
+  })
+}
