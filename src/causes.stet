@@ -67,13 +67,6 @@ pub proof fn addresses_are_ignored(
   }
 
   claim cause_of(symbols, stack) == cause_of(other, moved)
-
-  prove every at in 0..stack.size {
-    app_function(symbols, stack[at]) == app_function(other, moved[at])
-  }
-
-  prove stack.filter_map(address => app_function(symbols, address))
-    == moved.filter_map(address => app_function(other, address))
 }
 
 // Neither does it matter which library functions they pass through, or how many.
@@ -158,13 +151,6 @@ pub proof fn only_recursion_is_left_out(symbols: Table, stack: [Address], at: Si
   outer = stack[at + 1..].filter_map(address => app_function(symbols, address))
   prove names == inner + [name] + outer
   prove if cause_of(symbols, stack) returns cause { cause.has(name) or recurs_across(inner, outer) }
-  prove every called in inner {
-    called == unknown or any callee in stack[..at] { app_name_at(symbols, callee) == called }
-  }
-
-  prove every called in outer {
-    called == unknown or any caller in stack[at + 1..] { app_name_at(symbols, caller) == called }
-  }
 }
 
 // It's none for an unknown address, as well as for a library's function.

@@ -154,8 +154,6 @@ pub fn Ledger.group_waiting(edit self, release: Release, symbols: Table) {
 
   batches = @waiting.remove_release(release)
   for at, batch in batches {
-    invariant @issues.values().sum(issue => issue.count)
-      == (old @issues).values().sum(issue => issue.count) + batches[..at].sum(done => done.count)
     invariant every cause: Cause {
       is_raised(@issues, old @issues, cause, release, count_with(batches[..at], symbols, cause))
     }

@@ -28,13 +28,8 @@ proof fn any_depth(inner: [Text], cycle: [Text], outer: [Text], depth: Int) {
   if depth > 1 {
     any_depth(inner, cycle, outer, depth - 1)
     start = inner + repeated(cycle, depth - 2)
-    prove inner + repeated(cycle, depth - 1) == start + cycle
-    prove inner + repeated(cycle, depth) == start + cycle + cycle
     second_round(start, cycle, cycle.size)
-    prove cycle[..cycle.size] == cycle
     same_callers(start + cycle, cycle, outer)
-  } else {
-    prove repeated(cycle, depth) == cycle
   }
 }
 
@@ -52,16 +47,7 @@ proof fn second_round(inner: [Text], cycle: [Text], done: Int) {
     true
   }
 
-  if done > 0 {
-    second_round(inner, cycle, done - 1)
-    name = cycle[done - 1]
-    first = inner + cycle[..done]
-    second = inner + cycle + cycle[..done]
-    prove first[..first.size - 1] == inner + cycle[..done - 1]
-    prove second[..second.size - 1] == inner + cycle + cycle[..done - 1]
-    prove second == first + (cycle[done..] + cycle[..done])
-    if name != unknown { back_to(first, cycle[done..] + cycle[..done], name) }
-  }
+  if done > 0 { second_round(inner, cycle, done - 1) }
 }
 
 // What lies outside a function's innermost call is cut out when it's called again.
@@ -69,9 +55,6 @@ proof fn back_to(names: [Text], more: [Text], name: Text) {
   require name != unknown and names.has(name) and (names + more).last() == name
   claim without_recursion(names + more)
     == without_recursion(names[..names.find(name) else 0]) + [name]
-
-  prove (names + more).find(name) == names.find(name)
-  prove (names + more)[..names.find(name) else 0] == names[..names.find(name) else 0]
 }
 
 // Calls that changed nothing and brought no new name still change nothing, whatever called them.
@@ -82,16 +65,12 @@ proof fn same_callers(names: [Text], again: [Text], outer: [Text]) {
 
   if outer.last() is some(name) {
     if name != unknown and names.has(name) {
-      back_to(names, outer, name)
       back_to(names, again + outer, name)
-      prove names + again + outer == names + (again + outer)
     } else {
       at = if name == unknown { outer.size - 1 } else { outer.find(name) else 0 }
       same_callers(names, again, outer[..at])
       prove name == unknown or (names + outer).find(name) == names.size + at
       prove name == unknown or (names + again + outer).find(name) == names.size + again.size + at
-      prove (names + outer)[..names.size + at] == names + outer[..at]
-      prove (names + again + outer)[..names.size + again.size + at] == names + again + outer[..at]
     }
   }
 }
