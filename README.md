@@ -37,7 +37,8 @@ Reports whose table is missing wait in an area of `--waiting-kib` (32 MiB by def
 with the same addresses share one entry and a count. If it fills up, the worker does these in turn:
 
 1. It discards details, which changes no count.
-2. It pauses its input for up to `--patience` (30s by default), if a table is on its way.
+2. It pauses its input for up to `--patience` (30s by default), if a table is on its way. That
+   delays the reports of every release.
 3. It gives up the rarest lists of addresses, and counts their reports as `ungrouped`.
 
 So `received` is always the issues' counts plus `waiting` plus `ungrouped`. The limit is on an
@@ -45,19 +46,42 @@ estimate of the area's memory, and doesn't cover tables or issues.
 
 ## What's proved
 
-- Every report that's received is counted exactly once, and the list's numbers add up as above.
-- No issue's count ever goes down during a run. Each report that reaches an issue raises its count
-  by one, whichever examples are kept.
-- Two reports whose addresses are in the same functions have the same cause, even in different
-  releases. A report whose table is at hand is counted in that cause's issue, and in no other.
+**Causes**
+- A table has just the functions that it was made from, and a lookup finds the function for an
+  address whenever there is one.
+- Two stacks with the same functions of the app have the same cause, whatever their addresses,
+  releases and library functions are.
+- Going round a recursion any number of times gives the same cause as going round it once, even if
+  it passes through unknown addresses.
+- Apart from `<unknown>`, a cause names only the app's functions that are on the stack, each once.
 - One of the app's functions is left out of a cause only if it's inside a recursion, with the same
-  named function of the app on both sides of it. Unknown addresses never make a recursion.
-- A lookup finds the table's function for an address whenever there is one.
-- A fixed issue is reopened exactly when it has a crash from the fixing release or a later one.
-- The waiting area's recorded size never grows past its limit. While its lists of addresses fit, no
-  waiting report loses its count.
+  named function of the app on both sides of it. Unknown addresses never make a recursion. A stack
+  with no recursion and no unknown address keeps all of the app's functions, in their order.
 
-These are only tested: reading reports and tables, ignoring library functions, that a recursion is
-cut out whatever its depth, where `<unknown>` appears in a cause, that a report which waited reaches
-the right issue, that the area's recorded size matches its details, the choice of examples, fetching
-and pausing, signals, and saving through kills, power cuts and a failing disk.
+**Counts**
+- Every report that's received is counted exactly once, and the list's numbers add up as above.
+- A report is translated with the table that was fetched for its own release. It's counted in its
+  cause's issue, under that release, and in no other issue. That holds whether the table was at hand
+  or the report waited for it, and whichever examples are kept.
+- No report is left waiting once its table has come, and the table of every waiting report is on
+  the list of those to fetch. That they then get fetched is only tested.
+- No issue's count ever goes down during a run.
+- The waiting area's recorded size never grows past its limit. While its lists of addresses fit, no
+  waiting report loses its count. That the recorded size matches what it holds is only tested.
+
+**The list**
+- Each issue is listed once, with its own cause's count, its counts by release, and the fix that's
+  recorded under its id. An id is a 64-bit hash, so nothing proves that two causes never share one,
+  and with it a fix.
+- A fixed issue is listed as reopened exactly when it has a crash from the fixing release or a later
+  one, and otherwise as fixed.
+
+The proofs begin with a report and a table that have been parsed, and end with the list before it's
+written as JSON. These are only tested:
+- reading reports and tables, handing each report over once, and asking for the right table's URL
+- where `<unknown>` appears in a cause, the choice of examples, the list's order and its JSON
+- retries, pauses, and how long a bad table can delay other releases (rule 6 in NOTES.md)
+- signals, recording a fix, and saving through kills, power cuts and a failing disk
+
+One test compares the whole program with a plain model, through late tables, fixes and restarts.
+When a saved ledger is loaded, the program checks that its totals add up.
