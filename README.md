@@ -49,8 +49,8 @@ estimate of the area's memory, and doesn't cover tables or issues.
 **Causes**
 - A table has just the functions that it was made from, and a lookup finds the function for an
   address whenever there is one.
-- Two stacks with the same functions of the app have the same cause, whatever their addresses,
-  releases and library functions are.
+- Two stacks with the same sequence of the app's functions and unknowns have the same cause,
+  whatever their addresses, releases and library functions are.
 - Going round a recursion any number of times gives the same cause as going round it once, even if
   it passes through unknown addresses.
 - Apart from `<unknown>`, a cause names only the app's functions that are on the stack, each once.
