@@ -133,6 +133,14 @@ test "a flood for a table that never comes is counted, and spares other releases
   })
 }
 
+test "a new release loses no report after another's table has outlasted a pause" with scenarios {
+  Peers.responses[1] = FakeResponse { status: 503 }
+  Peers.responses[2] = FakeResponse { body: table_json(2), delay_ms: 500 }
+  with_tool(() => {
+    expect summary_of_intake(flood(1) + flood(2), "--waiting-kib 2").starts_with("256 open draw")
+  })
+}
+
 const never_answers = FakeResponse { delay_ms: 3_600_000 }
 
 // The worker asks for a new release's table as soon as it has read one of its reports.
