@@ -143,6 +143,32 @@ test "a new release loses no report after another's table has outlasted a pause"
 
 const never_answers = FakeResponse { delay_ms: 3_600_000 }
 
+const bad_answers = [
+  FakeResponse { status: 404 },
+  FakeResponse { status: 503 },
+  FakeResponse { body: "broken" },
+  never_answers,
+]
+
+test "whatever two other tables do, a release whose table comes loses no report" with scenarios {
+  Peers.responses[1] = FakeResponse { body: table_json(1), delay_ms: 100 }
+  Peers.responses[2] = FakeResponse { body: table_json(2), delay_ms: 9000 }
+  for release in [3, 4] { Peers.responses[release] = bad_answers[each(0..4)] }
+  room = each(0, 2)
+  order = each([3, 4, 1, 2], [3, 1, 4, 2], [2, 3, 4, 1])
+  is_mixed = each(false, true)
+  with_tool(() => {
+    floods = order.map(release => flood(release).lines().map(line => "{line}\n"))
+    input = if is_mixed {
+      List.filled_by(4 * 256, n => copy floods[n % 4][n / 4]).join("")
+    } else {
+      floods.map(lines => lines.join("")).join("")
+    }
+
+    expect summary_of_intake(input, "--waiting-kib {room}").starts_with("512 open draw<main, ")
+  })
+}
+
 // The worker asks for a new release's table as soon as it has read one of its reports.
 fn is_read_within(limit: Duration, release: Int) -> Bool {
   becomes_true(limit, () => Peers.requested.has(release))
