@@ -18,8 +18,9 @@
 6. A table that's missing, slow or broken doesn't stop the reports of other releases. It can delay
    them in just two ways:
    - While the waiting area is full and the table is on its way, the input pauses for at most
-     `--patience` (30 seconds by default). After a pause that ran out, there's no other for ten times
-     as long. A pause that ends sooner doesn't rule out the next, so several tables' delays add up.
+     `--patience` (30 seconds by default). A pause that ends sooner doesn't rule out the next, so
+     several tables' delays add up. After one that ran out, for ten times as long the input pauses
+     only for a new table's first try, until such pauses that made no room add up to `--patience`.
    - While eight other tables are being fetched, a new release's reports wait for one of those
      fetches to end, which takes 10 seconds if the server never answers.
 7. A named function of the app is left out of a cause only when it lies inside a real recursion of a

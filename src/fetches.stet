@@ -13,6 +13,7 @@ pub type Setback = unavailable | outage
 data Attempts {
   is_running: Bool = false,
   failures: Size = 0,
+  has_outlasted_pause: Bool = false,
   last_setback: Setback? = none,
   due: MonotonicTime = MonotonicTime.distant_past(),
 }
@@ -50,6 +51,15 @@ pub fn Fetches.keep_only(edit self, releases: Set<Release>) {
 // Whether some table may arrive soon.
 pub fn Fetches.is_expecting(self) -> Bool {
   @wanted.any((_, attempts) => attempts.last_setback != :unavailable)
+}
+
+// Whether some table hasn't yet had its chance: it has neither failed nor outlasted a pause.
+pub fn Fetches.is_expecting_new(self) -> Bool {
+  @wanted.any((_, attempts) => attempts.failures == 0 and not attempts.has_outlasted_pause)
+}
+
+pub fn Fetches.pause_ran_out(edit self) {
+  for _, edit attempts in @wanted { attempts.has_outlasted_pause = true }
 }
 
 // Picks the table that has failed least often, so that hopeless ones don't delay a new release.

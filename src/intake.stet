@@ -98,6 +98,10 @@ pub fn Intake.want_table(edit self, release: Release) -> Bool { @fetches.want(re
 
 pub fn Intake.is_expecting_table(self) -> Bool { @fetches.is_expecting() }
 
+pub fn Intake.is_expecting_new_table(self) -> Bool { @fetches.is_expecting_new() }
+
+pub fn Intake.pause_ran_out(edit self) { @fetches.pause_ran_out() }
+
 pub fn Intake.start_fetch(edit self, now: MonotonicTime) -> Release? { @fetches.start_next(now) }
 
 pub fn Intake.table_arrived(edit self, release: Release, take symbols: Table) {

@@ -204,7 +204,7 @@ test "with a full area, a stuck table delays another release by one pause" with 
   })
 }
 
-test "after a pause has run out, there's no other for ten times as long" with scenarios {
+test "a table that outlasts a pause gets no other for ten times as long" with scenarios {
   Peers.responses[1] = each(FakeResponse { status: 503 }, never_answers)
   with_tool(() => {
     process = start_command(intake_command("--waiting-kib 2"))
@@ -217,6 +217,18 @@ test "after a pause has run out, there's no other for ten times as long" with sc
     process.type_text(flood(1) + crash(3, "20 00"))
     expect not is_read_within(30s - 100ms, 3)
     expect is_read_within(200ms, 3)
+  })
+}
+
+test "a dead server costs two pauses, however many new releases crash" with scenarios {
+  for release in 1..=20 { Peers.responses[release] = never_answers }
+  with_tool(() => {
+    process = start_command(intake_command("--waiting-kib 0"))
+    process.type_text(List.filled_by(20, n => crash(n + 1, "00")).join(""))
+    wait(60s - 100ms)
+    expect listed() == "3 ungrouped"
+    wait(2200ms)
+    expect listed() == "20 ungrouped"
   })
 }
 

@@ -26,6 +26,8 @@ shared port Desk = Intake {
   receive,
   want_table,
   is_expecting_table,
+  is_expecting_new_table,
+  pause_ran_out,
   start_fetch,
   table_arrived,
   fetch_failed,
@@ -70,7 +72,9 @@ pub fn run(take ledger: Ledger, options: Options) -> Outcome {
 
 type Reader {
   patience: Duration,
-  next_pause: MonotonicTime = MonotonicTime.distant_past(),
+  // Until then it pauses only for new tables, and may lose only `spare_patience` on those pauses.
+  wary_until: MonotonicTime = MonotonicTime.distant_past(),
+  spare_patience: Duration = 0s,
   rejected_lines: Int = 0,
   failure: Text? = none,
 }
@@ -106,17 +110,31 @@ fn Reader.handle_line(edit self, number: Int, line: [u8]) {
 }
 
 // Stops reading while a table that's on its way may make room, since the alternative is to leave
-// reports ungrouped. A pause that runs out of patience rules out others for ten times as long, so
-// that a dead server can't keep the input blocked.
+// reports ungrouped. A pause that runs out of patience makes the reader wary for ten times as long,
+// so that a dead server can't keep the input blocked.
 fn Reader.pause_for_tables(edit self, stack: Stack) {
-  if Clock.monotonic() < @next_pause { return }
   if Desk.want_table(stack.release) { table_wanted.wake_all() }
+  if Clock.monotonic() < @wary_until { return @pause_for_new_tables(stack) }
 
-  has_ended_in_time = tasks.uncanceled(forever, () => {
-    fetch_ended.wait_until(@patience, () => Desk.has_room(stack) or not Desk.is_expecting_table())
-  })
+  if not pause_until(@patience, () => Desk.has_room(stack) or not Desk.is_expecting_table()) {
+    Desk.pause_ran_out()
+    @wary_until = Clock.monotonic() + @patience * 10
+    @spare_patience = @patience
+  }
+}
 
-  if not has_ended_in_time { @next_pause = Clock.monotonic() + @patience * 10 }
+// One release's bad table says nothing about another's, which still gets its first try.
+fn Reader.pause_for_new_tables(edit self, stack: Stack) {
+  if @spare_patience <= 0s or not Desk.is_expecting_new_table() { return }
+
+  started = Clock.monotonic()
+  _ = pause_until(@spare_patience, () => Desk.has_room(stack) or not Desk.is_expecting_new_table())
+  if not Desk.has_room(stack) { @spare_patience -= Clock.monotonic() - started }
+}
+
+// Returns false if the time ran out. A signal doesn't cut it short.
+fn pause_until(limit: Duration, is_over: nonblocking fn() -> Bool) -> Bool {
+  tasks.uncanceled(forever, () => fetch_ended.wait_until(limit, is_over))
 }
 
 fn keep_fetching(server: TableServer) {
