@@ -17,6 +17,8 @@ PROGRAM = os.environ["PROGRAM"]
 REPORTS = 150_000  # A large ledger makes stopping take a while.
 INPUT = "".join(f'{{"release":1,"addresses":["{hex(n)}"]}}\n' for n in range(REPORTS)).encode()
 
+failures = []
+
 
 def check(name, stop):
     """Calls `stop` with a worker that has just read all of the reports."""
@@ -42,13 +44,33 @@ def check(name, stop):
     listed = subprocess.run([PROGRAM, "list", "--state", state], capture_output=True)
     saved = json.loads(listed.stdout)["received"] if listed.returncode == 0 else 0
     if saved != REPORTS:
-        sys.exit(f"{name}: {saved} of {REPORTS} reports were saved")
+        failures.append(f"{name}: {saved} of {REPORTS} reports were saved")
 
 
-def end_pipeline(worker):
+def end_pipeline(worker, kind):
     worker.stdin.close()
     time.sleep(0.003)
-    worker.send_signal(signal.SIGTERM)
+    worker.send_signal(kind)
 
 
-check("the input ends, and then SIGTERM", end_pipeline)
+def keep_signaling(worker, kind, ends_input):
+    if ends_input:
+        worker.stdin.close()
+        time.sleep(0.003)
+    deadline = time.time() + 60
+    while worker.poll() is None and time.time() < deadline:
+        worker.send_signal(kind)
+        time.sleep(0.0005)
+
+
+for kind in [signal.SIGTERM, signal.SIGHUP, signal.SIGINT]:
+    check(f"the input ends, and then {kind.name}", lambda worker: end_pipeline(worker, kind))
+
+# One of these arrives at every stage of stopping. A repeated SIGINT is meant to kill the worker.
+for kind in [signal.SIGTERM, signal.SIGHUP]:
+    for ends_input in [True, False]:
+        name = f"{kind.name} over and over, with the input {'ended' if ends_input else 'open'}"
+        check(name, lambda worker: keep_signaling(worker, kind, ends_input))
+
+if failures:
+    sys.exit("\n".join(failures))
