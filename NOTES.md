@@ -62,6 +62,7 @@
 - Waiting reports never expire. A run with a lower `--waiting-kib` keeps them until it needs room.
 - Reports have no ids, so one that's sent twice is counted twice.
 - SIGTERM, SIGINT and SIGHUP lose only a line that's half read, and the exit code is the usual one.
-  A pause that's under way is finished first. A kill or a power cut loses the reports that were read
-  since the last save.
+  The lines that have been read still get their pauses first. After the last save, a signal can cut
+  the printing short. A kill, a power cut or a second Ctrl-C loses the reports that were read since
+  the last save.
 - Only one `intake` may use a state folder at a time. If a save fails, it carries on and tries again.

@@ -5,7 +5,6 @@ import cli
 import client
 import io
 import settings
-import sockets
 import system
 import ./ledger { Ledger }
 import ./listing { Listing }
@@ -74,12 +73,9 @@ fn intake(options: IntakeOptions) {
     })
   }
 
-  sockets.ignore_signals(
-    worker.stop_signals,
-    () => folder.save_ledger(outcome.ledger.encode()),
-  ) catch e {
+  if outcome.save_failure is some(message) {
     print_issues(outcome.ledger, folder)
-    fail Failure { exit: :unwritable, message: "the latest counts may not have been saved: {e}" }
+    fail Failure { exit: :unwritable, message }
   }
 
   print_issues(outcome.ledger, folder)

@@ -1,6 +1,7 @@
 // These tests run the real main on a simulated machine, against a fake server of tables.
 import codec
 import json
+import unix
 import ./causes { app_table_json, issue_id }
 import server/scenarios {
   CommandResult, FakeResponse, PeerRequest, Peers, peer_address, run_command, check_all_or_nothing,
@@ -570,6 +571,22 @@ test "a signal during a pause leaves no report ungrouped" with scenarios {
     process.signal(:term)
     expect process.wait_for_exit(5s) == 0
     expect summary(process.stdout()) == "2 open draw<main"
+  })
+}
+
+test "of the signals that follow the first, only Ctrl-C cuts a pause short" with scenarios {
+  (second, exit_code) = each((unix.SignalKind.term, 0), (:hup, 0), (:int, 130))
+  with_tool(() => {
+    set_peer("tables", :slow(5s))
+    process = start_command(intake_command("--waiting-kib 0"))
+    process.type_text(crash(1, "10 00"))
+    for kind in [:int, second] {
+      wait(1s)
+      process.signal(kind)
+    }
+
+    expect process.wait_for_exit(5s) == exit_code
+    if exit_code == 0 { expect listed() == "1 open draw<main" }
   })
 }
 

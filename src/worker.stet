@@ -16,7 +16,7 @@ const max_fetches = 8
 const max_logged_lines = 10
 const save_interval = 2s
 
-pub const stop_signals: List<unix.SignalKind> = [:int, :term, :hup]
+const stop_signals: List<unix.SignalKind> = [:int, :term, :hup]
 
 const table_wanted = tasks.Notify.new()
 const fetch_ended = tasks.Notify.new()
@@ -43,29 +43,38 @@ pub data Options {
   patience: Duration,
 }
 
-pub data Outcome { ledger: Ledger, rejected_lines: Int, read_failure: Text? }
+pub data Outcome { ledger: Ledger, rejected_lines: Int, read_failure: Text?, save_failure: Text? }
 
-// Works until the input has ended or a signal comes. The last save is left to the caller.
+// Works until the input has ended or a signal comes, and then saves the ledger.
 pub fn run(take ledger: Ledger, options: Options) -> Outcome {
   with Desk = Intake.new(ledger, options.waiting_limit) {
-    var reader = Reader { patience: options.patience }
-    tasks.cancel_when(
-      // A signal cancels only the reader, so that a pause can still get its table.
-      () => {
-        _ = sockets.until_signal(stop_signals, forever, () => reader.run())
-      },
-      () => {
-        _ = tasks.all(
-          () => keep_saving(options.folder),
-          () => tasks.each_index(max_fetches, _ => keep_fetching(options.server)),
-        )
-      },
-    )
+    var reader = Reader { patience: options.patience }, save_failure: Text? = none
+
+    // A signal that comes once the reader has ended mustn't end the program before the last save.
+    sockets.ignore_signals(stop_signals, () => {
+      tasks.cancel_when(
+        // A signal cancels only the reader, so that a pause can still get its table.
+        () => {
+          _ = sockets.until_signal(stop_signals, forever, () => reader.run())
+        },
+        () => {
+          _ = tasks.all(
+            () => keep_saving(options.folder),
+            () => tasks.each_index(max_fetches, _ => keep_fetching(options.server)),
+          )
+        },
+      )
+
+      options.folder.save_ledger(Desk.encode_ledger()) catch e {
+        save_failure = "the latest counts may not have been saved: {e}"
+      }
+    })
 
     Outcome {
       ledger: Desk.snapshot(),
       rejected_lines: reader.rejected_lines,
       read_failure: reader.failure,
+      save_failure,
     }
   }
 }
