@@ -362,6 +362,19 @@ test "if the last save fails, the issues are still printed" with scenarios {
   })
 }
 
+test "a failed last save is reported, even if the fixes can't be read" with scenarios {
+  with_tool(() => {
+    write_file("s/fixes", "damaged")
+    process = start_command(intake_command())
+    wait(1s)
+    set_disk_fault(:full)
+    process.type_text(crash(1, "00"))
+    process.close_input()
+    expect process.wait_for_exit(1m) == 3
+    expect process.stderr().contains("the latest counts may not have been saved")
+  })
+}
+
 test "a damaged ledger is refused and left alone" with scenarios {
   with_tool(() => {
     expect run_command("list --state s").exit_code == 2
