@@ -375,6 +375,28 @@ test "a failed last save is reported, even if the fixes can't be read" with scen
   })
 }
 
+test "whatever else goes wrong, the user is told just when counts weren't saved" with scenarios {
+  is_disk_full = each(false, true)
+  are_fixes_damaged = each(false, true)
+  is_output_closed = each(false, true)
+  bad_line = each("", "nonsense\n")
+  with_tool(() => {
+    if are_fixes_damaged { write_file("s/fixes", "damaged") }
+    process = start_command(intake_command(), has_piped_output: true)
+    wait(1s)
+    if is_disk_full { set_disk_fault(:full) }
+    if is_output_closed { process.close_output() }
+    process.type_text(bad_line + crash(1, "00"))
+    process.close_input()
+
+    exit_code = process.wait_for_exit(1m)
+    is_saved = read_file_bytes("s/ledger") is not none
+    expect process.stderr().contains("may not have been saved") == not is_saved
+    expect is_saved or exit_code == 3
+    expect process.stderr().contains("s/fixes is damaged") == are_fixes_damaged
+  })
+}
+
 test "a damaged ledger is refused and left alone" with scenarios {
   with_tool(() => {
     expect run_command("list --state s").exit_code == 2
