@@ -74,7 +74,8 @@ fn intake(options: IntakeOptions) {
   }
 
   if outcome.save_failure is some(message) {
-    print_issues(outcome.ledger, folder)
+    // A failure to print mustn't hide that counts were lost.
+    _ = exit_code_of(() => print_issues(outcome.ledger, folder))
     fail Failure { exit: :unwritable, message }
   }
 
@@ -129,13 +130,16 @@ fn print(text: Str) {
 }
 
 fn run(command: Command) -> u8 {
-  {
-    match command {
-      :intake(options) => intake(options)
-      :list(options) => list(StateFolder.at(options.state.path()))
-      :fix(issue, options) => fix(issue, options)
-    }
-  } catch e {
+  exit_code_of(() => match command {
+    :intake(options) => intake(options)
+    :list(options) => list(StateFolder.at(options.state.path()))
+    :fix(issue, options) => fix(issue, options)
+  })
+}
+
+// Tells the user if the work fails.
+fn exit_code_of(work: fn() fails Failure | StateError) -> u8 {
+  work() catch e {
     return match e {
       Failure(failure) => report(failure.exit, failure.message)
       StateError(failure) => report(:unreadable, failure.message)
