@@ -261,6 +261,29 @@ test "a table that never answers takes one of the eight fetches for ten seconds"
   })
 }
 
+test "a table that failed once is tried again amid a stream of made-up releases" with scenarios {
+  Peers.responses[1] = FakeResponse { status: 503 }
+  for release in 100..400 {
+    Peers.responses[release] = FakeResponse { status: 404, delay_ms: 1000 }
+  }
+
+  with_tool(() => {
+    process = start_command(intake_command())
+    process.type_text(crash(1, "10 00"))
+    wait(100ms)
+    Peers.responses.swap_remove(1)
+
+    // Ten new releases a second are more than the eight fetches can keep up with.
+    for second in 0..30 {
+      made_up = List.filled_by(10, n => crash(100 + 10 * second + n, "00")).join("")
+      process.type_text(made_up + crash(1, "10 00"))
+      wait(1s)
+    }
+
+    expect listed().contains("open draw<main")
+  })
+}
+
 test "a flood of one crash keeps its whole count, however long its table takes" with scenarios {
   Peers.responses[1] = FakeResponse { status: 404 }
   with_tool(() => {
