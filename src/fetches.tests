@@ -66,3 +66,32 @@ test "a table that's wanted again carries on from its last try, unless that was 
   expect fetches.want(7) and fetches.is_expecting() == (idle == 31s)
   expect fetches.start_next(start + idle) == 7
 }
+
+type Few = Int where 0 <= it <= 3
+data Rival { failures: Few, reports: Few }
+
+fn Fetches.add_table(edit self, release: Release, failures: Int, reports: Int) {
+  for _ in 0..reports { _ = @want(release) }
+  for _ in 0..failures { _ = @failed(release, :outage, start) }
+}
+
+test "no crowd of tables holds back the one that most reports want, or the only new one" (
+  rivals: List<Rival>,
+  failures: Few,
+  earlier_fetches: Few,
+) {
+  is_new = each(false, true)
+  var fetches = wanting(List.filled_by(earlier_fetches, n => 1 + n))
+  for _ in 0..earlier_fetches { _ = fetches.start_next(start) }
+  for at, rival in rivals {
+    fetches.add_table(10 + at, rival.failures + if is_new { 1 } else { 0 }, rival.reports + 1)
+  }
+
+  if is_new {
+    fetches.add_table(0, failures: 0, reports: 1)
+  } else {
+    fetches.add_table(0, failures, reports: 5)
+  }
+
+  expect fetches.start_next(start + 1h) == 0 or fetches.start_next(start + 1h) == 0
+}
