@@ -21,8 +21,9 @@
      `--patience` (30 seconds by default). A pause that ends sooner doesn't rule out the next, so
      several tables' delays add up. After one that ran out, for ten times as long the input pauses
      only for a new table's first try, until such pauses that made no room add up to `--patience`.
-   - While eight other tables are being fetched, a new release's reports wait for one of those
-     fetches to end, which takes 10 seconds if the server never answers.
+   - While eight other tables are being fetched, a release's table waits for its turn. A fetch takes
+     10 seconds if the server never answers. Turns go alternately to the table that has failed least
+     often, and to the one that the most reports have asked for in this run.
 7. A named function of the app is left out of a cause only when it lies inside a real recursion of a
    named function.
 8. The depth of a recursion makes no difference to the issue, even if it passes through unknown

@@ -11,6 +11,7 @@ const max_set_aside = 256
 pub type Setback = unavailable | outage
 
 data Attempts {
+  demand: Int = 0,  // how often it has been wanted, which is about once for each report
   is_running: Bool = false,
   failures: Size = 0,
   has_outlasted_pause: Bool = false,
@@ -24,6 +25,7 @@ pub type Fetches {
   // wanted again it carries on from its last try, or it would count as on its way and pause the
   // input every time.
   set_aside: Map<Release, Attempts> = Map(),
+  is_turn_of_demand: Bool = false,
 }
   claim @set_aside.size <= max_set_aside
 
@@ -33,9 +35,13 @@ pub spec fn Fetches.is_wanted(self, release: Release) -> Bool { @wanted.has(rele
 
 // Returns false if the table was wanted already.
 pub fn Fetches.want(edit self, release: Release) -> Bool {
-  if @wanted.has(release) { return false }
-  @wanted[release] = @set_aside.swap_remove(release) else Attempts {}
-  true
+  is_new = not @wanted.has(release)
+  if is_new {
+    @wanted[release] = @set_aside.swap_remove(release) else Attempts {}
+  }
+
+  @wanted[release].demand += 1
+  is_new
 }
 
 // Stops wanting the other releases, apart from those that are being fetched.
@@ -62,7 +68,8 @@ pub fn Fetches.pause_ran_out(edit self) {
   for _, edit attempts in @wanted { attempts.has_outlasted_pause = true }
 }
 
-// Picks the table that has failed least often, so that hopeless ones don't delay a new release.
+// Takes turns between the table that has failed least often, so that hopeless ones don't hold back
+// a new release, and the one in most demand, so that made-up releases don't hold back a real one.
 // The caller has to report the outcome by `arrived` or `failed`.
 pub fn Fetches.start_next(edit self, now: MonotonicTime) -> Release? {
   // An old failure says nothing, since the table may have been uploaded by now.
@@ -70,13 +77,14 @@ pub fn Fetches.start_next(edit self, now: MonotonicTime) -> Release? {
 
   ready = @wanted.filter_map((release, attempts) => {
     if not attempts.is_running and attempts.due <= now {
-      (attempts.failures, release)
+      (if @is_turn_of_demand { -attempts.demand } else { 0 }, attempts.failures, release)
     } else {
       none
     }
   })
 
-  (_, next) = try ready.min_by(((failures, _)) => failures)
+  (_, _, next) = try ready.min_by(((by_demand, failures, _)) => (by_demand, failures))
+  @is_turn_of_demand = not @is_turn_of_demand
   @wanted[next].is_running = true
   next
 }
