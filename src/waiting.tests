@@ -47,6 +47,13 @@ test "a stack that's larger than the whole area pushes nothing out" {
   expect area.remove_release(1) == [Batch.of(crash(1, 5, "kept"))]
 }
 
+test "one very long stack doesn't push out a flood of a common crash" {
+  var area = WaitingArea.new()
+  for _ in 0..1000 { _ = area.hold(crash(1, 5), 8192) }
+  expect area.hold(Report { stack: stack_of(1, List.filled(1000, u64(5))) }, 8192) == 1
+  expect area.count_of(stack_of(1, [5])) == 1000
+}
+
 type Few = Int where 0 <= it <= 3
 type Step = hold(release: Few, depth: Few, details: Text?) | table_arrives(Few)
 
