@@ -82,3 +82,23 @@ test "the area's sizes are those of what it really holds" (steps: List<Step>, ro
     expect area.bytes() == held and held <= limit
   }
 }
+
+test "the commonest stacks, up to half of the area, are never given up" (
+  arrivals: List<(u8, Few)>,
+  room: u8,
+) {
+  limit = 1024 + 16 * Int(room)
+  var area = WaitingArea.new()
+  for (depth, repeats) in arrivals {
+    entries = area.entries.entry_list()
+    commonest = entries.filter(pair => {
+      as_common = entries.filter(other => other.value.count >= pair.value.count)
+      as_common.sum(other => 160 + 8 * other.key.addresses.size) <= limit / 2
+    })
+
+    report = Report { stack: stack_of(1, List.filled(Int(depth), u64(1))) }
+    _ = area.hold(report, limit)
+    for pair in commonest { expect area.count_of(pair.key) >= pair.value.count }
+    for _ in 0..repeats { _ = area.hold(report, limit) }
+  }
+}
