@@ -71,13 +71,13 @@ pub fn WaitingArea.hold(edit self, report: Report, limit: Size) -> Int {
   var given_up = 0
   if not @entries.has(report.stack) {
     needed = size_of_stack(report.stack)
-    if needed > limit { return 1 }
-    if @bytes() + needed > limit { @discard_details() }
 
-    // Freeing an eighth at once keeps the sorting rare, and gives new stacks time to repeat.
-    if @bytes() + needed > limit {
-      given_up = @discard_rarest(max(limit - limit / 8 - needed, 0))
-    }
+    // Freeing an eighth at once keeps the sorting rare, and gives new stacks time to repeat. But
+    // one report isn't worth the commonest half of the area.
+    kept_bytes = limit - limit / 8 - needed
+    if not @has_room(report.stack, limit) and kept_bytes < limit / 2 { return 1 }
+    if @bytes() + needed > limit { @discard_details() }
+    if @bytes() + needed > limit { given_up = @discard_rarest(kept_bytes) }
   }
 
   @add(report.stack)
