@@ -44,3 +44,12 @@ test "a flood of made-up releases wants only the tables that reports still wait 
   still_waiting = intake.ledger.waiting.releases()
   expect Set.of(intake.deliver_tables()) == still_waiting
 }
+
+test "a large saved area doesn't slow down a run that has no area" {
+  var saved = Ledger.new()
+  for n in 0..50_000 { saved.hold(Report { stack: stack_of(1, [u64(n)]) }, 1 << 30) }
+
+  var intake = Intake.new(saved, 0)
+  for _ in 0..50_000 { _ = intake.receive(crash(2)) }
+  expect intake.ledger.waiting.count == 50_000 and intake.ledger.ungrouped == 50_000
+}
