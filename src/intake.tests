@@ -53,3 +53,43 @@ test "a large saved area doesn't slow down a run that has no area" {
   for _ in 0..50_000 { _ = intake.receive(crash(2)) }
   expect intake.ledger.waiting.count == 50_000 and intake.ledger.ungrouped == 50_000
 }
+
+// It runs out of time if each report costs a pass over the saved stacks, or over their releases.
+test "no flood is slowed down by what an earlier run left waiting" {
+  saved_releases = each(1, 30_000)
+  new_releases = each(2, 30_000)
+  (limit, depth) = each((0, 1), (1024, 1), (1024, 50))
+
+  var saved = Ledger.new()
+  for n in 0..30_000 {
+    saved.hold(Report { stack: stack_of(n % saved_releases, [u64(n)]) }, 1 << 30)
+  }
+
+  var intake = Intake.new(saved, limit)
+  for n in 0..30_000 {
+    stack = stack_of(saved_releases + n % new_releases, List.filled(depth, u64(n)))
+    if not intake.has_room(stack) { _ = intake.want_table(stack.release) }
+    _ = intake.receive(Report { stack })
+  }
+
+  // The saved reports are kept unless a new one can use their room.
+  expect (intake.ledger.waiting.count == 30_000) == ((limit, depth) != (1024, 1))
+}
+
+type Few = Int where 0 <= it <= 3
+
+test "once a report is given up, only its table and those of waiting reports are fetched" (
+  arrivals: List<(Few, Few, Bool)>,
+) {
+  var intake = Intake.new(Ledger.new(), 1024)
+  for (release, size, pauses) in arrivals + [(0, 3, false)] {
+    depth = [1, 20, 50, 200][size]  // The last never fits.
+    stack = stack_of(release, List.filled(depth, u64(0)))
+    if pauses and not intake.has_room(stack) { _ = intake.want_table(release) }
+    _ = intake.receive(Report { stack })
+  }
+
+  var needed = intake.ledger.waiting.releases()
+  needed.add(0)
+  expect Set.of(intake.deliver_tables()) == needed
+}
