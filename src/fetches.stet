@@ -21,6 +21,8 @@ data Attempts {
 
 pub type Fetches {
   wanted: Map<Release, Attempts> = Map(),
+  // Those of the wanted tables that no report waits for, so that they're found without a search.
+  unneeded: Set<Release> = Set(),
   // Tables that failed lately, and that no report waits for now. They aren't fetched. If one is
   // wanted again it carries on from its last try, or it would count as on its way and pause the
   // input every time.
@@ -28,13 +30,33 @@ pub type Fetches {
   is_turn_of_demand: Bool = false,
 }
   claim @set_aside.size <= max_set_aside
+  claim every release in @unneeded { @wanted.has(release) }
 
 pub fn Fetches.new() -> Fetches { Fetches {} }
 
-pub spec fn Fetches.is_wanted(self, release: Release) -> Bool { @wanted.has(release) }
+// The table is on the list to fetch, and `forget_unneeded` leaves it there.
+pub spec fn Fetches.is_wanted(self, release: Release) -> Bool {
+  @wanted.has(release) and not @unneeded.has(release)
+}
 
-// Returns false if the table was wanted already.
+// This is for a report that's waiting. Returns false if the table was wanted already.
 pub fn Fetches.want(edit self, release: Release) -> Bool {
+  claim every other: Release {
+    @is_wanted(other) == (other == release or (old self).is_wanted(other))
+  }
+
+  @unneeded.swap_remove(release)
+  @add_demand(release)
+}
+
+// The same for a report that has no room to wait, which is no reason to go on wanting its table.
+pub fn Fetches.want_for_now(edit self, release: Release) -> Bool {
+  is_new = @add_demand(release)
+  if is_new { @unneeded.add(release) }
+  is_new
+}
+
+fn Fetches.add_demand(edit self, release: Release) -> Bool {
   is_new = not @wanted.has(release)
   if is_new {
     @wanted[release] = @set_aside.swap_remove(release) else Attempts {}
@@ -44,14 +66,26 @@ pub fn Fetches.want(edit self, release: Release) -> Bool {
   is_new
 }
 
-// Stops wanting the other releases, apart from those that are being fetched.
-pub fn Fetches.keep_only(edit self, releases: Set<Release>) {
-  for release, attempts in @wanted {
-    if attempts.is_running or releases.has(release) { continue }
+// Records that no report waits for any other release's table.
+pub fn Fetches.need_only(edit self, releases: Set<Release>) {
+  claim every release in releases { @is_wanted(release) == (old self).is_wanted(release) }
+
+  for release, _ in @wanted {
+    if not releases.has(release) { @unneeded.add(release) }
+  }
+}
+
+// Stops wanting the tables that no report waits for, apart from those that are being fetched.
+pub fn Fetches.forget_unneeded(edit self, except: Release?) {
+  claim every release: Release { @is_wanted(release) == (old self).is_wanted(release) }
+
+  for release in @unneeded.keys() {
+    if release == except or @wanted[release].is_running { continue }
+
+    @unneeded.swap_remove(release)
+    attempts = @wanted.swap_remove(release) else panic("it was just looked up")
     if attempts.failures > 0 and @set_aside.size < max_set_aside { @set_aside[release] = attempts }
   }
-
-  @wanted.retain((release, attempts) => attempts.is_running or releases.has(release))
 }
 
 // Whether some table may arrive soon.
@@ -89,7 +123,10 @@ pub fn Fetches.start_next(edit self, now: MonotonicTime) -> Release? {
   next
 }
 
-pub fn Fetches.arrived(edit self, release: Release) { @wanted.swap_remove(release) }
+pub fn Fetches.arrived(edit self, release: Release) {
+  @wanted.swap_remove(release)
+  @unneeded.swap_remove(release)
+}
 
 // Returns true if this is news, because the last try didn't have the same setback.
 pub fn Fetches.failed(edit self, release: Release, setback: Setback, now: MonotonicTime) -> Bool {

@@ -45,6 +45,11 @@ test "a table is expected until it arrives or turns out to be unavailable" {
   expect not fetches.is_expecting()
 }
 
+fn Fetches.keep_only(edit self, releases: Set<Release>) {
+  @need_only(releases)
+  @forget_unneeded(except: none)
+}
+
 test "a release that nothing waits for is forgotten, unless it's being fetched" {
   var fetches = wanting([7, 8, 9])
   _ = fetches.start_next(start)

@@ -76,15 +76,15 @@ pub fn Intake.receive(edit self, report: Report) -> Bool {
 
   ungrouped_before = @ledger.ungrouped
   @ledger.hold(report, @waiting_limit)
+  if @ledger.ungrouped == ungrouped_before { return @fetches.want(release) }
+
+  // Either this report was given up or others were. Only the second is rare enough for a search.
+  is_held = @ledger.waiting.count_of(report.stack) > 0
+  if is_held { @fetches.need_only(@ledger.waiting.releases()) }
 
   // Otherwise a flood of made-up releases would fill memory with tables to fetch.
-  if @ledger.ungrouped > ungrouped_before {
-    var needed = @ledger.waiting.releases()
-    needed.add(release)
-    @fetches.keep_only(needed)
-  }
-
-  @fetches.want(release)
+  @fetches.forget_unneeded(except: release)
+  if is_held { @fetches.want(release) } else { @fetches.want_for_now(release) }
 }
 
 pub fn Intake.snapshot(self) -> Ledger { @ledger }
@@ -94,7 +94,7 @@ pub fn Intake.encode_ledger(self) -> List<u8> { @ledger.encode() }
 // Every change to the ledger changes this, since it receives a report or groups waiting ones.
 pub fn Intake.revision(self) -> (Int, Int) { (@ledger.received, @ledger.waiting.count) }
 
-pub fn Intake.want_table(edit self, release: Release) -> Bool { @fetches.want(release) }
+pub fn Intake.want_table(edit self, release: Release) -> Bool { @fetches.want_for_now(release) }
 
 pub fn Intake.is_expecting_table(self) -> Bool { @fetches.is_expecting() }
 
