@@ -6,7 +6,7 @@ import ./causes { app_table_json, issue_id }
 import server/scenarios {
   CommandResult, FakeResponse, PeerRequest, Peers, peer_address, run_command, check_all_or_nothing,
   check_concurrent, set_peer, becomes_true, start_command, wait, power_loss, read_file_bytes,
-  set_disk_fault, write_file,
+  set_disk_fault, write_file, remove_file,
 }
 
 // Release N has main, draw, save and the library's sort at 0xN00, 0xN10, 0xN20 and 0xN30.
@@ -353,6 +353,16 @@ test "a second worker is kept out of the folder" with scenarios {
   with_tool(() => {
     _ = start_command(intake_command())
     wait(1s)
+    expect run_command(intake_command(), input: crash(1, "00"))
+      == CommandResult { exit_code: 2, stderr: "crashes: another intake is using s\n" }
+  })
+}
+
+test "a second worker is kept out even if the lock file has been removed" with scenarios {
+  with_tool(() => {
+    _ = start_command(intake_command())
+    wait(1s)
+    remove_file("s/lock")
     expect run_command(intake_command(), input: crash(1, "00"))
       == CommandResult { exit_code: 2, stderr: "crashes: another intake is using s\n" }
   })
