@@ -4,9 +4,9 @@ import json
 import unix
 import ./causes { app_table_json, issue_id }
 import server/scenarios {
-  CommandResult, FakeResponse, PeerRequest, Peers, peer_address, run_command, check_all_or_nothing,
-  check_concurrent, set_peer, becomes_true, start_command, wait, power_loss, read_file_bytes,
-  set_disk_fault, write_file, remove_file,
+  CommandResult, FakeResponse, PeerRequest, Peers, main_host, peer_address, run_command,
+  check_all_or_nothing, check_concurrent, set_peer, becomes_true, start_command, wait, power_loss,
+  read_file_bytes, set_disk_fault, write_file, remove_file,
 }
 
 // Release N has main, draw, save and the library's sort at 0xN00, 0xN10, 0xN20 and 0xN30.
@@ -365,6 +365,46 @@ test "a second worker is kept out even if the lock file has been removed" with s
     remove_file("s/lock")
     expect run_command(intake_command(), input: crash(1, "00"))
       == CommandResult { exit_code: 2, stderr: "crashes: another intake is using s\n" }
+  })
+}
+
+type Meddling = remove_lock | replace_lock | move_folder | remove_folder
+
+fn meddle(meddling: Meddling) {
+  main_host().run_function(() => match meddling {
+    :remove_lock => io.remove("s/lock")
+    :replace_lock => io.save("s/lock", "")
+    :move_folder => io.rename("s", "moved")
+    :remove_folder => io.remove_tree("s")
+  })
+}
+
+test "whatever is done to the folder, a worker that succeeds has its counts kept" with scenarios {
+  meddling = each(Meddling.all)
+  second_ends_first = each(false, true)
+  with_tool(() => {
+    first = start_command(intake_command())
+    wait(3s)
+    meddle(meddling)
+    second = start_command(intake_command())
+    wait(1s)
+
+    var workers = [(first, "10", "1 open draw"), (second, "20", "1 open save")]
+    if second_ends_first { workers.reverse() }
+    for (process, place, _) in workers {
+      if process.exit_code() is not none { continue }
+      process.type_text(crash(1, place))
+      process.close_input()
+      _ = process.wait_for_exit(1s)
+    }
+
+    lists = ["s", "moved"].map(name => run_command("list --state {name}"))
+    for (process, _, issue) in workers {
+      is_kept = lists.any(ran => ran.exit_code == 0 and summary(ran.stdout).contains(issue))
+      expect is_kept == (process.exit_code() == 0)
+    }
+
+    expect first.exit_code() == if meddling is :remove_folder { 3 } else { 0 }
   })
 }
 
