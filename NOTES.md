@@ -67,3 +67,5 @@
   the printing short. A kill, a power cut or a second Ctrl-C loses the reports that were read since
   the last save.
 - Only one `intake` may use a state folder at a time. If a save fails, it carries on and tries again.
+  It keeps to the folder that it started with, even if that's moved, and can't save if that's removed.
+- A state folder may be reached through a link, but the files in it can't be links.

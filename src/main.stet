@@ -9,7 +9,7 @@ import system
 import ./ledger { Ledger }
 import ./listing { Listing }
 import ./reports { Release }
-import ./state_folder { StateError, StateFolder }
+import ./state_folder { LockedFolder, StateError, StateFolder, nothing_saved }
 import ./table_server { TableServer }
 import ./worker
 
@@ -59,15 +59,14 @@ data Failure { exit: Exit, message: Text }
 
 fn intake(options: IntakeOptions) {
   server = table_server_at(options.tables)
-  folder = StateFolder.at(options.state.path())
-  _lock = folder.lock()
+  locked = LockedFolder.open(options.state.path())
+  folder = locked.folder
   earlier = folder.load_ledger() else Ledger.new()
 
   // The worker logs a failed fetch itself, once and not at each try.
   outcome = with Http = client.new_pool(quiet: true) {
-    worker.run(earlier, worker.Options {
+    worker.run(earlier, locked, worker.Options {
       server,
-      folder,
       waiting_limit: options.waiting_kib * 1024,
       patience: options.patience,
     })
@@ -96,7 +95,7 @@ fn table_server_at(setting: cli.Setting) -> TableServer {
 fn list(folder: StateFolder) { print_issues(saved_ledger(folder), folder) }
 
 fn fix(id: Str, options: FixOptions) {
-  folder = StateFolder.at(options.state.path())
+  folder = StateFolder.open(options.state.path())
   saved = saved_ledger(folder)
   issue = saved.issue_with_id(id)
     else fail Failure { exit: :refused, message: "there's no issue {id}" }
@@ -113,11 +112,7 @@ fn fix(id: Str, options: FixOptions) {
   }
 }
 
-// A mistyped folder mustn't look like an app that never crashes.
-fn saved_ledger(folder: StateFolder) -> Ledger {
-  folder.load_ledger()
-    else fail StateError { message: "no intake has saved anything in that folder" }
-}
+fn saved_ledger(folder: StateFolder) -> Ledger { folder.load_ledger() else fail nothing_saved() }
 
 fn print_issues(ledger: Ledger, folder: StateFolder) {
   print(Listing.of(ledger, folder.load_fixes()).to_json())
@@ -132,7 +127,7 @@ fn print(text: Str) {
 fn run(command: Command) -> u8 {
   exit_code_of(() => match command {
     :intake(options) => intake(options)
-    :list(options) => list(StateFolder.at(options.state.path()))
+    :list(options) => list(StateFolder.open(options.state.path()))
     :fix(issue, options) => fix(issue, options)
   })
 }

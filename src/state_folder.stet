@@ -5,7 +5,11 @@ import ./issues { Fixes }
 import ./ledger { Ledger }
 import ./reports { Release }
 
-pub type StateFolder { path: Path }
+// It's held open, so it stays the same folder even if another takes its name.
+pub type StateFolder { path: Path, opened: io.Folder }
+
+// A lock file can be removed, and a folder's own lock may not reach other machines, so it has both.
+pub type LockedFolder { pub readonly folder: StateFolder, folder_lock: io.Lock, file_lock: io.Lock }
 
 pub data StateError { message: Text }
 
@@ -14,16 +18,29 @@ data FixesFile { fixes: Fixes }
 
 FixesFile is Bytes { is_saved = true }
 
-pub fn StateFolder.at(path: Path) -> StateFolder { StateFolder { path } }
+// A mistyped folder mustn't look like an app that never crashes.
+pub fn nothing_saved() -> StateError {
+  StateError { message: "no intake has saved anything in that folder" }
+}
+
+pub fn StateFolder.open(path: Path) -> StateFolder fails StateError {
+  opened = io.Folder.open_to_read(path) catch e {
+    fail if e.reason is :missing { nothing_saved() } else { StateError { message: "{e}" } }
+  }
+
+  StateFolder { path, opened }
+}
 
 // Creates the folder if need be, and keeps other workers out of it until the result is dropped.
-pub fn StateFolder.lock(self) -> io.Lock fails StateError {
+pub fn LockedFolder.open(path: Path) -> LockedFolder fails StateError {
   {
-    io.make_folders(@path)
-    io.lock("{@path}/lock", 0s)
+    opened = io.Folder.open_or_create(path)
+    folder_lock = opened.lock(0s)
+    file_lock = io.lock("{path}/lock", 0s)
+    LockedFolder { folder: StateFolder { path, opened }, folder_lock, file_lock }
   } catch e {
     fail StateError {
-      message: if e.reason is :busy { "another intake is using {@path.display()}" } else { "{e}" },
+      message: if e.reason is :busy { "another intake is using {path.display()}" } else { "{e}" },
     }
   }
 }
@@ -34,8 +51,8 @@ pub fn StateFolder.load_ledger(self) -> Ledger? fails StateError {
   bytes.try_decode<Ledger>(saved) else fail @damaged("ledger")
 }
 
-// Takes the result of `Ledger.encode`. The caller has to hold the lock.
-pub fn StateFolder.save_ledger(self, encoded: [u8]) { io.save("{@path}/ledger", encoded) }
+// Takes the result of `Ledger.encode`.
+pub fn LockedFolder.save_ledger(self, encoded: [u8]) { @folder.opened.save("ledger", encoded) }
 
 pub fn StateFolder.load_fixes(self) -> Fixes fails StateError { @decode_fixes(@read("fixes")) }
 
@@ -54,7 +71,7 @@ fn StateFolder.decode_fixes(self, saved: [u8]?) -> Fixes fails StateError {
 }
 
 fn StateFolder.read(self, name: Str) -> List<u8>? fails StateError {
-  io.read("{@path}/{name}") catch e {
+  @opened.read(name) catch e {
     if e.reason is :missing { return none }
     fail StateError { message: "{e}" }
   }

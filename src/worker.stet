@@ -9,7 +9,7 @@ import ./intake { Intake }
 import ./ledger { Ledger }
 import ./reports
 import ./reports { Release, Stack }
-import ./state_folder { StateFolder }
+import ./state_folder { LockedFolder }
 import ./table_server { TableServer }
 
 const max_fetches = 8
@@ -36,17 +36,12 @@ shared port Desk = Intake {
   revision,
 }
 
-pub data Options {
-  server: TableServer,
-  folder: StateFolder,
-  waiting_limit: Size,
-  patience: Duration,
-}
+pub data Options { server: TableServer, waiting_limit: Size, patience: Duration }
 
 pub data Outcome { ledger: Ledger, rejected_lines: Int, read_failure: Text?, save_failure: Text? }
 
 // Works until the input has ended or a signal comes, and then saves the ledger.
-pub fn run(take ledger: Ledger, options: Options) -> Outcome {
+pub fn run(take ledger: Ledger, folder: LockedFolder, options: Options) -> Outcome {
   with Desk = Intake.new(ledger, options.waiting_limit) {
     var reader = Reader { patience: options.patience }, save_failure: Text? = none
 
@@ -59,13 +54,13 @@ pub fn run(take ledger: Ledger, options: Options) -> Outcome {
         },
         () => {
           _ = tasks.all(
-            () => keep_saving(options.folder),
+            () => keep_saving(folder),
             () => tasks.each_index(max_fetches, _ => keep_fetching(options.server)),
           )
         },
       )
 
-      options.folder.save_ledger(Desk.encode_ledger()) catch e {
+      folder.save_ledger(Desk.encode_ledger()) catch e {
         save_failure = "the latest counts may not have been saved: {e}"
       }
     })
@@ -176,7 +171,7 @@ fn fetch(server: TableServer, release: Release) {
 }
 
 // A disk that fails doesn't stop the counting, since a later save makes up for it.
-fn keep_saving(folder: StateFolder) {
+fn keep_saving(folder: LockedFolder) {
   var saved: (Int, Int)? = none, is_failing = false
   while tasks.sleep(save_interval) is :woke {
     revision = Desk.revision()
