@@ -284,6 +284,23 @@ test "a table that failed once is tried again amid a stream of made-up releases"
   })
 }
 
+test "made-up releases that an earlier run left waiting don't hold back real ones" with scenarios {
+  Peers.responses[1] = FakeResponse { status: 404 }
+  for release in 100..200 {
+    Peers.responses[release] = FakeResponse { status: 404, delay_ms: 1000 }
+  }
+
+  with_tool(() => {
+    made_up = List.filled_by(100, n => crash(100 + n, "00")).join("")
+    expect summary_of_intake(made_up + flood(1), "--patience 0s") == "356 waiting"
+
+    // There's time to try fewer than half of the tables.
+    Peers.responses.swap_remove(1)
+    expect summary_of_intake(crash(2, "20 00"), "--patience 5s")
+      == "256 open draw<main, 1 open save<main, 100 waiting"
+  })
+}
+
 test "a flood of one crash keeps its whole count, however long its table takes" with scenarios {
   Peers.responses[1] = FakeResponse { status: 404 }
   with_tool(() => {
