@@ -93,3 +93,26 @@ test "once a report is given up, only its table and those of waiting reports are
   needed.add(0)
   expect Set.of(intake.deliver_tables()) == needed
 }
+
+test "after a restart, neither the table with the most reports nor a new one waits behind others" (
+  rivals: List<Few>,
+  place: u8,
+  unsaved: Few,
+) {
+  // Release 0 has eight reports, which is more than any rival has, and release 1 is new.
+  var saved_counts = List.filled_by(rivals.size, at => (2 + at, 1 + rivals[at]))
+  saved_counts.insert(Int(place) % (rivals.size + 1), (0, 8 - unsaved))
+
+  var saved = Ledger.new()
+  for (release, count) in saved_counts {
+    for _ in 0..count { saved.hold(crash(release), 1 << 30) }
+  }
+
+  var intake = Intake.new(saved, 1 << 30)
+  for _ in 0..unsaved { _ = intake.receive(crash(0)) }
+  _ = intake.receive(crash(1))
+
+  // Each kind of turn comes twice in four fetches.
+  first_fetches = List.filled_by(4, _ => intake.start_fetch(now))
+  expect first_fetches.has(0) and first_fetches.has(1)
+}
