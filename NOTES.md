@@ -23,7 +23,8 @@
      only for a new table's first try, until such pauses that made no room add up to `--patience`.
    - While eight other tables are being fetched, a release's table waits for its turn. A fetch takes
      10 seconds if the server never answers. Turns go alternately to the table that has failed least
-     often, and to the one that the most reports have asked for in this run.
+     often in this run, and to the one that the most reports have asked for, counting those that an
+     earlier run left waiting. Among equals, a release that has crashed in this run goes first.
 7. A named function of the app is left out of a cause only when it lies inside a real recursion of a
    named function.
 8. The depth of a recursion makes no difference to the issue, even if it passes through unknown

@@ -11,7 +11,8 @@ const max_set_aside = 256
 pub type Setback = unavailable | outage
 
 data Attempts {
-  demand: Int = 0,  // how often it has been wanted, which is about once for each report
+  demand: Int = 0,             // how often it has been wanted, which is about once for each report
+  is_left_over: Bool = false,  // Only an earlier run's reports have wanted it.
   is_running: Bool = false,
   failures: Size = 0,
   has_outlasted_pause: Bool = false,
@@ -32,7 +33,14 @@ pub type Fetches {
   claim @set_aside.size <= max_set_aside
   claim every release in @unneeded { @wanted.has(release) }
 
-pub fn Fetches.new() -> Fetches { Fetches {} }
+// Starts with the tables that an earlier run's reports wait for, given how many wait for each.
+pub fn Fetches.new(left_over: Map<Release, Int> = Map()) -> Fetches {
+  claim every release, _ in left_over { result.is_wanted(release) }
+
+  var wanted = Map<Release, Attempts>()
+  for release, demand in left_over { wanted[release] = Attempts { demand, is_left_over: true } }
+  Fetches { wanted }
+}
 
 // The table is on the list to fetch, and `forget_unneeded` leaves it there.
 pub spec fn Fetches.is_wanted(self, release: Release) -> Bool {
@@ -62,7 +70,9 @@ fn Fetches.add_demand(edit self, release: Release) -> Bool {
     @wanted[release] = @set_aside.swap_remove(release) else Attempts {}
   }
 
-  @wanted[release].demand += 1
+  edit attempts = @wanted[release]
+  attempts.demand += 1
+  attempts.is_left_over = false
   is_new
 }
 
@@ -111,13 +121,14 @@ pub fn Fetches.start_next(edit self, now: MonotonicTime) -> Release? {
 
   ready = @wanted.filter_map((release, attempts) => {
     if not attempts.is_running and attempts.due <= now {
-      (if @is_turn_of_demand { -attempts.demand } else { 0 }, attempts.failures, release)
+      by_demand = if @is_turn_of_demand { -attempts.demand } else { 0 }
+      ((by_demand, attempts.failures, attempts.is_left_over), release)
     } else {
       none
     }
   })
 
-  (_, _, next) = try ready.min_by(((by_demand, failures, _)) => (by_demand, failures))
+  (_, next) = try ready.min_by(((rank, _)) => rank)
   @is_turn_of_demand = not @is_turn_of_demand
   @wanted[next].is_running = true
   next

@@ -13,7 +13,7 @@ pub type Intake {
   pub readonly ledger: Ledger,
   waiting_limit: Size,
   tables: Lru<Release, Table> = Lru.new(max_tables, max_tables),
-  fetches: Fetches = Fetches.new(),
+  fetches: Fetches,
 }
   claim lru.is_well_formed(@tables) and @tables.max_weight >= 1
   claim every entry in @tables.entries { lru.never_expires(entry) }
@@ -39,8 +39,7 @@ pub fn Intake.new(take ledger: Ledger, waiting_limit: Size) -> Intake {
   claim identical(result.ledger, old ledger) and result.waiting_limit == waiting_limit
   claim every release: Release { result.table_of(release) is none }
 
-  var fetches = Fetches.new()
-  for release in ledger.waiting.releases() { _ = fetches.want(release) }
+  fetches = Fetches.new(ledger.waiting.count_by_release())
   Intake { ledger, waiting_limit, fetches }
 }
 

@@ -44,6 +44,14 @@ pub fn WaitingArea.releases(self) -> Set<Release> {
   Set.of(@entries.map((stack, _) => stack.release))
 }
 
+pub fn WaitingArea.count_by_release(self) -> Map<Release, Int> {
+  claim every stack: Stack { @count_of(stack) == 0 or result.has(stack.release) }
+
+  var counts = Map<Release, Int>()
+  for stack, entry in @entries { counts.get_or_insert(stack.release, 0) += entry.count }
+  counts
+}
+
 // Whether a report with this stack can be held without giving up any report.
 pub fn WaitingArea.has_room(self, stack: Stack, limit: Size) -> Bool {
   @entries.has(stack) or @stack_bytes + size_of_stack(stack) <= limit
