@@ -728,6 +728,18 @@ test "only a table that may still come is waited for, and no redirect is followe
   })
 }
 
+test "the worker doesn't wait at the end for a table whose reports were given up" with scenarios {
+  Peers.responses[1] = FakeResponse { status: 503 }
+  with_tool(() => {
+    process = start_command(intake_command("--waiting-kib 0"))
+    process.type_text(crash(1, "00"))
+    wait(1m)
+    process.close_input()
+    expect process.wait_for_exit(1s) == 0
+    expect summary(process.stdout()) == "1 ungrouped"
+  })
+}
+
 test "a run with a smaller area keeps the waiting reports until it needs room" with scenarios {
   Peers.responses[1] = FakeResponse { status: 404 }
   with_tool(() => {
