@@ -740,6 +740,30 @@ test "the worker doesn't wait at the end for a table whose reports were given up
   })
 }
 
+test "the worker waits only for a table that's on its way and has a report for it" with scenarios {
+  (answer, is_on_its_way) = each((0, false), (1, true), (2, false), (3, true))
+  Peers.responses[1] = bad_answers[answer]
+  Peers.responses[2] = FakeResponse { status: 404 }
+  is_held = each(false, true)
+  does_input_end = each(false, true)
+  with_tool(() => {
+    too_long = "00 ".repeat(200)
+    process = start_command(intake_command("--waiting-kib 1"))
+    process.type_text(crash(1, if is_held { "00" } else { too_long[..] }))
+    wait(10m)  // for any pause, and the wariness after it
+
+    is_prompt = if does_input_end {
+      process.close_input()
+      process.wait_for_exit(1s) == 0
+    } else {
+      process.type_text(crash(2, too_long) + crash(3, "00"))
+      is_read_within(1s, 3)
+    }
+
+    expect is_prompt == not (is_on_its_way and is_held)
+  })
+}
+
 test "a run with a smaller area keeps the waiting reports until it needs room" with scenarios {
   Peers.responses[1] = FakeResponse { status: 404 }
   with_tool(() => {
