@@ -57,9 +57,10 @@
   and is tried again after 1 second, doubling up to 30. Redirects aren't followed.
 - A table is "on its way" unless its last try found it broken or got a 3xx or 4xx, apart from 408
   and 429. At the end of its input, the worker waits up to `--patience` for those that are.
-- A table isn't fetched again once all of its reports have been given up. For up to 256 such tables,
-  the last try still counts until the next one is 30 seconds overdue, so a missing table doesn't
-  pause the input each time that its release crashes.
+- Once all of a table's reports have been given up, nothing waits for it. The worker stops fetching
+  it when it next gives up another release's report, unless a fetch is under way just then. For up
+  to 256 such tables, the last try still counts until the next one is 30 seconds overdue, so a
+  missing table doesn't pause the input each time that its release crashes.
 - The 64 most recently used tables are kept in memory, and none on disk.
 - Waiting reports never expire. A run with a lower `--waiting-kib` keeps them until it needs room.
 - Reports have no ids, so one that's sent twice is counted twice.

@@ -98,14 +98,26 @@ pub fn Fetches.forget_unneeded(edit self, except: Release?) {
   }
 }
 
-// Whether some table may arrive soon.
-pub fn Fetches.is_expecting(self) -> Bool {
-  @wanted.any((_, attempts) => attempts.last_setback != :unavailable)
+// Whether a table that's worth waiting for may arrive soon. `unheld` is the release of a report
+// that has found no room, if there is one.
+pub fn Fetches.is_expecting(self, unheld: Release? = none) -> Bool {
+  @wanted.any((release, attempts) => {
+    attempts.last_setback != :unavailable and @is_worth_waiting_for(release, unheld)
+  })
 }
 
-// Whether some table hasn't yet had its chance: it has neither failed nor outlasted a pause.
-pub fn Fetches.is_expecting_new(self) -> Bool {
-  @wanted.any((_, attempts) => attempts.failures == 0 and not attempts.has_outlasted_pause)
+// The same for a table that hasn't yet had its chance: it has neither failed nor outlasted a pause.
+pub fn Fetches.is_expecting_new(self, unheld: Release) -> Bool {
+  @wanted.any((release, attempts) => {
+    attempts.failures == 0
+      and not attempts.has_outlasted_pause
+      and @is_worth_waiting_for(release, unheld)
+  })
+}
+
+// A table with no report can neither group one nor make room.
+fn Fetches.is_worth_waiting_for(self, release: Release, unheld: Release?) -> Bool {
+  release == unheld or not @unneeded.has(release)
 }
 
 pub fn Fetches.pause_ran_out(edit self) {

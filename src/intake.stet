@@ -95,9 +95,13 @@ pub fn Intake.revision(self) -> (Int, Int) { (@ledger.received, @ledger.waiting.
 
 pub fn Intake.want_table(edit self, release: Release) -> Bool { @fetches.want_for_now(release) }
 
-pub fn Intake.is_expecting_table(self) -> Bool { @fetches.is_expecting() }
+pub fn Intake.is_expecting_table(self, unheld: Release? = none) -> Bool {
+  @fetches.is_expecting(unheld)
+}
 
-pub fn Intake.is_expecting_new_table(self) -> Bool { @fetches.is_expecting_new() }
+pub fn Intake.is_expecting_new_table(self, unheld: Release) -> Bool {
+  @fetches.is_expecting_new(unheld)
+}
 
 pub fn Intake.pause_ran_out(edit self) { @fetches.pause_ran_out() }
 

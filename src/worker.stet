@@ -91,7 +91,7 @@ fn Reader.run(edit self) {
     if not tasks.is_canceled() { @failure = "{e}" }
   }
 
-  _ = fetch_ended.wait_until(@patience, () => not Desk.is_expecting_table())
+  _ = fetch_ended.wait_until(@patience, () => not Desk.is_expecting_table(unheld: none))
 }
 
 // Reading a file or a full pipe never waits, so this gives the other tasks their turn. A cancel is
@@ -120,7 +120,11 @@ fn Reader.pause_for_tables(edit self, stack: Stack) {
   if Desk.want_table(stack.release) { table_wanted.wake_all() }
   if Clock.monotonic() < @wary_until { return @pause_for_new_tables(stack) }
 
-  if not pause_until(@patience, () => Desk.has_room(stack) or not Desk.is_expecting_table()) {
+  has_ended_in_time = pause_until(@patience, () => {
+    Desk.has_room(stack) or not Desk.is_expecting_table(stack.release)
+  })
+
+  if not has_ended_in_time {
     Desk.pause_ran_out()
     @wary_until = Clock.monotonic() + @patience * 10
     @spare_patience = @patience
@@ -129,10 +133,13 @@ fn Reader.pause_for_tables(edit self, stack: Stack) {
 
 // One release's bad table says nothing about another's, which still gets its first try.
 fn Reader.pause_for_new_tables(edit self, stack: Stack) {
-  if @spare_patience <= 0s or not Desk.is_expecting_new_table() { return }
+  if @spare_patience <= 0s or not Desk.is_expecting_new_table(stack.release) { return }
 
   started = Clock.monotonic()
-  _ = pause_until(@spare_patience, () => Desk.has_room(stack) or not Desk.is_expecting_new_table())
+  _ = pause_until(@spare_patience, () => {
+    Desk.has_room(stack) or not Desk.is_expecting_new_table(stack.release)
+  })
+
   if not Desk.has_room(stack) { @spare_patience -= Clock.monotonic() - started }
 }
 
