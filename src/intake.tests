@@ -76,6 +76,35 @@ test "no flood is slowed down by what an earlier run left waiting" {
   expect (intake.ledger.waiting.count == 30_000) == ((limit, depth) != (1024, 1))
 }
 
+type Standing = untried | outlasted_pause | missing | overloaded
+
+// It makes every call that the reader does, and runs out of time if one goes through the tables.
+test "a report with no room is quick, however the saved releases' tables have fared" {
+  standing = each(Standing.all)
+  releases = 100_000
+
+  var saved = Ledger.new()
+  for release in 1..=releases { saved.hold(crash(release), 1 << 30) }
+
+  var intake = Intake.new(saved, 0)
+  _ = intake.want_table(0)
+  if standing is :outlasted_pause { intake.pause_ran_out() }
+  if standing is :missing | :overloaded {
+    setback: Setback = if standing is :missing { :unavailable } else { :outage }
+    for release in 0..=releases { _ = intake.fetch_failed(release, setback, now) }
+  }
+
+  for n in 0..releases {
+    expect not intake.has_room(crash(0).stack) and not intake.want_table(0)
+    expect intake.is_expecting_table(0) == (standing is not :missing)
+    expect intake.is_expecting_new_table(0) == (standing is :untried and n == 0)
+    intake.pause_ran_out()
+    _ = intake.receive(crash(0))
+  }
+
+  expect intake.ledger.ungrouped == releases
+}
+
 type Few = Int where 0 <= it <= 3
 
 test "once a report is given up, only its table and those of waiting reports are fetched" (
