@@ -15,15 +15,16 @@ data Attempts {
   is_left_over: Bool = false,  // Only an earlier run's reports have wanted it.
   is_running: Bool = false,
   failures: Size = 0,
-  has_outlasted_pause: Bool = false,
   last_setback: Setback? = none,
   due: MonotonicTime = MonotonicTime.distant_past(),
 }
 
 pub type Fetches {
   wanted: Map<Release, Attempts> = Map(),
-  // Those of the wanted tables that no report waits for, so that they're found without a search.
-  unneeded: Set<Release> = Set(),
+  // These three are among the wanted tables. A flood asks about them too often for a search.
+  unneeded: Set<Release> = Set(),      // No report waits for them.
+  on_their_way: Set<Release> = Set(),  // They may come at the next try.
+  fresh: Set<Release> = Set(),         // They have neither failed nor outlasted a pause.
   // Tables that failed lately, and that no report waits for now. They aren't fetched. If one is
   // wanted again it carries on from its last try, or it would count as on its way and pause the
   // input every time.
@@ -32,6 +33,11 @@ pub type Fetches {
 }
   claim @set_aside.size <= max_set_aside
   claim every release in @unneeded { @wanted.has(release) }
+  claim every release in @fresh { @wanted.get(release)?.failures == 0 }
+  claim every release: Release {
+    @on_their_way.has(release)
+      == (@wanted.get(release) is some(attempts) and attempts.last_setback != :unavailable)
+  }
 
 // Starts with the tables that an earlier run's reports wait for, given how many wait for each.
 pub fn Fetches.new(left_over: Map<Release, Int> = Map()) -> Fetches {
@@ -39,7 +45,8 @@ pub fn Fetches.new(left_over: Map<Release, Int> = Map()) -> Fetches {
 
   var wanted = Map<Release, Attempts>()
   for release, demand in left_over { wanted[release] = Attempts { demand, is_left_over: true } }
-  Fetches { wanted }
+  releases = Set.of(wanted.keys())
+  Fetches { wanted, on_their_way: releases, fresh: releases }
 }
 
 // The table is on the list to fetch, and `forget_unneeded` leaves it there.
@@ -67,7 +74,10 @@ pub fn Fetches.want_for_now(edit self, release: Release) -> Bool {
 fn Fetches.add_demand(edit self, release: Release) -> Bool {
   is_new = not @wanted.has(release)
   if is_new {
-    @wanted[release] = @set_aside.swap_remove(release) else Attempts {}
+    earlier = @set_aside.swap_remove(release) else Attempts {}
+    if earlier.last_setback != :unavailable { @on_their_way.add(release) }
+    if earlier.failures == 0 { @fresh.add(release) }
+    @wanted[release] = earlier
   }
 
   edit attempts = @wanted[release]
@@ -92,8 +102,7 @@ pub fn Fetches.forget_unneeded(edit self, except: Release?) {
   for release in @unneeded.keys() {
     if release == except or @wanted[release].is_running { continue }
 
-    @unneeded.swap_remove(release)
-    attempts = @wanted.swap_remove(release) else panic("it was just looked up")
+    attempts = @remove(release) else panic("it was just looked up")
     if attempts.failures > 0 and @set_aside.size < max_set_aside { @set_aside[release] = attempts }
   }
 }
@@ -101,18 +110,12 @@ pub fn Fetches.forget_unneeded(edit self, except: Release?) {
 // Whether a table that's worth waiting for may arrive soon. `unheld` is the release of a report
 // that has found no room, if there is one.
 pub fn Fetches.is_expecting(self, unheld: Release? = none) -> Bool {
-  @wanted.any((release, attempts) => {
-    attempts.last_setback != :unavailable and @is_worth_waiting_for(release, unheld)
-  })
+  @on_their_way.any(release => @is_worth_waiting_for(release, unheld))
 }
 
-// The same for a table that hasn't yet had its chance: it has neither failed nor outlasted a pause.
+// The same for a table that hasn't yet had its chance.
 pub fn Fetches.is_expecting_new(self, unheld: Release) -> Bool {
-  @wanted.any((release, attempts) => {
-    attempts.failures == 0
-      and not attempts.has_outlasted_pause
-      and @is_worth_waiting_for(release, unheld)
-  })
+  @fresh.any(release => @is_worth_waiting_for(release, unheld))
 }
 
 // A table with no report can neither group one nor make room.
@@ -120,9 +123,7 @@ fn Fetches.is_worth_waiting_for(self, release: Release, unheld: Release?) -> Boo
   release == unheld or not @unneeded.has(release)
 }
 
-pub fn Fetches.pause_ran_out(edit self) {
-  for _, edit attempts in @wanted { attempts.has_outlasted_pause = true }
-}
+pub fn Fetches.pause_ran_out(edit self) { @fresh = Set() }
 
 // Takes turns between the table that has failed least often, so that hopeless ones don't hold back
 // a new release, and the one in most demand, so that made-up releases don't hold back a real one.
@@ -146,13 +147,23 @@ pub fn Fetches.start_next(edit self, now: MonotonicTime) -> Release? {
   next
 }
 
-pub fn Fetches.arrived(edit self, release: Release) {
-  @wanted.swap_remove(release)
+pub fn Fetches.arrived(edit self, release: Release) { _ = @remove(release) }
+
+fn Fetches.remove(edit self, release: Release) -> Attempts? {
   @unneeded.swap_remove(release)
+  @on_their_way.swap_remove(release)
+  @fresh.swap_remove(release)
+  @wanted.swap_remove(release)
 }
 
 // Returns true if this is news, because the last try didn't have the same setback.
 pub fn Fetches.failed(edit self, release: Release, setback: Setback, now: MonotonicTime) -> Bool {
+  @fresh.swap_remove(release)
+  match setback {
+    :outage => @on_their_way.add(release)
+    :unavailable => @on_their_way.swap_remove(release)
+  }
+
   edit attempts = @wanted.get(release) else panic("a running fetch is never forgotten")
   attempts.is_running = false
   attempts.failures += 1
