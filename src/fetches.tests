@@ -100,3 +100,20 @@ test "no crowd of tables holds back the one that most reports want, or the only 
 
   expect fetches.start_next(start + 1h) == 0 or fetches.start_next(start + 1h) == 0
 }
+
+// It runs out of time if choosing a table goes through the others, whether they're due or not.
+test "every one of a great many tables gets its tries quickly" {
+  tables = 50_000
+  var fetches = wanting(List.filled_by(tables, n => Release(n)))
+  for now in [start, start + 1s] {
+    var tried = Set<Release>()
+    while fetches.start_next(now) is some(release) {
+      expect not tried.has(release)
+      tried.add(release)
+      _ = fetches.failed(release, :outage, now)
+      _ = fetches.want(release)
+    }
+
+    expect tried.size == tables
+  }
+}
