@@ -1,6 +1,7 @@
 // Decides which release's table to fetch next, and when to try again.
 import backoff
 import ./reports { Release }
+import ./turns { Standing, Turns }
 
 const first_delay = 1s
 const longest_delay = 30s
@@ -11,16 +12,14 @@ const max_set_aside = 256
 pub type Setback = unavailable | outage
 
 data Attempts {
-  demand: Int = 0,             // how often it has been wanted, which is about once for each report
-  is_left_over: Bool = false,  // Only an earlier run's reports have wanted it.
+  standing: Standing = Standing {},
   is_running: Bool = false,
-  failures: Size = 0,
   last_setback: Setback? = none,
-  due: MonotonicTime = MonotonicTime.distant_past(),
 }
 
 pub type Fetches {
   wanted: Map<Release, Attempts> = Map(),
+  turns: Turns = Turns.new(),          // the wanted tables that aren't being fetched
   // These three are among the wanted tables. A flood asks about them too often for a search.
   unneeded: Set<Release> = Set(),      // No report waits for them.
   on_their_way: Set<Release> = Set(),  // They may come at the next try.
@@ -29,11 +28,10 @@ pub type Fetches {
   // wanted again it carries on from its last try, or it would count as on its way and pause the
   // input every time.
   set_aside: Map<Release, Attempts> = Map(),
-  is_turn_of_demand: Bool = false,
 }
   claim @set_aside.size <= max_set_aside
   claim every release in @unneeded { @wanted.has(release) }
-  claim every release in @fresh { @wanted.get(release)?.failures == 0 }
+  claim every release in @fresh { @wanted.get(release)?.standing.failures == 0 }
   claim every release: Release {
     @on_their_way.has(release)
       == (@wanted.get(release) is some(attempts) and attempts.last_setback != :unavailable)
@@ -43,10 +41,15 @@ pub type Fetches {
 pub fn Fetches.new(left_over: Map<Release, Int> = Map()) -> Fetches {
   claim every release, _ in left_over { result.is_wanted(release) }
 
-  var wanted = Map<Release, Attempts>()
-  for release, demand in left_over { wanted[release] = Attempts { demand, is_left_over: true } }
+  var wanted = Map<Release, Attempts>(), turns = Turns.new()
+  for release, demand in left_over {
+    standing = Standing { demand, is_left_over: true }
+    wanted[release] = Attempts { standing }
+    turns.put(release, standing)
+  }
+
   releases = Set.of(wanted.keys())
-  Fetches { wanted, on_their_way: releases, fresh: releases }
+  Fetches { wanted, turns, on_their_way: releases, fresh: releases }
 }
 
 // The table is on the list to fetch, and `forget_unneeded` leaves it there.
@@ -76,13 +79,14 @@ fn Fetches.add_demand(edit self, release: Release) -> Bool {
   if is_new {
     earlier = @set_aside.swap_remove(release) else Attempts {}
     if earlier.last_setback != :unavailable { @on_their_way.add(release) }
-    if earlier.failures == 0 { @fresh.add(release) }
+    if earlier.standing.failures == 0 { @fresh.add(release) }
     @wanted[release] = earlier
   }
 
   edit attempts = @wanted[release]
-  attempts.demand += 1
-  attempts.is_left_over = false
+  attempts.standing.demand += 1
+  attempts.standing.is_left_over = false
+  if not attempts.is_running { @turns.put(release, attempts.standing) }
   is_new
 }
 
@@ -103,7 +107,9 @@ pub fn Fetches.forget_unneeded(edit self, except: Release?) {
     if release == except or @wanted[release].is_running { continue }
 
     attempts = @remove(release) else panic("it was just looked up")
-    if attempts.failures > 0 and @set_aside.size < max_set_aside { @set_aside[release] = attempts }
+    if attempts.standing.failures > 0 and @set_aside.size < max_set_aside {
+      @set_aside[release] = attempts
+    }
   }
 }
 
@@ -125,24 +131,12 @@ fn Fetches.is_worth_waiting_for(self, release: Release, unheld: Release?) -> Boo
 
 pub fn Fetches.pause_ran_out(edit self) { @fresh = Set() }
 
-// Takes turns between the table that has failed least often, so that hopeless ones don't hold back
-// a new release, and the one in most demand, so that made-up releases don't hold back a real one.
 // The caller has to report the outcome by `arrived` or `failed`.
 pub fn Fetches.start_next(edit self, now: MonotonicTime) -> Release? {
   // An old failure says nothing, since the table may have been uploaded by now.
-  @set_aside.retain((_, attempts) => now < attempts.due + longest_delay)
+  @set_aside.retain((_, attempts) => now < attempts.standing.due + longest_delay)
 
-  ready = @wanted.filter_map((release, attempts) => {
-    if not attempts.is_running and attempts.due <= now {
-      by_demand = if @is_turn_of_demand { -attempts.demand } else { 0 }
-      ((by_demand, attempts.failures, attempts.is_left_over), release)
-    } else {
-      none
-    }
-  })
-
-  (_, next) = try ready.min_by(((rank, _)) => rank)
-  @is_turn_of_demand = not @is_turn_of_demand
+  next = try @turns.take_next(now)
   @wanted[next].is_running = true
   next
 }
@@ -150,6 +144,7 @@ pub fn Fetches.start_next(edit self, now: MonotonicTime) -> Release? {
 pub fn Fetches.arrived(edit self, release: Release) { _ = @remove(release) }
 
 fn Fetches.remove(edit self, release: Release) -> Attempts? {
+  @turns.remove(release)
   @unneeded.swap_remove(release)
   @on_their_way.swap_remove(release)
   @fresh.swap_remove(release)
@@ -166,7 +161,9 @@ pub fn Fetches.failed(edit self, release: Release, setback: Setback, now: Monoto
 
   edit attempts = @wanted.get(release) else panic("a running fetch is never forgotten")
   attempts.is_running = false
-  attempts.failures += 1
-  attempts.due = now + backoff.delay_after(attempts.failures, first_delay, longest_delay)
+  attempts.standing.failures += 1
+  attempts.standing.due =
+    now + backoff.delay_after(attempts.standing.failures, first_delay, longest_delay)
+  @turns.put(release, attempts.standing)
   replace(edit attempts.last_setback, setback) != setback
 }
