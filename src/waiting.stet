@@ -71,6 +71,10 @@ pub fn WaitingArea.hold(edit self, report: Report, limit: Size) -> Int {
     }
   }
 
+  // So details never take a report's room, and a stack that's waiting always has room for more.
+  claim if old @stack_bytes + size_of_stack(report.stack) <= limit { result == 0 }
+  claim if (old self).count_of(report.stack) > 0 { result == 0 }
+
   // Even when it gives some up, no report is moved to another stack.
   claim every stack: Stack {
     @count_of(stack) <= (old self).count_of(stack) + if stack == report.stack { 1 } else { 0 }
