@@ -13,7 +13,7 @@
 2. The same function sequence lands in the same issue, whatever its addresses and release were, and
    different sequences never share one.
 3. Discarding an example never lowers a count, and no issue's count ever goes down.
-4. A fixed issue reopens for a crash from the fixing release or a later one, and for no other.
+4. A fixed issue reopens for any of its crashes from the fixing release or a later one, and for no other.
 5. The waiting area never grows past its limit.
 6. A table that's missing, slow or broken doesn't stop the reports of other releases. It can delay
    them in just two ways:
@@ -34,6 +34,7 @@
 - A release is a whole number, and "later" means larger. A report with one like "1.2.3" is rejected.
 - A crash from the fixing release or a later one reopens an issue whenever it arrived, even if that
   was before the fix was recorded.
+- A crash that's waiting reopens nothing until its table comes, and an ungrouped one never does.
 - An address that's in no function is named `<unknown>`. Addresses are looked up exactly as given.
 - Library functions are removed first. Unknown addresses that are then next to each other become one
   `<unknown>`.
@@ -45,8 +46,10 @@
 - An issue's id is a hash of its functions, so it's the same in every state folder.
 - Saved issues and their fixes are never regrouped, even if an earlier version grouped them by
   another rule. They keep their ids and counts. New and waiting reports follow the rules above.
-- Examples from later releases are preferred, then those with details, and then the earliest. An
+- Examples from later releases are preferred, then those with details, and then the earliest. Reports
+  that waited for their table are as early as the last of them that had the same addresses. An
   example whose details were discarded still has its release and addresses.
+- A waiting report keeps its details only if they leave the area at most half full.
 - Details that aren't a string are kept as their JSON text. A report's other fields are ignored.
 - Blank lines are skipped. Other lines that aren't reports aren't counted, and the first ten are
   logged.
