@@ -7,6 +7,22 @@
 - **Should slow tables be able to take all eight fetches?** Today they can. Every eight tables that
   never answer keep a new release's reports waiting for 10 seconds more, and eight that trickle in
   can do so for 10 minutes. A shorter bound would mean more connections, or giving up on large tables.
+- **Should a caller's address be looked up one byte earlier?** Today it isn't. If senders give return
+  addresses, a call that ends its function, as one to `abort` may, is named for whatever comes next
+  in that release, which splits an issue. If they've adjusted them already, a second step is wrong.
+- **Do senders cut long stacks short?** They're taken to be whole. A recursion through several
+  functions that's cut off at different places lands in different issues.
+- **Should a table be taken at its word?** Today one with no functions is accepted, and puts its
+  release's reports in the issue `<unknown>` for good, while one alias or empty function has a whole
+  table refused. The first could be refused too, and the second could be mended by a rule.
+- **How large may a table, a line or the list of issues be?** There's no limit, so an endless table
+  or line uses up memory and ends the worker, and each save rewrites every issue's examples.
+- **Should waiting reports expire?** Today they don't, so made-up releases are fetched every 30
+  seconds for ever. Short runs may never reach a saved release that has fewer reports than they do.
+- **Should a report count if its details aren't UTF-8?** Today the line is rejected, since it isn't
+  JSON. It could be counted, with the bad bytes replaced.
+- **Should a worker that a signal stops exit with 0?** Today it does, even with input left unread, so
+  a script can't tell that from a file that was read to its end.
 
 ## Rules that must always hold
 1. Every report is counted exactly once: in an issue, as waiting, or as ungrouped.

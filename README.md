@@ -48,8 +48,8 @@ estimate of the area's memory, and doesn't cover tables or issues.
 ## What's proved
 
 **Causes**
-- A table has just the functions that it was made from, and a lookup finds the function for an
-  address whenever there is one.
+- A table that's accepted has just the functions that it was made from, and a lookup finds the
+  function for an address whenever there is one.
 - Two stacks with the same sequence of the app's functions and unknowns have the same cause,
   whatever their addresses, releases and library functions are.
 - Going round a recursion any number of times gives the same cause as going round it once, even if
@@ -72,8 +72,8 @@ estimate of the area's memory, and doesn't cover tables or issues.
 
 **The list**
 - Each issue is listed once, with its own cause's count, its counts by release, and the fix that's
-  recorded under its id. An id is a 64-bit hash, so nothing proves that two causes never share one,
-  and with it a fix.
+  recorded under its id. An id is a 64-bit hash, so two causes can share one, and with it a fix.
+  That's very unlikely by chance, but someone who tries can make such a pair in minutes.
 - A fixed issue is listed as reopened exactly when it has a crash from the fixing release or a later
   one, and otherwise as fixed.
 
@@ -81,8 +81,11 @@ The proofs begin with a report and a table that have been parsed, and end with t
 written as JSON. These are only tested:
 - reading reports and tables, handing each report over once, and asking for the right table's URL
 - where `<unknown>` appears in a cause, the choice of examples, the list's order and its JSON
-- retries, pauses, and how long a bad table can delay other releases (rule 6 in NOTES.md)
-- signals, recording a fix, and saving through kills, power cuts and a failing disk
+- which lists of addresses are given up when the area is full
+- retries, whose table is fetched next, pauses, and how long a bad table can delay other releases
+  (rule 6 in NOTES.md)
+- signals, recording a fix, keeping a second worker out, and saving through kills, power cuts and a
+  failing disk
 
 One test compares the whole program with a plain model, through late tables, fixes and restarts.
 When a saved ledger is loaded, the program checks that its totals add up.
