@@ -487,6 +487,18 @@ test "whatever else goes wrong, the user is told just when counts weren't saved"
   })
 }
 
+// The input comes a byte at a time, and fails after 54, which is a line of `crash(1, "00")`.
+const failing_input = "short_reads(stdin, 1), error(Stdin.read_into, 55, failed(other))"
+
+test "input that breaks off is reported, even if the fixes can't be read" with scenarios {
+  with_tool(() => {
+    write_file("s/fixes", "damaged")
+    input = crash(1, "00").repeat(2)
+    ran = simulate(replay: failing_input, () => run_command(intake_command(), input: input))
+    expect ran.stderr.contains("standard input")
+  })
+}
+
 test "a damaged ledger is refused and left alone" with scenarios {
   with_tool(() => {
     expect run_command("list --state s").exit_code == 2
