@@ -499,6 +499,28 @@ test "input that breaks off is reported, even if the fixes can't be read" with s
   })
 }
 
+test "when the input breaks off, each other failure is reported beside it" with scenarios {
+  is_disk_full = each(false, true)
+  print_failure = each("", "s/fixes is damaged", "output was lost")
+  is_line_bad = each(false, true)
+  with_tool(() => simulate(replay: failing_input, () => {
+    if print_failure == "s/fixes is damaged" { write_file("s/fixes", "damaged") }
+    process = start_command(intake_command(), has_piped_output: true)
+    wait(1s)
+    if is_disk_full { set_disk_fault(:full) }
+    if print_failure == "output was lost" { process.close_output() }
+    if is_line_bad { process.type_text("nonsense\n") }
+    process.type_text(crash(1, "00").repeat(2))
+
+    is_unwritable = is_disk_full or print_failure == "output was lost"
+    expect process.wait_for_exit(1m) == if is_unwritable { 3 } else { 2 }
+    log = process.stderr()
+    expect log.contains("standard input") and log.contains(print_failure)
+    expect log.contains("may not have been saved") == is_disk_full
+    expect log.contains("rejected 1 line") == is_line_bad
+  }))
+}
+
 test "a damaged ledger is refused and left alone" with scenarios {
   with_tool(() => {
     expect run_command("list --state s").exit_code == 2
