@@ -22,7 +22,7 @@ The first two reports become one issue, `draw` called by `main`. The third waits
 - `fix` records which release fixes an issue. It and `list` work while a worker is running.
 
 The exit code is 1 if a line or an issue's id was rejected, 2 for a wrong option or something that
-can't be read, and 3 if a save or the output failed.
+can't be read, and 3 if a save or the output failed. If several apply, it's the highest.
 
 **A report** is one line of JSON. The address of the crash comes first, and `details` is optional.
 

@@ -57,7 +57,8 @@ table Exit   | code: u8 {
 
 data Failure { exit: Exit, message: Text }
 
-fn intake(options: IntakeOptions) {
+// Returns the exit code.
+fn intake(options: IntakeOptions) -> u8 {
   server = table_server_at(options.tables)
   locked = LockedFolder.open(options.state.path())
   folder = locked.folder
@@ -72,18 +73,20 @@ fn intake(options: IntakeOptions) {
     })
   }
 
-  if outcome.save_failure is some(message) {
-    // A failure to print mustn't hide that counts were lost.
-    _ = exit_code_of(() => print_issues(outcome.ledger, folder))
-    fail Failure { exit: :unwritable, message }
+  // Each failure is reported, so that none hides another, and the worst sets the exit code.
+  var exit_code = exit_code_of(() => {
+    print_issues(outcome.ledger, folder)
+    0
+  })
+
+  if outcome.rejected_lines > 0 {
+    lines = outcome.rejected_lines.with_noun("line", "lines")
+    exit_code = max(exit_code, report(:refused, "rejected {lines}"))
   }
 
-  print_issues(outcome.ledger, folder)
-  if outcome.read_failure is some(message) { fail Failure { exit: :unreadable, message } }
-  if outcome.rejected_lines > 0 {
-    message = "rejected {outcome.rejected_lines.with_noun("line", "lines")}"
-    fail Failure { exit: :refused, message }
-  }
+  if outcome.read_failure is some(why) { exit_code = max(exit_code, report(:unreadable, why)) }
+  if outcome.save_failure is some(why) { exit_code = max(exit_code, report(:unwritable, why)) }
+  exit_code
 }
 
 fn table_server_at(setting: cli.Setting) -> TableServer {
@@ -125,23 +128,25 @@ fn print(text: Str) {
 }
 
 fn run(command: Command) -> u8 {
-  exit_code_of(() => match command {
-    :intake(options) => intake(options)
-    :list(options) => list(StateFolder.open(options.state.path()))
-    :fix(issue, options) => fix(issue, options)
+  exit_code_of(() => {
+    match command {
+      :intake(options) => return intake(options)
+      :list(options) => list(StateFolder.open(options.state.path()))
+      :fix(issue, options) => fix(issue, options)
+    }
+
+    0
   })
 }
 
 // Tells the user if the work fails.
-fn exit_code_of(work: fn() fails Failure | StateError) -> u8 {
+fn exit_code_of(work: fn() -> u8 fails Failure | StateError) -> u8 {
   work() catch e {
-    return match e {
+    match e {
       Failure(failure) => report(failure.exit, failure.message)
       StateError(failure) => report(:unreadable, failure.message)
     }
   }
-
-  0
 }
 
 fn report(exit: Exit, message: Str) -> u8 {
