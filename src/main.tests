@@ -490,6 +490,15 @@ test "whatever else goes wrong, the user is told just when counts weren't saved"
 // The input comes a byte at a time, and fails after 54, which is a line of `crash(1, "00")`.
 const failing_input = "short_reads(stdin, 1), error(Stdin.read_into, 55, failed(other))"
 
+test "the reports that came before the input broke off are counted" with scenarios {
+  with_tool(() => {
+    input = crash(1, "00").repeat(2)
+    ran = simulate(replay: failing_input, () => run_command(intake_command(), input: input))
+    expect ran.exit_code == 2 and summary(ran.stdout) == "1 open main"
+    expect listed() == "1 open main"
+  })
+}
+
 test "input that breaks off is reported, even if the fixes can't be read" with scenarios {
   with_tool(() => {
     write_file("s/fixes", "damaged")
@@ -539,7 +548,10 @@ test "whatever fails, saved counts are kept and no report is counted twice" with
     ran = simulate(() => run_command(intake_command(), input: crash(2, "00") + crash(3, "00")))
 
     after = summary_of_intake("")
-    expect after == "3 open main" or (ran.exit_code != 0 and after == "1 open main")
+    has_broken_off = ran.exit_code >= 2 and ran.stderr.contains("standard input")
+    expect after == "3 open main"
+      or (ran.exit_code != 0 and after == "1 open main")
+      or (has_broken_off and after == "2 open main")
   })
 }
 
