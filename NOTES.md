@@ -29,7 +29,8 @@
 2. The same function sequence lands in the same issue, whatever its addresses and release were, and
    different sequences never share one.
 3. Discarding an example never lowers a count, and no issue's count ever goes down.
-4. A fixed issue reopens for any of its crashes from the fixing release or a later one, and for no other.
+4. A fixed issue reopens when it counts a crash from the fixing release or a later one, and for no
+   other crash.
 5. The waiting area never grows past its limit.
 6. A table that's missing, slow or broken doesn't stop the reports of other releases. It can delay
    them in just two ways:
