@@ -3,6 +3,8 @@ import codec
 import json
 import unix
 import ./causes { app_table_json, issue_id }
+import ./listing { ListedIssue }
+import ./symbols { Function, function }
 import server/scenarios {
   CommandResult, FakeResponse, PeerRequest, Peers, main_host, peer_address, run_command,
   check_all_or_nothing, check_concurrent, set_peer, becomes_true, start_command, wait, power_loss,
@@ -621,6 +623,53 @@ test "a fix isn't undone by another crash that's also between unknown addresses"
     expect run_command("fix cf208f4f880a953b --state s --release 2").exit_code == 0
     expect summary_of_intake(crash_under_save)
       == "1 open <unknown><save<main<<unknown>, 1 fixed <unknown><draw<main<<unknown>"
+  })
+}
+
+const abort = function("abort", 0x9000, 0x9100, is_library: true)
+
+const app: List<Function> = [
+  function("main", 0x1000, 0x1100),
+  function("draw", 0x1100, 0x1200),
+  function("save", 0x1200, 0x1300),
+  abort,
+]
+
+// Makes these the entries of release 1's table.
+fn upload(entries: [Function]) {
+  Peers.responses[1] = FakeResponse { body: "\{\"functions\":{json.encode(copy entries)}\}" }
+}
+
+// A report's line, from release 1.
+fn crash_at(addresses: Str) -> Text {
+  quoted = addresses.words().map(address => "\"{address}\"").join(",")
+  "\{\"release\":1,\"addresses\":[{quoted}]\}\n"
+}
+
+fn only_issue(input: [u8]) -> ListedIssue {
+  ran = run_command(intake_command(), input: input)
+  expect ran.exit_code == 0
+  [issue] = json.decode<Listing>(ran.stdout).issues else panic("there should be one issue")
+  issue
+}
+
+test "a call that ends its function is blamed on that function" with scenarios {
+  (addresses, functions, id) = each(
+    ("0x9010 0x1200 0x1008", "draw main", "426432afb25caf4b"),
+    ("0x9010 0x1200 0x1100", "draw main", "426432afb25caf4b"),
+    ("0x9010 0x1201 0x1008", "save main", "8562ef63cda84885"),
+    ("0x1200 0x1008", "save main", "8562ef63cda84885"),
+    ("0x9010 0x1300 0x1008", "save main", "8562ef63cda84885"),
+    ("0x1120 0x1000", "draw <unknown>", "0443831db9bbff46"),
+    ("0x1120 0x0", "draw <unknown>", "0443831db9bbff46"),
+    ("0x1120 0xffffffffffffffff", "draw top", "d5f54e3fa02e30a1"),
+  )
+
+  upload(app + [function("top", 0xffffffffffffff00, 0xffffffffffffffff)])
+  with_tool(() => {
+    issue = only_issue(crash_at(addresses))
+    expect issue.functions.join(" ") == functions and issue.id == id
+    expect issue.examples[0].addresses.map(address => address.text()).join(" ") == addresses
   })
 }
 

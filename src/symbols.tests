@@ -1,5 +1,5 @@
-fn function(name: Str, start: u64, end: u64) -> Function {
-  Function { name, start: Address { value: start }, end: Address { value: end } }
+pub fn function(name: Str, start: u64, end: u64, is_library: Bool = false) -> Function {
+  Function { name, start: Address { value: start }, end: Address { value: end }, is_library }
 }
 
 fn Table.name_at(self, value: u64) -> Text { @function_at(Address { value })?.name else "nothing" }
