@@ -4,7 +4,7 @@ part proofs/causes
 import codec
 import sha256
 import ./reports { Address }
-import ./symbols { Table }
+import ./symbols { Function, Table }
 
 // The names of the app's own functions, starting with the one nearest to the crash.
 pub type Cause = List<Text>
@@ -50,6 +50,36 @@ spec fn ending_in_unknown(names: [Text]) -> [Text] {
 // Returns none for a library's function.
 fn app_function(symbols: Table, address: Address) -> Text? {
   function = symbols.function_at(address) else return unknown
+  if function.is_library { none } else { function.name }
+}
+
+// Whether the stack's address at this position can be from the function. The first is where it
+// crashed. Each later one is where a call returns to, which is never the function's start, and is
+// its end if the call is the last thing in it.
+spec fn is_from(function: Function, at: Int, address: Address) -> Bool {
+  if at == 0 {
+    function.start.value <= address.value < function.end.value
+  } else {
+    function.start.value < address.value <= function.end.value
+  }
+}
+
+// The cause follows from the functions that crashed and made the calls, wherever in them that was,
+// and whatever else the table has. `calls` has none for an address that's from no function.
+pub proof fn the_calls_decide_the_cause(symbols: Table, stack: [Address], calls: [Function?]) {
+  require calls.size == stack.size
+  require every at, call in calls {
+    match call {
+      some(function) => symbols.functions.has(function) and is_from(function, at, stack[at])
+      none => every function in symbols.functions { not is_from(function, at, stack[at]) }
+    }
+  }
+
+  claim cause_of(symbols, stack) == without_recursion(calls.filter_map(call => name_of(call)))
+}
+
+spec fn name_of(call: Function?) -> Text? {
+  function = call else return unknown
   if function.is_library { none } else { function.name }
 }
 

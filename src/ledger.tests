@@ -8,8 +8,14 @@ type Step = crash(release: Few, names: List<Name>, offset: Few, details: Text?) 
 // Each release has the same functions, at different addresses.
 fn table_for(release: Few) -> Table { table_of("main draw save lib_sort", u64(16 * release)) }
 
+// The crash and the calls are at the start, the middle or the very end of their functions. A caller
+// is sent as the address after its call.
 fn report_for(release: Few, names: [Name], offset: Few, details: Text?) -> Report {
-  addresses = names.map(name => u64(16 * (release + Int(name)) + offset))
+  addresses = List.filled_by(names.size, at => {
+    place = 16 * (release + Int(names[at])) + [0, 8, 15][offset]
+    u64(if at == 0 { place } else { place + 1 })
+  })
+
   Report { stack: stack_of(release, addresses), details }
 }
 
