@@ -7,9 +7,6 @@
 - **Should slow tables be able to take all eight fetches?** Today they can. Every eight tables that
   never answer keep a new release's reports waiting for 10 seconds more, and eight that trickle in
   can do so for 10 minutes. A shorter bound would mean more connections, or giving up on large tables.
-- **Should a caller's address be looked up one byte earlier?** Today it isn't. If senders give return
-  addresses, a call that ends its function, as one to `abort` may, is named for whatever comes next
-  in that release, which splits an issue. If they've adjusted them already, a second step is wrong.
 - **Do senders cut long stacks short?** They're taken to be whole. A recursion through several
   functions that's cut off at different places lands in different issues.
 - **Should a table be taken at its word?** Today one with no functions is accepted, and puts its
@@ -27,7 +24,8 @@
 ## Rules that must always hold
 1. Every report is counted exactly once: in an issue, as waiting, or as ungrouped.
 2. The same function sequence lands in the same issue, whatever its addresses and release were, and
-   different sequences never share one.
+   different sequences never share one. That holds even where a call is the last thing in its
+   function, and whatever follows that function in the release.
 3. Discarding an example never lowers a count, and no issue's count ever goes down.
 4. A fixed issue reopens when it counts a crash from the fixing release or a later one, and for no
    other crash.
@@ -52,7 +50,7 @@
 - A crash from the fixing release or a later one reopens an issue whenever it arrived, even if that
   was before the fix was recorded.
 - A crash that's waiting reopens nothing until its table comes, and an ungrouped one never does.
-- An address that's in no function is named `<unknown>`. Addresses are looked up exactly as given.
+- An address that's in no function is named `<unknown>`, and so is a caller's address of 0x0.
 - Library functions are removed first. Unknown addresses that are then next to each other become one
   `<unknown>`.
 - Collapsing recursion cuts out any chain of calls that returns to a named function that's already

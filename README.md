@@ -24,9 +24,13 @@ The first two reports become one issue, `draw` called by `main`. The third waits
 The exit code is 1 if a line or an issue's id was rejected, 2 for a wrong option or something that
 can't be read, and 3 if a save or the output failed. If several apply, it's the highest.
 
-**A report** is one line of JSON. The address of the crash comes first, and `details` is optional.
+**A report** is one line of JSON, in which `details` is optional.
 
     {"release": 1, "addresses": ["0x9010", "0x1120", "0x1008"], "details": "while opening a photo"}
+
+Senders must give the address of the crash first, and then each caller's return address, just as it
+is on the stack. The worker looks a return address up one byte earlier, where the call is, so a
+sender mustn't subtract that byte too. Examples show the addresses as they were sent.
 
 **A table** is fetched from `RELEASE.json` below the `--tables` address, and looks like
 [example/tables/1.json](example/tables/1.json). A function's `end` is the first address after it.
@@ -50,6 +54,8 @@ estimate of the area's memory, and doesn't cover tables or issues.
 **Causes**
 - A table that's accepted has just the functions that it was made from, and a lookup finds the
   function for an address whenever there is one.
+- The first address is named for the function that it's in, and each later one for the function
+  that made the call, even if the call is the last thing in it, and whatever follows it.
 - Two stacks with the same sequence of the app's functions and unknowns have the same cause,
   whatever their addresses, releases and library functions are.
 - Going round a recursion any number of times gives the same cause as going round it once, even if

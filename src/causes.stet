@@ -16,10 +16,10 @@ const unknown = "<unknown>"
 pub fn cause_of(symbols: Table, addresses: [Address]) -> Cause {
   claim result == plain_cause(symbols, addresses)
 
-  collapse_recursion(addresses.filter_map(address => app_function(symbols, address)))
+  collapse_recursion(app_functions(symbols, addresses))
 }
 
-// What a cause is, for claims. It's slow, and shares no code with `cause_of` but the lookup.
+// What a cause is, for claims. It's slow, and shares no code with `cause_of`.
 pub spec fn plain_cause(symbols: Table, stack: [Address]) -> [Text] {
   opaque
   without_recursion(app_calls(symbols, stack))
@@ -27,10 +27,32 @@ pub spec fn plain_cause(symbols: Table, stack: [Address]) -> [Text] {
 
 // The stack's names, without those of library functions.
 spec fn app_calls(symbols: Table, stack: [Address]) -> [Text] {
-  stack.filter_map(address => match symbols.function_at(address) {
-    none => some(unknown)
-    some(function) => if function.is_library { none } else { some(function.name) }
-  })
+  calls_of(symbols, stack).filter_map(call => name_of(call))
+}
+
+spec fn name_of(call: Function?) -> Text? {
+  function = call else return unknown
+  if function.is_library { none } else { function.name }
+}
+
+// The function that each address is from, or none if it's unknown.
+spec fn calls_of(symbols: Table, stack: [Address]) -> [Function?] {
+  range_list(0, stack.size).map(at => call_at(symbols, at, stack[at]))
+}
+
+spec fn call_at(symbols: Table, at: Int, address: Address) -> Function? {
+  symbols.functions.first_where(function => is_from(function, at, address))
+}
+
+// Whether the stack's address at this position can be from the function. The first is where it
+// crashed. Each later one is where a call returns to, which is never the function's start, and is
+// its end if the call is the last thing in it.
+spec fn is_from(function: Function, at: Int, address: Address) -> Bool {
+  if at == 0 {
+    function.start.value <= address.value < function.end.value
+  } else {
+    function.start.value < address.value <= function.end.value
+  }
 }
 
 // From the outermost call inward, a named function skips to its innermost call.
@@ -47,21 +69,28 @@ spec fn ending_in_unknown(names: [Text]) -> [Text] {
   if names.last() == unknown { names } else { names + [unknown] }
 }
 
-// Returns none for a library's function.
-fn app_function(symbols: Table, address: Address) -> Text? {
-  function = symbols.function_at(address) else return unknown
-  if function.is_library { none } else { function.name }
+fn app_functions(symbols: Table, addresses: [Address]) -> List<Text> {
+  claim result == app_calls(symbols, addresses)
+
+  var names = List<Text>()
+  for at, address in addresses {
+    invariant names == calls_of(symbols, addresses)[..at].filter_map(call => name_of(call))
+
+    match function_of(symbols, at, address) {
+      none => names.push(unknown)
+      some(function) => if not function.is_library { names.push(function.name) }
+    }
+  }
+
+  names
 }
 
-// Whether the stack's address at this position can be from the function. The first is where it
-// crashed. Each later one is where a call returns to, which is never the function's start, and is
-// its end if the call is the last thing in it.
-spec fn is_from(function: Function, at: Int, address: Address) -> Bool {
-  if at == 0 {
-    function.start.value <= address.value < function.end.value
-  } else {
-    function.start.value < address.value <= function.end.value
-  }
+// A caller's address is the one after its call, which may already be in the next function.
+fn function_of(symbols: Table, at: Size, address: Address) -> read Function? {
+  claim result == call_at(symbols, at, address)
+
+  if at == 0 { return symbols.function_at(address) }
+  symbols.function_at(Address { value: try address.value.checked_sub(1) })
 }
 
 // The cause follows from the functions that crashed and made the calls, wherever in them that was,
@@ -78,11 +107,6 @@ pub proof fn the_calls_decide_the_cause(symbols: Table, stack: [Address], calls:
   claim cause_of(symbols, stack) == without_recursion(calls.filter_map(call => name_of(call)))
 }
 
-spec fn name_of(call: Function?) -> Text? {
-  function = call else return unknown
-  if function.is_library { none } else { function.name }
-}
-
 // Stacks that pass through the same functions have the same cause, even across releases.
 pub proof fn addresses_are_ignored(
   symbols: Table,
@@ -92,8 +116,8 @@ pub proof fn addresses_are_ignored(
 ) {
   require stack.size == moved.size
   require every at in 0..stack.size {
-    symbols.function_at(stack[at])?.name == other.function_at(moved[at])?.name
-      and symbols.function_at(stack[at])?.is_library == other.function_at(moved[at])?.is_library
+    call_at(symbols, at, stack[at])?.name == call_at(other, at, moved[at])?.name
+      and call_at(symbols, at, stack[at])?.is_library == call_at(other, at, moved[at])?.is_library
   }
 
   claim cause_of(symbols, stack) == cause_of(other, moved)
@@ -110,23 +134,33 @@ pub proof fn libraries_are_ignored(
   claim cause_of(symbols, stack) == cause_of(other, moved)
 }
 
-// A library's function can be taken out of a stack anywhere, and the cause is the same.
+// A library's function can be taken out of a stack anywhere, and the cause is the same. If it's the
+// one that crashed, the crash moves to its caller's call.
 pub proof fn a_library_call_changes_nothing(
   symbols: Table,
   stack: [Address],
   at: Size,
   without: [Address],
 ) {
-  require at < stack.size and symbols.function_at(stack[at])?.is_library == true
-  require without == stack[..at] + stack[at + 1..]
+  require at < stack.size and call_at(symbols, at, stack[at])?.is_library == true
+  require without.size == stack.size - 1
+  require if at == 0 and stack.size > 1 {
+    without[0].value == stack[1].value - 1 and without[1..] == stack[2..]
+  } else {
+    without == stack[..at] + stack[at + 1..]
+  }
+
   claim cause_of(symbols, stack) == cause_of(symbols, without)
+
+  calls = calls_of(symbols, stack)
+  prove calls_of(symbols, without) == calls[..at] + calls[at + 1..]
 }
 
 // A cause names only functions of the app that are on the stack, and each of them once.
 pub proof fn only_the_apps_functions_are_named(symbols: Table, stack: [Address], name: Text) {
   require name != unknown
   claim if cause_of(symbols, stack) returns cause and cause.has(name) {
-    cause.count_of(name) == 1 and any address in stack { app_name_at(symbols, address) == name }
+    cause.count_of(name) == 1 and any call in calls_of(symbols, stack) { app_name(call) == name }
   }
 
   kept_once(app_calls(symbols, stack), name)
@@ -167,25 +201,30 @@ spec fn repeated(cycle: [Text], times: Int) -> [Text] {
 
 // One of the app's functions is left out of a cause only if it's inside a recursion: the stack has
 // the same named function on both sides of it.
-pub proof fn only_recursion_is_left_out(symbols: Table, stack: [Address], at: Size, name: Text) {
-  require at < stack.size and app_name_at(symbols, stack[at]) == name
+pub proof fn only_recursion_is_left_out(
+  symbols: Table,
+  stack: [Address],
+  calls: [Function?],
+  at: Size,
+  name: Text,
+) {
+  require calls == calls_of(symbols, stack) and at < calls.size and app_name(calls[at]) == name
   claim if cause_of(symbols, stack) returns cause {
-    cause.has(name) or any caller in stack[at + 1..] {
-      app_name_at(symbols, caller) is some(recursive)
-        and any callee in stack[..at] { app_name_at(symbols, callee) == recursive }
+    cause.has(name) or any caller in calls[at + 1..] {
+      app_name(caller) is some(recursive)
+        and any callee in calls[..at] { app_name(callee) == recursive }
     }
   }
 
-  names = stack.filter_map(address => app_function(symbols, address))
-  inner = stack[..at].filter_map(address => app_function(symbols, address))
-  outer = stack[at + 1..].filter_map(address => app_function(symbols, address))
-  prove names == inner + [name] + outer
+  inner = calls[..at].filter_map(call => name_of(call))
+  outer = calls[at + 1..].filter_map(call => name_of(call))
+  prove app_calls(symbols, stack) == inner + [name] + outer
   prove if cause_of(symbols, stack) returns cause { cause.has(name) or recurs_across(inner, outer) }
 }
 
 // It's none for an unknown address, as well as for a library's function.
-spec fn app_name_at(symbols: Table, address: Address) -> Text? {
-  function = try symbols.function_at(address)
+spec fn app_name(call: Function?) -> Text? {
+  function = try call
   if function.is_library { none } else { function.name }
 }
 

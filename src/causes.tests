@@ -27,21 +27,25 @@ fn collapsed(names: Str) -> Text {
 
 test "the same functions are the same cause in releases that are laid out differently" {
   expect cause_at(table_of("main draw"), [17, 3]) == "draw main"
-  expect cause_at(table_of("draw save main", 1000), [1015, 1032]) == "draw main"
+  expect cause_at(table_of("draw save main", 1000), [1015, 1033]) == "draw main"
 }
 
 test "library functions are ignored, even in the middle of a recursion" {
   symbols = table_of("main draw lib_sort")
-  expect cause_at(symbols, [32, 16, 33, 17, 0, 34]) == "draw main"
+  expect cause_at(symbols, [32, 17, 34, 18, 1, 35]) == "draw main"
   expect cause_at(symbols, [32, 33]) == ""
 }
 
 test "unknown addresses all have one name" {
-  expect cause_at(table_of("main"), [500, 600, 0]) == "<unknown> main"
+  expect cause_at(table_of("main"), [500, 600, 1]) == "<unknown> main"
+}
+
+test "a caller's address of 0x0 is unknown, even if a function starts there" {
+  expect cause_at(table_of("main"), [0, 0]) == "main <unknown>"
 }
 
 test "a table's own <unknown> is grouped like an unknown address" {
-  expect cause_at(table_of("<unknown> draw <unknown>"), [0, 500, 16, 32])
+  expect cause_at(table_of("<unknown> draw <unknown>"), [0, 500, 17, 33])
     == "<unknown> draw <unknown>"
 }
 

@@ -28,14 +28,14 @@ test "reports wait for their table, and later ones are grouped at once" {
 
 test "for examples, reports that waited are as early as the latest with their stack" {
   var intake = Intake.new(Ledger.new(), 10_000)
-  addresses: List<u64> = [0, 1, 2, 3, 0]
+  addresses: List<u64> = [1, 2, 3, 4, 1]
   for address in addresses {
-    _ = intake.receive(Report { stack: stack_of(7, [0, address, 0]) })
+    _ = intake.receive(Report { stack: stack_of(7, [0, address, 1]) })
   }
 
   _ = intake.deliver_tables()
   expect intake.ledger.issues[["main"]].examples.map(example => example.stack.addresses[1].value)
-    == [1, 2, 3]
+    == [2, 3, 4]
 }
 
 test "a table that was pushed out of memory is fetched again" {

@@ -45,10 +45,16 @@ fn intake_command(options: Str = "") -> Text {
   "intake --state s --tables {peer_address("tables")} {options}"
 }
 
-// A report's line. `places` are the last two digits of each address.
+// A report's line. `places` are the last two digits of where the crash and each call are. A caller
+// is sent as the address after its call.
 fn crash(release: Int, places: Str) -> Text {
-  addresses = places.words().map(place => "\"0x{release}{place}\"").join(",")
-  "\{\"release\":{release},\"addresses\":[{addresses}],\"details\":\"at {places}\"\}\n"
+  var addresses = List<Text>()
+  for at, place in places.words().list() {
+    digits = place.parse_digits(16) else panic("a place is hex")
+    addresses.push("\"0x{release}{(if at == 0 { digits } else { digits + 1 }).hex(2)}\"")
+  }
+
+  "\{\"release\":{release},\"addresses\":[{addresses.join(",")}],\"details\":\"at {places}\"\}\n"
 }
 
 fn summary(output: Str) -> Text {

@@ -58,7 +58,8 @@ class Tables(http.server.BaseHTTPRequestHandler):
 def send(release, cause, depth=1, spread=1):
     """Sends a crash whose addresses take up to `spread` values in each function."""
     functions = [0, 10 + cause] + [3, 0, 2] * depth + [1]
-    addresses = [hex(start_of(release, n) + random.randrange(spread)) for n in functions]
+    crash, *calls = [start_of(release, n) + random.randrange(spread) for n in functions]
+    addresses = [hex(crash)] + [hex(call + 1) for call in calls]
     report = {"release": release, "addresses": addresses, "details": f"{random.random()}" * 10}
     worker.stdin.write(json.dumps(report).encode() + b"\n")
     if release != 3:
