@@ -679,6 +679,33 @@ test "a call that ends its function is blamed on that function" with scenarios {
   })
 }
 
+const end_marker = function("_end", 0x1300, 0x1300)
+
+test "a table with none of the app's functions leaves its reports for a mended one" with scenarios {
+  upload(each(List<Function>(), [abort], [abort, end_marker]))
+  with_tool(() => {
+    input = crash_at("0x1120 0x1008") + crash_at("0x1220 0x1008")
+    ran = run_command(intake_command(), input: input)
+    expect ran.exit_code == 0 and summary(ran.stdout) == "2 waiting"
+    expect ran.stderr.contains("release 1 is waiting for its table: its table is broken")
+
+    upload(app)
+    expect summary_of_intake("") == "1 open draw<main, 1 open save<main"
+  })
+}
+
+test "an empty table is tried again while the worker runs" with scenarios {
+  upload([])
+  with_tool(() => {
+    process = start_command(intake_command())
+    process.type_text(crash_at("0x1120 0x1008"))
+    wait(1m)
+    upload(app)
+    wait(33s)  // for the next try, and the next save
+    expect listed() == "1 open draw<main"
+  })
+}
+
 const without_tables = "intake --state s --tables http://127.0.0.1:1 --patience 0s"
 
 fn no_issues(received: Int, waiting: Int, ungrouped: Int) -> Text {
