@@ -11,6 +11,8 @@ data TableFile is Json { functions: List<Function> }
 
 pub type Table { pub readonly functions: List<Function> }
   claim are_apart(@functions)
+  // Only a Table can put a report in an issue, and one that names nothing can't tell crashes apart.
+  claim any function in @functions { not function.is_library }
 
 // Each function ends before any later one starts, so no address is in two of them.
 spec fn are_apart(functions: [Function]) -> Bool {
