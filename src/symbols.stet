@@ -22,21 +22,22 @@ spec fn are_apart(functions: [Function]) -> Bool {
     }
 }
 
-pub type BadTable = empty_function(Text) | overlap(Text, Text)
+pub type BadTable = empty_function(Text) | overlap(Text, Text) | no_app_function
 
 pub BadTable is Shown {
   fn text(self) -> LogLine {
     match self {
       :empty_function(name) => "the function {name} doesn't end after it starts"
       :overlap(first, second) => "the functions {first} and {second} overlap"
+      :no_app_function => "it has none of the app's functions"
     }
   }
 }
 
 pub fn parse(source: [u8]) -> Table { Table.new(json.decode<TableFile>(source).functions) }
 
-// An ambiguous table is refused. Its reports can wait for a mended one, but they can't be taken
-// back out of the wrong issue.
+// An ambiguous or empty table is refused. Its reports can wait for a mended one, but they can't be
+// taken back out of the wrong issue.
 pub fn Table.new(take functions: List<Function>) -> Table {
   claim if succeeds { is_permutation(result.functions, old functions) }
 
@@ -48,6 +49,7 @@ pub fn Table.new(take functions: List<Function>) -> Table {
     }
   }
 
+  if functions.all(function => function.is_library) { fail BadTable.no_app_function }
   Table { functions }
 }
 

@@ -12,14 +12,17 @@ test "a function has its start but not its end, in whatever order it's listed" {
 }
 
 test "a table is read from JSON" {
-  symbols = parse(`{"functions":[{"name":"malloc","start":"0x10","end":"0x20","library":true}]}`)
-  expect symbols.functions == [Function { ..function("malloc", 16, 32), is_library: true }]
+  source = `{"functions":[{"name":"malloc","start":"0x10","end":"0x20","library":true},`
+    + `{"name":"main","start":"0x20","end":"0x30"}]}`
+  expect parse(source).functions
+    == [function("malloc", 16, 32, is_library: true), function("main", 32, 48)]
 }
 
-test "a table that's ambiguous or cut short is refused" {
+test "a table that's ambiguous, empty or cut short is refused" {
   expect Table.new([function("b", 19, 30), function("a", 10, 20)]) fails :overlap("a", "b")
   expect Table.new([function("a", 10, 10)]) fails :empty_function("a")
   expect parse(`{"functions":[{"name":"a","start":"0x10","end":"0x20"}`) fails json.Error { .. }
+  expect parse(`{"functions":[]}`) fails :no_app_function
   expect parse(`{}`) fails json.Error { .. }
 }
 
@@ -29,6 +32,11 @@ test "any functions that don't overlap make a table that finds each one" (spans:
     start = end + u64(gap)
     end = start + u64(extra) + 1
     functions.push(function("f{index}", start, end))
+  }
+
+  if spans.is_empty() {
+    expect Table.new(functions) fails :no_app_function
+    return
   }
 
   symbols = Table.new(functions.reversed())
