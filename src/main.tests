@@ -706,6 +706,43 @@ test "an empty table is tried again while the worker runs" with scenarios {
   })
 }
 
+test "an alias or an empty symbol doesn't have a table refused" with scenarios {
+  upload(app + [each(function("draw_alias", 0x1100, 0x1200), end_marker)])
+  with_tool(() => {
+    expect summary_of_intake(crash_at("0x1120 0x1008")) == "1 open draw<main"
+  })
+}
+
+test "aliases are one function, under the app's name that sorts first" with scenarios {
+  var entries = app + [
+    function("draw_alias", 0x1100, 0x1200),
+    function("Store", 0x1200, 0x1300),
+    function("Copy", 0x1200, 0x1300, is_library: true),
+    function("mark", 0x1150, 0x1150),
+  ]
+
+  if each(false, true) { entries.reverse() }
+  upload(entries)
+  with_tool(() => {
+    ran = run_command(
+      intake_command(),
+      input: crash_at("0x1150 0x1008") + crash_at("0x1220 0x1008"),
+    )
+    expect summary(ran.stdout) == "1 open draw<main, 1 open Store<main"
+    expect json.decode<Listing>(ran.stdout).issues[1].id == "6e4bbabc34a0bf08"
+  })
+}
+
+test "any other overlap, or an end before its start, breaks a table" with scenarios {
+  entry = each(function("part", 0x1100, 0x1180), function("backwards", 0x1400, 0x1300))
+  upload(app + [entry])
+  with_tool(() => {
+    ran = run_command(intake_command(), input: crash_at("0x1120 0x1008"))
+    expect ran.exit_code == 0 and summary(ran.stdout) == "1 waiting"
+    expect ran.stderr.contains("its table is broken") and ran.stderr.contains(entry.name)
+  })
+}
+
 const without_tables = "intake --state s --tables http://127.0.0.1:1 --patience 0s"
 
 fn no_issues(received: Int, waiting: Int, ungrouped: Int) -> Text {
