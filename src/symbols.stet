@@ -39,7 +39,8 @@ pub fn parse(source: [u8]) -> Table { Table.new(json.decode<TableFile>(source).f
 // An ambiguous or empty table is refused. Its reports can wait for a mended one, but they can't be
 // taken back out of the wrong issue.
 pub fn Table.new(take functions: List<Function>) -> Table {
-  claim if succeeds { is_permutation(result.functions, old functions) }
+  claim succeeds == is_sound(old functions)
+  claim if succeeds { are_functions_of(result.functions, old functions) }
 
   functions.sort_by(function => function.start.value)
   for at, function in functions {
@@ -51,6 +52,50 @@ pub fn Table.new(take functions: List<Function>) -> Table {
 
   if functions.all(function => function.is_library) { fail BadTable.no_app_function }
   Table { functions }
+}
+
+// Which entries make a table.
+spec fn is_sound(entries: [Function]) -> Bool {
+  (every entry in entries { entry.start.value <= entry.end.value })
+    and (every entry in entries {
+      every other in entries { not clash(entry, other) }
+    })
+    and any entry in entries { entry.has_addresses() and not entry.is_library }
+}
+
+spec fn clash(entry: Function, other: Function) -> Bool {
+  max(entry.start.value, other.start.value) < min(entry.end.value, other.end.value)
+    and not are_aliases(entry, other)
+}
+
+// Each function is one of the entries, and each entry that has addresses has its function.
+spec fn are_functions_of(functions: [Function], entries: [Function]) -> Bool {
+  (every function in functions { entries.has(function) }) and every entry in entries {
+    if entry.has_addresses() {
+      any function in functions { function.stands_for(entry) }
+    }
+  }
+}
+
+// Of a function's aliases, the app's come before a library's, and then the first name is kept.
+spec fn Function.stands_for(self, entry: Function) -> Bool {
+  are_aliases(self, entry)
+    and if @is_library == entry.is_library { @name <= entry.name } else { entry.is_library }
+}
+
+spec fn are_aliases(entry: Function, other: Function) -> Bool {
+  entry.start == other.start and entry.end == other.end
+}
+
+spec fn Function.has_addresses(self) -> Bool { @start.value < @end.value }
+
+// The order of the entries changes neither whether they're accepted nor the table that they make.
+pub proof fn order_is_ignored(entries: List<Function>, shuffled: List<Function>) {
+  require is_permutation(entries, shuffled)
+  claim (Table.new(entries) succeeds) == (Table.new(shuffled) succeeds)
+  claim if Table.new(entries) returns symbols and Table.new(shuffled) returns other {
+    symbols.functions == other.functions
+  }
 }
 
 spec fn Function.covers(self, address: Address) -> Bool {

@@ -1,3 +1,5 @@
+import random
+
 pub fn function(name: Str, start: u64, end: u64, is_library: Bool = false) -> Function {
   Function { name, start: Address { value: start }, end: Address { value: end }, is_library }
 }
@@ -43,5 +45,47 @@ test "any functions that don't overlap make a table that finds each one" (spans:
   for listed in functions {
     expect symbols.name_at(listed.start.value) == listed.name
     expect symbols.name_at(listed.end.value - 1) == listed.name
+  }
+}
+
+// With so few places, entries are often empty, aliases or overlapping.
+type Place = Int where 0 <= it <= 3
+type Entry { name: Place, start: Place, size: Place, is_library: Bool }
+
+// They're in the order of their bytes, which isn't that of a dictionary or of UTF-16.
+const names = ["Z", "a", "\u{ff5e}", "\u{10000}"]
+
+fn entries_at(entries: [Entry], address: Int) -> List<Entry> {
+  entries.filter(entry => entry.start <= address < entry.start + entry.size)
+}
+
+test "a table agrees with a model, in whatever order its entries come" (
+  entries: List<Entry>,
+  seed: u64,
+) {
+  var functions = entries.map(entry => {
+    function(names[entry.name], u64(entry.start), u64(entry.start + entry.size), entry.is_library)
+  })
+
+  var rng = random.new(seed)
+  rng.shuffle(edit functions)
+
+  sharers = List.filled_by(7, address => entries_at(entries, address))
+  has_overlap = sharers.any(found => Set.of(found.map(entry => (entry.start, entry.size))).size > 1)
+  if has_overlap or sharers.all(found => found.all(entry => entry.is_library)) {
+    expect Table.new(functions) fails BadTable(_)
+    return
+  }
+
+  symbols = Table.new(functions)
+  for address, found in sharers {
+    app_name = found.filter(entry => not entry.is_library).map(entry => entry.name).min()
+    match symbols.function_at(Address { value: u64(address) }) {
+      none => expect found.is_empty()
+      some(function) => match app_name {
+        none => expect function.is_library and not found.is_empty()
+        some(name) => expect not function.is_library and function.name == names[name]
+      }
+    }
   }
 }
