@@ -9,8 +9,6 @@
   can do so for 10 minutes. A shorter bound would mean more connections, or giving up on large tables.
 - **Do senders cut long stacks short?** They're taken to be whole. A recursion through several
   functions that's cut off at different places lands in different issues.
-- **Should a table be taken at its word?** Today one alias or empty function has a whole table
-  refused. That could be mended by a rule.
 - **How large may a table, a line or the list of issues be?** There's no limit, so an endless table
   or line uses up memory and ends the worker, and each save rewrites every issue's examples.
 - **Should waiting reports expire?** Today they don't, so made-up releases are fetched every 30
@@ -44,6 +42,8 @@
 8. The depth of a recursion makes no difference to the issue, even if it passes through unknown
    addresses.
 9. A refused table never puts a report in an issue.
+10. The order of a table's entries never changes whether it's accepted, or which issue a report
+    lands in.
 
 ## Other rules
 - A release is a whole number, and "later" means larger. A report with one like "1.2.3" is rejected.
@@ -69,8 +69,6 @@
 - Blank lines are skipped. Other lines that aren't reports aren't counted, and the first ten are
   logged.
 - A second fix of an issue replaces the first. An issue can be fixed once `list` shows it.
-- A table is broken if its functions overlap, one has no addresses, or none is the app's. The log
-  says why, its reports wait, and it's tried again.
 - A release's table is taken never to change once it has been accepted.
 - Eight tables are fetched at once. A fetch fails after 10 seconds of silence or 10 minutes in all,
   and is tried again after 1 second, doubling up to 30. Redirects aren't followed.

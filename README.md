@@ -34,6 +34,12 @@ sender mustn't subtract that byte too. Examples show the addresses as they were 
 
 **A table** is fetched from `RELEASE.json` below the `--tables` address, and looks like
 [example/tables/1.json](example/tables/1.json). A function's `end` is the first address after it.
+- An entry whose end equals its start is ignored.
+- Entries with the same start and the same end are one function. If any is the app's, it's the
+  app's, under whichever of the app's names sorts first by its bytes. So a release that adds an
+  alias which sorts first renames that function, and starts a new issue.
+- A table is broken if it has any other overlap, an end before its start, or no function of the app
+  left. The log says why, its reports wait, and it's tried again.
 
 ## In a flood
 
@@ -52,8 +58,9 @@ estimate of the area's memory, and doesn't cover tables or issues.
 ## What's proved
 
 **Causes**
-- A table that's accepted has just the functions that it was made from, and a lookup finds the
-  function for an address whenever there is one.
+- A table's entries are accepted exactly when they aren't broken by the rules above. It then has
+  just the functions that those rules give, and their order makes no difference to either.
+- Every table that translates a report has one of the app's functions, and no address is in two.
 - The first address is named for the function that it's in, and each later one for the function
   that made the call, even if the call is the last thing in it, and whatever follows it.
 - Two stacks with the same sequence of the app's functions and unknowns have the same cause,

@@ -1,4 +1,6 @@
 // A release's lookup table, which says which function each address is in.
+part proofs/symbols
+
 import json { Json }
 import ./reports { Address }
 
@@ -22,12 +24,12 @@ spec fn are_apart(functions: [Function]) -> Bool {
     }
 }
 
-pub type BadTable = empty_function(Text) | overlap(Text, Text) | no_app_function
+pub type BadTable = backwards(Text) | overlap(Text, Text) | no_app_function
 
 pub BadTable is Shown {
   fn text(self) -> LogLine {
     match self {
-      :empty_function(name) => "the function {name} doesn't end after it starts"
+      :backwards(name) => "the function {name} ends before it starts"
       :overlap(first, second) => "the functions {first} and {second} overlap"
       :no_app_function => "it has none of the app's functions"
     }
@@ -38,20 +40,36 @@ pub fn parse(source: [u8]) -> Table { Table.new(json.decode<TableFile>(source).f
 
 // An ambiguous or empty table is refused. Its reports can wait for a mended one, but they can't be
 // taken back out of the wrong issue.
-pub fn Table.new(take functions: List<Function>) -> Table {
-  claim succeeds == is_sound(old functions)
-  claim if succeeds { are_functions_of(result.functions, old functions) }
+pub fn Table.new(take entries: List<Function>) -> Table {
+  claim succeeds == is_sound(old entries)
+  claim if succeeds { are_functions_of(result.functions, old entries) }
 
-  functions.sort_by(function => function.start.value)
+  functions = functions_of(entries)
   for at, function in functions {
-    if function.end.value <= function.start.value { fail BadTable.empty_function(function.name) }
+    if function.end.value < function.start.value { fail BadTable.backwards(function.name) }
     if at > 0 and function.start.value < functions[at - 1].end.value {
       fail BadTable.overlap(functions[at - 1].name, function.name)
     }
   }
 
   if functions.all(function => function.is_library) { fail BadTable.no_app_function }
+  proof apart_is_sound(functions, old entries)
   Table { functions }
+}
+
+// Leaves out the empty entries, and keeps one of each function's aliases.
+fn functions_of(take entries: List<Function>) -> List<Function> {
+  claim are_functions_of(result, old entries)
+  claim every at in 1..result.size {
+    result[at - 1].start.value <= result[at].start.value
+      and not are_aliases(result[at - 1], result[at])
+  }
+
+  entries.retain(entry => entry.start != entry.end)
+  entries.sort_by(entry => (entry.start.value, entry.end.value, entry.is_library, entry.name[..]))
+  proof first_aliases_are_kept(entries)
+  entries.dedup_by(entry => (entry.start.value, entry.end.value))
+  entries
 }
 
 // Which entries make a table.
@@ -60,7 +78,7 @@ spec fn is_sound(entries: [Function]) -> Bool {
     and (every entry in entries {
       every other in entries { not clash(entry, other) }
     })
-    and any entry in entries { entry.has_addresses() and not entry.is_library }
+    and any entry in entries { not entry.is_empty() and not entry.is_library }
 }
 
 spec fn clash(entry: Function, other: Function) -> Bool {
@@ -68,13 +86,12 @@ spec fn clash(entry: Function, other: Function) -> Bool {
     and not are_aliases(entry, other)
 }
 
-// Each function is one of the entries, and each entry that has addresses has its function.
+// Each function is an entry that isn't empty, and each such entry has its function.
 spec fn are_functions_of(functions: [Function], entries: [Function]) -> Bool {
-  (every function in functions { entries.has(function) }) and every entry in entries {
-    if entry.has_addresses() {
-      any function in functions { function.stands_for(entry) }
+  (every function in functions { entries.has(function) and not function.is_empty() })
+    and every entry in entries {
+      entry.is_empty() or any function in functions { function.stands_for(entry) }
     }
-  }
 }
 
 // Of a function's aliases, the app's come before a library's, and then the first name is kept.
@@ -87,7 +104,7 @@ spec fn are_aliases(entry: Function, other: Function) -> Bool {
   entry.start == other.start and entry.end == other.end
 }
 
-spec fn Function.has_addresses(self) -> Bool { @start.value < @end.value }
+spec fn Function.is_empty(self) -> Bool { @start == @end }
 
 // The order of the entries changes neither whether they're accepted nor the table that they make.
 pub proof fn order_is_ignored(entries: List<Function>, shuffled: List<Function>) {
@@ -95,6 +112,10 @@ pub proof fn order_is_ignored(entries: List<Function>, shuffled: List<Function>)
   claim (Table.new(entries) succeeds) == (Table.new(shuffled) succeeds)
   claim if Table.new(entries) returns symbols and Table.new(shuffled) returns other {
     symbols.functions == other.functions
+  }
+
+  if Table.new(entries) returns symbols and Table.new(shuffled) returns other {
+    same_functions(symbols.functions, other.functions, entries)
   }
 }
 

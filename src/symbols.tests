@@ -22,7 +22,8 @@ test "a table is read from JSON" {
 
 test "a table that's ambiguous, empty or cut short is refused" {
   expect Table.new([function("b", 19, 30), function("a", 10, 20)]) fails :overlap("a", "b")
-  expect Table.new([function("a", 10, 10)]) fails :empty_function("a")
+  expect Table.new([function("a", 10, 9)]) fails :backwards("a")
+  expect Table.new([function("a", 10, 10)]) fails :no_app_function
   expect parse(`{"functions":[{"name":"a","start":"0x10","end":"0x20"}`) fails json.Error { .. }
   expect parse(`{"functions":[]}`) fails :no_app_function
   expect parse(`{}`) fails json.Error { .. }
