@@ -783,6 +783,49 @@ test "reports whose addresses had to be given up count as ungrouped" with scenar
   })
 }
 
+test "a report whose details aren't UTF-8 is counted" with scenarios {
+  // The first is Latin-1, and the others are cut off in the middle of a character.
+  bad_bytes = each([0xe9], "é".bytes[..1], "€".bytes[..2], "😀".bytes[..3])
+  upload(app)
+  with_tool(() => {
+    start = `{"release":1,"addresses":["0x1120","0x1008"],"details":"caf`
+    issue = only_issue(concat([start, bad_bytes, `"}`]))
+    expect issue.count == 1 and issue.functions.join(" ") == "draw main"
+    expect issue.examples[0].details == "caf\u{fffd}"
+  })
+}
+
+test "a byte that isn't UTF-8 in an address still gets its line rejected" with scenarios {
+  upload(app)
+  with_tool(() => {
+    input = concat([`{"release":1,"addresses":["0x11`, [0xe9], `20"]}`])
+    ran = run_command(intake_command(), input: input)
+    expect ran.exit_code == 1 and ran.stdout == no_issues(received: 0, waiting: 0, ungrouped: 0)
+  })
+}
+
+test "odd reports that can be read wait for their table, and the others don't" with scenarios {
+  with_tool(() => {
+    ran = run_command(
+      without_tables,
+      input: crash_at("0x1120 0x0") + crash_at("0x0 0xffffffffffffffff"),
+    )
+    expect ran.exit_code == 0 and ran.stdout == no_issues(received: 2, waiting: 2, ungrouped: 0)
+
+    three_waiting = no_issues(received: 3, waiting: 3, ungrouped: 0)
+    replaced =
+      `{"release":1,"addresses":["0x9010","0x1200","0x1008"],"details":"caf` + "\u{fffd}\"}\n"
+    accepted = run_command(without_tables, input: replaced)
+    expect accepted.exit_code == 0 and accepted.stdout == three_waiting
+
+    cut_short = `{"release":1,"addresses":["0x1120"],"details":"caf` + "\n"
+    rejected = run_command(without_tables, input: crash_at("0x11\u{fffd}20") + cut_short)
+    expect rejected.exit_code == 1 and rejected.stdout == three_waiting
+    expect rejected.stderr.contains("rejected 2 lines")
+    expect run_command("list --state s") == CommandResult { stdout: three_waiting }
+  })
+}
+
 // An earlier version saved these, in hex. It put a crash under draw and one under save, both from
 // release 1, in the issue <unknown>, which was then fixed in release 2. `crash_under_save` waits.
 const earlier_ledger =

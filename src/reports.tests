@@ -13,6 +13,15 @@ test "details of any shape are accepted" {
   expect parse(`{"release":1,"addresses":[],"details":null}`).details is none
 }
 
+type NonAscii = u8 where it >= 0x80
+
+test "no bytes outside ASCII in a report's other text cost it its count" (odd: List<NonAscii>) {
+  (before, after) = each((`"details":"`, `"`), (`"details":{"a":["`, `"]}`), (`"other`, `":1`))
+  bytes = odd.map(byte => u8(byte))
+  line = concat([`{"release":7,"addresses":["0x10"],`, before, bytes, after, "}"])
+  expect parse(line).stack == stack_of(7, [16])
+}
+
 test "an address may use all 64 bits" {
   expect Address.read("0xffffffffffffffff") == Address { value: u64.max_value() }
   expect Address.read(each("0x10000000000000000", "0x", "10", "0x-1", "0x+1", "0xg", "")) is none
