@@ -13,8 +13,6 @@
   or line uses up memory and ends the worker, and each save rewrites every issue's examples.
 - **Should waiting reports expire?** Today they don't, so made-up releases are fetched every 30
   seconds for ever. Short runs may never reach a saved release that has fewer reports than they do.
-- **Should a report count if its details aren't UTF-8?** Today the line is rejected, since it isn't
-  JSON. It could be counted, with the bad bytes replaced.
 - **Should a worker that a signal stops exit with 0?** Today it does, even with input left unread, so
   a script can't tell that from a file that was read to its end.
 

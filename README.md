@@ -24,7 +24,8 @@ The first two reports become one issue, `draw` called by `main`. The third waits
 The exit code is 1 if a line or an issue's id was rejected, 2 for a wrong option or something that
 can't be read, and 3 if a save or the output failed. If several apply, it's the highest.
 
-**A report** is one line of JSON, in which `details` is optional.
+**A report** is one line of JSON, in which `details` is optional. Each sequence of bytes that isn't
+UTF-8 is read as U+FFFD, and then the line is judged as usual.
 
     {"release": 1, "addresses": ["0x9010", "0x1120", "0x1008"], "details": "while opening a photo"}
 

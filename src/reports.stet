@@ -28,8 +28,13 @@ pub data Report { stack: Stack, details: Text? = none }
 
 data ReportLine is Json { release: Release, addresses: List<Address>, details: json.RawJson? }
 
+// Each sequence that isn't UTF-8 is read as U+FFFD, so that garbled details don't lose the crash.
 pub fn parse(line: [u8]) -> Report {
-  ReportLine { release, addresses, details } = json.decode<ReportLine>(line)
+  ReportLine { release, addresses, details } = match line.utf8() {
+    some(text) => json.decode<ReportLine>(text)
+    none => json.decode<ReportLine>(line.utf8_lossy())  // Only these lines are copied.
+  }
+
   Report { stack: Stack { release, addresses }, details: details_text(details) }
 }
 
