@@ -1,26 +1,13 @@
 # Notes
 
 ## Open questions
-- **Are two functions with the same name in one table the same function?** They're taken to be,
-  since only names carry over from one release to the next. So a stack that has both looks like a
-  recursion, and a table has to give functions different names to keep them apart.
-- **Should slow tables be able to take all eight fetches?** Today they can. Every eight tables that
-  never answer keep a new release's reports waiting for 10 seconds more, and eight that trickle in
-  can do so for 10 minutes. A shorter bound would mean more connections, or giving up on large tables.
-- **Do senders cut long stacks short?** They're taken to be whole. A recursion through several
-  functions that's cut off at different places lands in different issues.
-- **How large may a table, a line or the list of issues be?** There's no limit, so an endless table
-  or line uses up memory and ends the worker, and each save rewrites every issue's examples.
-- **Should waiting reports expire?** Today they don't, so made-up releases are fetched every 30
-  seconds for ever. Short runs may never reach a saved release that has fewer reports than they do.
-- **Should a worker that a signal stops exit with 0?** Today it does, even with input left unread, so
-  a script can't tell that from a file that was read to its end.
+None.
 
 ## Rules that must always hold
 1. Every report is counted exactly once: in an issue, as waiting, or as ungrouped.
 2. The same function sequence lands in the same issue, whatever its addresses and release were, and
    different sequences never share one. That holds even where a call is the last thing in its
-   function, and whatever follows that function in the release.
+   function, and whatever follows that function in the release. Functions are known by their names.
 3. Discarding an example never lowers a count, and no issue's count ever goes down.
 4. A fixed issue reopens when it counts a crash from the fixing release or a later one, and for no
    other crash.
@@ -67,6 +54,7 @@
 - Blank lines are skipped. Other lines that aren't reports aren't counted, and the first ten are
   logged.
 - A second fix of an issue replaces the first. An issue can be fixed once `list` shows it.
+- Only a report's bytes are ever replaced by U+FFFD. A table that isn't UTF-8 is broken.
 - A release's table is taken never to change once it has been accepted.
 - Eight tables are fetched at once. A fetch fails after 10 seconds of silence or 10 minutes in all,
   and is tried again after 1 second, doubling up to 30. Redirects aren't followed.
@@ -77,12 +65,11 @@
   to 256 such tables, the last try still counts until the next one is 30 seconds overdue, so a
   missing table doesn't pause the input each time that its release crashes.
 - The 64 most recently used tables are kept in memory, and none on disk.
-- Waiting reports never expire. A run with a lower `--waiting-kib` keeps them until it needs room.
+- A run with a lower `--waiting-kib` keeps the waiting reports until it needs room.
 - Reports have no ids, so one that's sent twice is counted twice.
-- SIGTERM, SIGINT and SIGHUP lose only a line that's half read, and the exit code is the usual one.
-  The lines that have been read still get their pauses first. After the last save, a signal can cut
-  the printing short. A kill, a power cut or a second Ctrl-C loses the reports that were read since
-  the last save.
+- SIGTERM, SIGINT and SIGHUP lose only a line that's half read. The lines that have been read still
+  get their pauses first. After the last save, a signal can cut the printing short. A kill, a power
+  cut or a second Ctrl-C loses the reports that were read since the last save.
 - Only one `intake` may use a state folder at a time. If a save fails, it carries on and tries again.
   It keeps to the folder that it started with, even if that's moved, and can't save if that's removed.
 - A state folder may be reached through a link, but the files in it can't be links.

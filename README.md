@@ -37,8 +37,7 @@ sender mustn't subtract that byte too. Examples show the addresses as they were 
 [example/tables/1.json](example/tables/1.json). A function's `end` is the first address after it.
 - An entry whose end equals its start is ignored.
 - Entries with the same start and the same end are one function. If any is the app's, it's the
-  app's, under whichever of the app's names sorts first by its bytes. So a release that adds an
-  alias which sorts first renames that function, and starts a new issue.
+  app's, under whichever of the app's names sorts first by its bytes.
 - A table is broken if it has any other overlap, an end before its start, or no function of the app
   left. The log says why, its reports wait, and it's tried again.
 
@@ -55,6 +54,20 @@ with the same addresses share one entry and a count. If it fills up, the worker 
 
 So `received` is always the issues' counts plus `waiting` plus `ungrouped`. The limit is on an
 estimate of the area's memory, and doesn't cover tables or issues.
+
+## Limits
+
+- A release that adds an alias which sorts first renames that function, and so starts a new issue.
+- Functions with one name are the same function, so give different ones different names.
+- Stacks are taken to be whole. A recursion that's cut off at different places can land in several
+  issues.
+- Slow tables may take all eight fetches, and keep other releases' reports waiting. A fetch ends
+  after 10 seconds of silence, or 10 minutes in all.
+- Tables, lines and issues have no size limit, so a huge one can use up the worker's memory.
+- Waiting reports don't expire, so a made-up release's table is asked for again and again.
+- A worker that a signal stops has the usual exit code, which may be 0 with input left unread.
+- An id is a 64-bit hash, so two causes can share one, and with it a fix. That's very unlikely by
+  chance, but someone who tries can make such a pair in minutes.
 
 ## What's proved
 
@@ -86,14 +99,14 @@ estimate of the area's memory, and doesn't cover tables or issues.
 
 **The list**
 - Each issue is listed once, with its own cause's count, its counts by release, and the fix that's
-  recorded under its id. An id is a 64-bit hash, so two causes can share one, and with it a fix.
-  That's very unlikely by chance, but someone who tries can make such a pair in minutes.
+  recorded under its id.
 - A fixed issue is listed as reopened exactly when it has a crash from the fixing release or a later
   one, and otherwise as fixed.
 
 The proofs begin with a report and a table that have been parsed, and end with the list before it's
 written as JSON. These are only tested:
-- reading reports and tables, handing each report over once, and asking for the right table's URL
+- reading reports and tables, including bytes that aren't UTF-8
+- handing each report over once, and asking for the right table's URL
 - where `<unknown>` appears in a cause, the choice of examples, the list's order and its JSON
 - which lists of addresses are given up when the area is full
 - retries, whose table is fetched next, pauses, and how long a bad table can delay other releases
