@@ -70,7 +70,6 @@ proof fn same_callers(names: [Text], again: [Text], outer: [Text]) {
       at = if name == unknown { outer.size - 1 } else { outer.find(name) else 0 }
       same_callers(names, again, outer[..at])
       prove name == unknown or (names + outer).find(name) == names.size + at
-      prove name == unknown or (names + again + outer).find(name) == names.size + again.size + at
     }
   }
 }

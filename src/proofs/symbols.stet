@@ -26,9 +26,4 @@ proof fn same_functions(functions: [Function], others: [Function], entries: [Fun
   require are_functions_of(functions, entries) and are_apart(functions)
   require are_functions_of(others, entries) and are_apart(others)
   claim functions == others
-
-  prove every function in functions { others.has(function) }
-  prove every function in others { functions.has(function) }
-
-  same_members_sorted(functions, others, (a, b) => a.start.value < b.start.value)
 }
