@@ -6,9 +6,10 @@ None.
 ## Rules that must always hold
 1. Every report is counted exactly once: in an issue, as waiting, or as ungrouped.
 2. The same function sequence lands in the same issue, whatever its addresses and release were, and
-   different sequences never share one. That holds even where a call is the last thing in its
-   function, and whatever follows that function in the release. Functions are known by their names.
-3. Discarding an example never lowers a count, and no issue's count ever goes down.
+   in the unmerged list different sequences never share one. That holds even where a call is the
+   last thing in its function, and whatever follows that function in the release. Functions are
+   known by their names.
+3. Discarding an example never lowers a count, and no count in the unmerged list ever goes down.
 4. A fixed issue reopens when it counts a crash from the fixing release or a later one, and for no
    other crash.
 5. The waiting area never grows past its limit.
@@ -29,6 +30,12 @@ None.
 9. A refused table never puts a report in an issue.
 10. The order of a table's entries never changes whether it's accepted, or which issue a report
     lands in.
+11. Merging loses nothing. Whatever is merged and unmerged, and whenever, no issue in the unmerged
+    list has its count, examples or fix changed by it.
+12. Each grouped report is counted in exactly one listed issue, whatever order the merges and
+    reports came in.
+13. A fixed merged issue is reopened exactly when one of its present members has a crash from the
+    fixing release or a later one.
 
 ## Other rules
 - A release is a whole number, and "later" means larger. A report with one like "1.2.3" is rejected.
@@ -53,7 +60,19 @@ None.
 - Details that aren't a string are kept as their JSON text. A report's other fields are ignored.
 - Blank lines are skipped. Other lines that aren't reports aren't counted, and the first ten are
   logged.
-- A second fix of an issue replaces the first. An issue can be fixed once `list` shows it.
+- A second fix of an issue replaces the first. An issue can be fixed while `list` shows it.
+- A merged issue's id is `m` and then the id that an issue with just its functions would have.
+- A merged issue has up to three of its members' examples. Later releases come first, then those
+  with details, and then those that stand first in the unmerged list.
+- `merge` takes any id that `list` or `list --unmerged` shows, so not that of a merge with no
+  members. Repeating a merge changes nothing. It may print `merges 0 issues`, if longer merges have
+  them all.
+- `merge` refuses a depth that's larger than the issue's number of functions, and a merge whose only
+  function is `<unknown>`. A depth below 1, or too large for 64 bits, is a wrong option.
+- `unmerge` takes any merge in force, listed or not, and refuses every other id.
+- Fixes, merges and unmerges that run at the same time all take effect.
+- `fix`, `merge` and `unmerge` change nothing in a folder whose ledger, fixes or merges can't be
+  read. `list --unmerged` doesn't read the merges.
 - Only a report's bytes are ever replaced by U+FFFD. A table that isn't UTF-8 is broken.
 - A release's table is taken never to change once it has been accepted.
 - Eight tables are fetched at once. A fetch fails after 10 seconds of silence or 10 minutes in all,
