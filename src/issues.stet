@@ -68,8 +68,12 @@ pub fn Issue.status(self, fixed_in: Release?) -> Status {
     (result is :reopened) == any release, _ in @by_release { release >= fix }
   }
 
+  status_of(@by_release, fixed_in)
+}
+
+pub fn status_of(by_release: Map<Release, Count>, fixed_in: Release?) -> Status {
   fixing_release = fixed_in else return :open
-  if @by_release.any((release, _) => release >= fixing_release) { :reopened } else { :fixed }
+  if by_release.any((release, _) => release >= fixing_release) { :reopened } else { :fixed }
 }
 
 // However many crashes come from users who haven't updated, a fixed issue stays fixed. Any crash

@@ -1,8 +1,9 @@
 // The program's output: the list of issues, as JSON.
 import json { Json }
 import ./causes { Cause, issue_id }
-import ./issues { Fixes, Issue, Status }
+import ./issues { Count, Fixes, Issue, Status, max_examples, status_of }
 import ./ledger { Ledger }
+import ./merges { MergeIndex, Merges, merge_id }
 import ./reports { Address, Release }
 
 pub data Listing is Json { received: Int, waiting: Int, ungrouped: Int, issues: List<ListedIssue> }
@@ -12,12 +13,13 @@ pub data ListedIssue {
   status: Status,
   fixed_in: Release?,
   count: Int,
+  members: Int? = none,  // Only a merged issue has this.
   functions: Cause,
   releases: List<ReleaseCount>,
   examples: List<Example>,
 }
 
-pub data ReleaseCount { release: Release, count: Int }
+pub data ReleaseCount { release: Release, count: Count }
 pub data Example { release: Release, addresses: List<Address>, details: Text? }
 
 // Puts the commonest issues first.
@@ -42,13 +44,17 @@ pub fn Listing.of(ledger: Ledger, fixes: Fixes) -> Listing {
   claim every row in result.issues { row.fixed_in == fixes.get(row.id) and has_right_status(row) }
 
   var listed = ledger.issues.map((cause, issue) => list_issue(cause, issue, fixes))
-  listed.sort_by(issue => (-issue.count, issue.id[..]))
+  sort_commonest_first(edit listed)
   Listing {
     received: ledger.received,
     waiting: ledger.waiting.count,
     ungrouped: ledger.ungrouped,
     issues: listed,
   }
+}
+
+fn sort_commonest_first(edit listed: List<ListedIssue>) {
+  listed.sort_by(issue => (-issue.count, issue.id[..]))
 }
 
 spec fn has_counts_of(row: ListedIssue, issue: Issue) -> Bool {
@@ -77,20 +83,80 @@ fn list_issue(cause: Cause, issue: Issue, fixes: Fixes) -> ListedIssue {
 
   id = issue_id(cause)
   fixed_in: Release? = fixes.get(id)
-  releases = issue.by_release.map((release, count) => ReleaseCount { release, count })
   ListedIssue {
     id,
     status: issue.status(fixed_in),
     fixed_in,
     count: issue.count,
     functions: cause,
-    releases: releases.sorted_by(row => row.release),
+    releases: list_releases(issue.by_release),
     examples: issue.examples.map(report => Example {
       release: report.stack.release,
       addresses: report.stack.addresses,
       details: report.details,
     }),
   }
+}
+
+fn list_releases(by_release: Map<Release, Count>) -> List<ReleaseCount> {
+  releases = by_release.map((release, count) => ReleaseCount { release, count })
+  releases.sorted_by(row => row.release)
+}
+
+// Takes the unmerged list, and shows each merged issue in place of its members. Nothing of a merged
+// issue is saved but its fix, so it can't matter whether a report came before its merge or after.
+pub fn Listing.merged(take self, merges: Merges, fixes: Fixes) -> Listing {
+  Listing { received, waiting, ungrouped, issues } = take self
+  index = MergeIndex.of(merges)
+  var listed = List<ListedIssue>(), groups = Map<Cause, List<ListedIssue>>()
+  for issue in take issues {
+    match index.merge_of(issue.functions) {
+      none => listed.push(issue)
+      some(merge) => groups.get_or_insert(merge, []).push(issue)
+    }
+  }
+
+  for merge, members in groups { listed.push(list_merged_issue(merge, members, fixes)) }
+  sort_commonest_first(edit listed)
+  Listing { received, waiting, ungrouped, issues: listed }
+}
+
+// The members are in the order of the unmerged list, which settles ties between their examples.
+fn list_merged_issue(merge: Cause, members: [ListedIssue], fixes: Fixes) -> ListedIssue {
+  id = merge_id(merge)
+  fixed_in: Release? = fixes.get(id)
+  by_release = sum_by_release(members)
+  ListedIssue {
+    id,
+    status: status_of(by_release, fixed_in),
+    fixed_in,
+    count: members.sum(member => member.count),
+    members: members.size,
+    functions: merge,
+    releases: list_releases(by_release),
+    examples: best_examples(members),
+  }
+}
+
+fn sum_by_release(members: [ListedIssue]) -> Map<Release, Count> {
+  var sums = Map<Release, Count>()
+  for member in members {
+    for crashed in member.releases {
+      sums[crashed.release] = (sums.get(crashed.release) else 0) + crashed.count
+    }
+  }
+
+  sums
+}
+
+fn best_examples(members: [ListedIssue]) -> List<Example> {
+  var examples = List<read Example>()
+  for member in members {
+    for example in member.examples { examples.push(example) }
+  }
+
+  examples.sort_by(example => (-example.release, example.details is none))
+  examples.first_items(max_examples).map(example => copy example)
 }
 
 pub fn Listing.to_json(self) -> Text { json.pretty(json.encode(self)) + "\n" }
