@@ -11,7 +11,7 @@ pub type Cause = List<Text>
 
 // The name for an address that's in none of the table's functions. It can't be the address itself,
 // which would split one cause into many.
-const unknown = "<unknown>"
+pub const unknown = "<unknown>"
 
 pub fn cause_of(symbols: Table, addresses: [Address]) -> Cause {
   claim result == plain_cause(symbols, addresses)

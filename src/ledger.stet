@@ -82,14 +82,14 @@ pub spec fn is_counted(
 
 pub fn Ledger.new() -> Ledger { Ledger {} }
 
-pub fn Ledger.issue_with_id(self, id: Str) -> read Issue? {
+pub fn Ledger.cause_with_id(self, id: Str) -> Cause? {
   claim match result {
-    some(found) => any cause, issue in @issues { issue_id(cause) == id and identical(issue, found) }
+    some(found) => @issues.has(found) and issue_id(found) == id
     none => every cause, _ in @issues { issue_id(cause) != id }
   }
 
-  for cause, issue in @issues {
-    if issue_id(cause) == id { return issue }
+  for cause, _ in @issues {
+    if issue_id(cause) == id { return cause }
   }
 
   none

@@ -1,6 +1,7 @@
 // crashes intake --state FOLDER --tables URL < REPORTS
-// crashes list --state FOLDER
+// crashes list --state FOLDER [--unmerged]
 // crashes fix ISSUE --state FOLDER --release N
+// crashes merge ISSUE --state FOLDER --depth N
 import cli
 import client
 import io
@@ -8,16 +9,20 @@ import settings
 import system
 import ./ledger { Ledger }
 import ./listing { Listing }
+import ./merges { Merges, merge_id }
 import ./reports { Release }
 import ./state_folder { LockedFolder, StateError, StateFolder, nothing_saved }
 import ./table_server { TableServer }
+import ./triage
+import ./triage { Depth, Refusal }
 import ./worker
 
 // Groups crash reports into issues.
 type Command =
-  | intake(IntakeOptions)         // read reports from standard input, and then print the issues
-  | list(StateOption)             // print the issues
-  | fix(issue: Text, FixOptions)  // record which release fixes an issue
+  | intake(IntakeOptions)             // read reports from standard input, and then print the issues
+  | list(ListOptions)                 // print the issues
+  | fix(issue: Text, FixOptions)      // record which release fixes an issue
+  | merge(issue: Text, MergeOptions)  // join all the issues that begin with its first functions
 
 data IntakeOptions {
   state: cli.File,                 // where the issues and the waiting reports are kept
@@ -26,13 +31,19 @@ data IntakeOptions {
   patience: Patience = 30s,        // how long to wait for tables that are on their way
 }
 
-data StateOption {
+data ListOptions {
   state: cli.File,  // the folder that intake was given
+  unmerged: Bool,   // ignore all merges
 }
 
 data FixOptions {
   state: cli.File,   // the folder that intake was given
   release: Release,  // the first release that has the fix
+}
+
+data MergeOptions {
+  state: cli.File,  // the folder that intake was given
+  depth: Depth,     // how many functions the issues must share, from the crash on
 }
 
 type Kibibytes = Int where 0 <= it <= 1 << 46  // More wouldn't fit in a Size.
@@ -46,8 +57,9 @@ IntakeOptions is cli.Cli {
   patience as "--patience DURATION"
 }
 
-StateOption is cli.Cli { state as "--state FOLDER" }
+ListOptions is cli.Cli { state as "--state FOLDER" }
 FixOptions is cli.Cli { state as "--state FOLDER" }
+MergeOptions is cli.Cli { state as "--state FOLDER" }
 
 table Exit   | code: u8 {
   refused    | 1
@@ -75,7 +87,7 @@ fn intake(options: IntakeOptions) -> u8 {
 
   // Each failure is reported, so that none hides another, and the worst sets the exit code.
   var exit_code = exit_code_of(() => {
-    print_issues(outcome.ledger, folder)
+    print_issues(outcome.ledger, folder, is_merged: true)
     0
   })
 
@@ -95,13 +107,16 @@ fn table_server_at(setting: cli.Setting) -> TableServer {
   TableServer.at(address) catch _ { fail bad_address }
 }
 
-fn list(folder: StateFolder) { print_issues(saved_ledger(folder), folder) }
+fn list(options: ListOptions) {
+  folder = StateFolder.open(options.state.path())
+  print_issues(saved_ledger(folder), folder, is_merged: not options.unmerged)
+}
 
 fn fix(id: Str, options: FixOptions) {
   folder = StateFolder.open(options.state.path())
   saved = saved_ledger(folder)
-  issue = saved.issue_with_id(id)
-    else fail Failure { exit: :refused, message: "there's no issue {id}" }
+  cause = saved.cause_with_id(id) else fail refused(:no_issue, id)
+  issue = saved.issues[cause]
   folder.record_fix(id, options.release) catch io.Error(e) {
     fail Failure { exit: :unwritable, message: "the fix may not have been saved: {e}" }
   }
@@ -115,10 +130,52 @@ fn fix(id: Str, options: FixOptions) {
   }
 }
 
+fn merge(id: Str, options: MergeOptions) {
+  folder = StateFolder.open(options.state.path())
+  saved = saved_ledger(folder)
+  answer = change_merges(folder, id, (edit merges) => {
+    functions = triage.merge(edit merges, saved, id, options.depth)
+    members = triage.members_of(merges, saved, functions).size
+    "{merge_id(functions)} merges {members.with_noun("issue", "issues")}\n"
+  })
+
+  print(answer)
+}
+
+fn change_merges(
+  folder: StateFolder,
+  id: Str,
+  change: readonly fn(edit Merges) -> Text fails Refusal,
+) -> Text {
+  {
+    // As with a fix, a folder that can't be read and a refusal come before any failure to write.
+    _ = folder.load_fixes()
+    var trial = folder.load_merges()
+    _ = change(edit trial)
+
+    folder.change_merges(change)
+  } catch e {
+    match e {
+      Refusal(refusal) => fail refused(refusal, id)
+      StateError(failure) => fail failure
+      io.Error(why) => {
+        fail Failure { exit: :unwritable, message: "the change may not have been saved: {why}" }
+      }
+    }
+  }
+}
+
+fn refused(refusal: Refusal, id: Str) -> Failure {
+  Failure { exit: :refused, message: refusal.message(id) }
+}
+
 fn saved_ledger(folder: StateFolder) -> Ledger { folder.load_ledger() else fail nothing_saved() }
 
-fn print_issues(ledger: Ledger, folder: StateFolder) {
-  print(Listing.of(ledger, folder.load_fixes()).to_json())
+fn print_issues(ledger: Ledger, folder: StateFolder, is_merged: Bool) {
+  fixes = folder.load_fixes()
+  var listing = Listing.of(ledger, fixes)
+  if is_merged { listing = listing.merged(folder.load_merges(), fixes) }
+  print(listing.to_json())
 }
 
 fn print(text: Str) {
@@ -131,8 +188,9 @@ fn run(command: Command) -> u8 {
   exit_code_of(() => {
     match command {
       :intake(options) => return intake(options)
-      :list(options) => list(StateFolder.open(options.state.path()))
+      :list(options) => list(options)
       :fix(issue, options) => fix(issue, options)
+      :merge(issue, options) => merge(issue, options)
     }
 
     0

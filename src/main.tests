@@ -981,6 +981,136 @@ test "a run with a smaller area keeps the waiting reports until it needs room" w
   })
 }
 
+const id_a = "426432afb25caf4b"       // draw main
+const id_b = "cff287f24cbe6468"       // draw save main
+const id_c = "6dcbed1e0a2d6c0d"       // draw save load main
+const id_d = "005c8a5df33ed0ef"       // drawAll main
+const id_e = "a6fa69f8a962929a"       // <unknown> draw main
+const id_wide = "m6781cd29ff814aa9"   // the merge of draw
+const id_split = "m3e2a8f9b8e617731"  // the merge of draw save
+
+const d_and_e = "1 open drawAll<main, 1 open <unknown><draw<main"
+
+fn crash_in(release: Int, addresses: Str, details: Text? = none) -> Text {
+  quoted = addresses.words().map(address => "\"{address}\"").join(",")
+  "\{\"release\":{release},\"addresses\":[{quoted}],\"details\":{json.encode(details)}\}\n"
+}
+
+// Gives releases 1 to 3 one table.
+fn upload_five_functions() {
+  entries = app + [function("load", 0x1300, 0x1400), function("drawAll", 0x1400, 0x1500)]
+  for release in 1..=3 {
+    Peers.responses[release] = FakeResponse { body: "\{\"functions\":{json.encode(entries)}\}" }
+  }
+}
+
+// The scene begins with the issues A to E.
+fn with_five_issues(scene: fn()) {
+  upload_five_functions()
+  with_tool(() => {
+    _ = summary_of_intake(
+      crash_in(1, "0x1120 0x1008").repeat(3)
+        + crash_in(1, "0x1120 0x1208 0x1008", "b")
+        + crash_in(2, "0x1120 0x1208 0x1008")
+        + crash_in(1, "0x1120 0x1208 0x1308 0x1008", "c")
+        + crash_in(1, "0x1420 0x1008")
+        + crash_in(1, "0x7000 0x1108 0x1008")
+    )
+    scene()
+  })
+}
+
+// What a command prints about the folder. It has to succeed.
+fn output_of(command: Str) -> Text {
+  ran = run_command("{command} --state s")
+  expect ran.exit_code == 0 and ran.stderr == ""
+  ran.stdout
+}
+
+fn listed_issues() -> List<ListedIssue> {
+  (json.decode<Listing>(output_of("list")) catch e { panic("{e}") }).issues
+}
+
+fn saved_files() -> List<List<u8>?> {
+  ["ledger", "fixes", "merges"].map(name => read_file_bytes("s/{name}"))
+}
+
+fn expect_refused(command: Str, message: Str) {
+  before = saved_files()
+  expect run_command("{command} --state s")
+    == CommandResult { exit_code: 1, stderr: "crashes: {message}\n" }
+  expect saved_files() == before
+}
+
+test "a merged issue is listed in place of its members, which stay as they were" with scenarios {
+  with_five_issues(() => {
+    _ = output_of("fix {id_a} --release 2")
+    before = output_of("list")
+    for id in [id_b, id_b, id_a, id_wide] {
+      expect output_of("merge {id} --depth 1") == "{id_wide} merges 3 issues\n"
+      expect listed() == "6 open draw, {d_and_e}"
+      expect output_of("list --unmerged") == before
+    }
+
+    issues = listed_issues()
+    expect issues.map(issue => issue.id) == [id_wide, id_d, id_e]
+    expect issues.map(issue => issue.members) == [3, none, none]
+    expect issues[0].releases.map(row => (row.release, row.count)) == [(1, 5), (2, 1)]
+    expect issues[0].examples.map(example => "{example.release}{example.details else ""}")
+      == ["2", "1b", "1c"]
+  })
+}
+
+test "a merge needs an issue with enough functions, and not just an unknown one" with scenarios {
+  with_five_issues(() => {
+    expect_refused("merge abc --depth 1", "there's no issue abc")
+    expect_refused("merge {id_wide} --depth 1", "there's no issue {id_wide}")
+    expect_refused("merge {id_a} --depth 3", "{id_a} has only 2 functions")
+    expect_refused(
+      "merge {id_e} --depth 1",
+      "merging {id_e} by <unknown> alone would join unrelated crashes",
+    )
+
+    _ = output_of("merge {id_b} --depth 1")
+    expect_refused("merge {id_wide} --depth 2", "{id_wide} has only 1 function")
+
+    expect output_of("merge {id_e} --depth 2") == "mff858848960fbade merges 1 issue\n"
+    expect listed() == "6 open draw, 1 open drawAll<main, 1 open <unknown><draw"
+  })
+}
+
+test "a merge whose issues all have longer ones stays in force for later issues" with scenarios {
+  with_five_issues(() => {
+    for id in [id_a, id_b] { _ = output_of("merge {id} --depth 2") }
+    expect output_of("merge {id_split} --depth 1") == "{id_wide} merges 0 issues\n"
+    expect listed() == "3 open draw<save, 3 open draw<main, {d_and_e}"
+    expect_refused("merge {id_wide} --depth 1", "there's no issue {id_wide}")
+
+    expect summary_of_intake(crash_in(1, "0x1120 0x1308 0x1008"))
+      == "3 open draw<save, 3 open draw<main, {d_and_e}, 1 open draw"
+  })
+}
+
+test "reports that wait for their table have no issue to merge yet" with scenarios {
+  with_tool(() => {
+    input = crash_at("0x1120 0x1008") + crash_at("0x1120 0x1208 0x1008")
+    two_waiting = no_issues(received: 2, waiting: 2, ungrouped: 0)
+    ran = run_command(without_tables, input: input)
+    expect ran.exit_code == 0 and ran.stdout == two_waiting
+
+    expect_refused("merge {id_a} --depth 1", "there's no issue {id_a}")
+    expect output_of("list --unmerged") == two_waiting
+  })
+}
+
+test "a depth must be a whole number of at least 1" with scenarios {
+  option = each("", "--depth", "--depth 0", "--depth -1", "--depth 1.5", "--depth two")
+  with_five_issues(() => {
+    ran = run_command("merge {id_a} --state s {option}")
+    expect ran.exit_code == 2 and ran.stdout == "" and ran.stderr.contains("depth")
+  })
+}
+
 type Few = Int where 1 <= it <= 3
 type Crashed = draw | save
 type Event = crash(Crashed, release: Few, depth: Few) | upload(Few) | fix(Crashed, Few) | restart

@@ -3,6 +3,7 @@ import bytes { Bytes }
 import io
 import ./issues { Fixes }
 import ./ledger { Ledger }
+import ./merges { Merges }
 import ./reports { Release }
 
 // It's held open, so it stays the same folder even if another takes its name.
@@ -17,6 +18,11 @@ pub data StateError { message: Text }
 data FixesFile { fixes: Fixes }
 
 FixesFile is Bytes { is_saved = true }
+
+// So do merges, which lets them change without rewriting any issue or fix.
+data MergesFile { merges: Merges }
+
+MergesFile is Bytes { is_saved = true }
 
 // A mistyped folder mustn't look like an app that never crashes.
 pub fn nothing_saved() -> StateError {
@@ -68,6 +74,29 @@ pub fn StateFolder.record_fix(self, issue_id: Str, release: Release) {
 fn StateFolder.decode_fixes(self, saved: [u8]?) -> Fixes fails StateError {
   file = bytes.try_decode<FixesFile>(saved else return Map()) else fail @damaged("fixes")
   file.fixes
+}
+
+pub fn StateFolder.load_merges(self) -> Merges fails StateError { @decode_merges(@read("merges")) }
+
+// Returns the change's answer. Changes take turns, so that each sees those before it, and nothing
+// is saved for one that fails.
+pub fn StateFolder.change_merges<E>(
+  self,
+  change: readonly fn(edit Merges) -> Text fails E,
+) -> Text {
+  var answer = ""
+  io.update("{@path}/merges", saved => {
+    var merges = @decode_merges(saved)
+    answer = change(edit merges)
+    bytes.encode(MergesFile { merges })
+  })
+
+  answer
+}
+
+fn StateFolder.decode_merges(self, saved: [u8]?) -> Merges fails StateError {
+  file = bytes.try_decode<MergesFile>(saved else return Set()) else fail @damaged("merges")
+  file.merges
 }
 
 fn StateFolder.read(self, name: Str) -> List<u8>? fails StateError {
