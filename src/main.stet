@@ -115,13 +115,13 @@ fn list(options: ListOptions) {
 fn fix(id: Str, options: FixOptions) {
   folder = StateFolder.open(options.state.path())
   saved = saved_ledger(folder)
-  cause = saved.cause_with_id(id) else fail refused(:no_issue, id)
-  issue = saved.issues[cause]
+  merges = folder.load_merges()
+  covered = triage.issues_to_fix(merges, saved, id) catch e { fail refused(e, id) }
   folder.record_fix(id, options.release) catch io.Error(e) {
     fail Failure { exit: :unwritable, message: "the fix may not have been saved: {e}" }
   }
 
-  if issue.status(options.release) is :reopened {
+  if covered.any(issue => issue.status(options.release) is :reopened) {
     print(
       "{id} is reopened, since it has already crashed release {options.release} or a later one\n"
     )

@@ -1111,6 +1111,42 @@ test "a depth must be a whole number of at least 1" with scenarios {
   })
 }
 
+test "a member can't be fixed, and its merged issue's fix is no fix of it" with scenarios {
+  with_five_issues(() => {
+    unmerged = output_of("list --unmerged")
+    expect_refused("fix {id_wide} --release 3", "there's no issue {id_wide}")
+    _ = output_of("merge {id_b} --depth 1")
+    expect_refused(
+      "fix {id_b} --release 3",
+      "{id_b} is a member of {id_wide}, so fix that issue instead",
+    )
+
+    expect output_of("fix {id_wide} --release 3") == "{id_wide} is fixed in release 3\n"
+    expect listed() == "6 fixed draw, {d_and_e}"
+    expect output_of("list --unmerged") == unmerged
+    expect output_of("fix {id_d} --release 2") == "{id_d} is fixed in release 2\n"
+  })
+}
+
+test "only its present members reopen a merged issue, and it needs one to be fixed" with scenarios {
+  with_five_issues(() => {
+    _ = output_of("merge {id_b} --depth 1")
+    expect output_of("fix {id_wide} --release 2")
+      == "{id_wide} is reopened, since it has already crashed release 2 or a later one\n"
+    expect listed() == "6 reopened draw, {d_and_e}"
+
+    expect output_of("merge {id_c} --depth 2") == "{id_split} merges 2 issues\n"
+    expect listed() == "3 open draw<save, 3 fixed draw, {d_and_e}"
+    expect listed_issues().map(issue => (issue.id, issue.members else 0))
+      == [(id_split, 2), (id_wide, 1), (id_d, 0), (id_e, 0)]
+    expect output_of("fix {id_wide} --release 2") == "{id_wide} is fixed in release 2\n"
+
+    expect output_of("merge {id_a} --depth 2") == "m{id_a} merges 1 issue\n"
+    expect listed() == "3 open draw<save, 3 open draw<main, {d_and_e}"
+    expect_refused("fix {id_wide} --release 3", "there's no issue {id_wide}")
+  })
+}
+
 type Few = Int where 1 <= it <= 3
 type Crashed = draw | save
 type Event = crash(Crashed, release: Few, depth: Few) | upload(Few) | fix(Crashed, Few) | restart

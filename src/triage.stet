@@ -6,14 +6,28 @@ import ./merges { MergeIndex, Merges, merge_id }
 
 pub type Depth = Int where it >= 1
 
-pub type Refusal = no_issue | too_deep(functions: Size) | only_unknown
+pub type Refusal = no_issue | member(merged_id: Text) | too_deep(functions: Size) | only_unknown
 
 pub fn Refusal.message(self, id: Str) -> Text {
   match self {
     :no_issue => "there's no issue {id}"
+    :member(merged_id) => "{id} is a member of {merged_id}, so fix that issue instead"
     :too_deep(functions) => "{id} has only {functions.with_noun("function", "functions")}"
     :only_unknown => "merging {id} by {unknown} alone would join unrelated crashes"
   }
+}
+
+// The unmerged issues that a fix would cover. Only an issue that `list` shows can be fixed.
+pub fn issues_to_fix(merges: Merges, ledger: Ledger, id: Str) -> List<read Issue> fails Refusal {
+  from ledger
+
+  cause = ledger.cause_with_id(id) else {
+    functions = listed_merge(merges, ledger, id) else fail Refusal.no_issue
+    return members_of(merges, ledger, functions)
+  }
+
+  if MergeIndex.of(merges).merge_of(cause) is some(found) { fail Refusal.member(merge_id(found)) }
+  [ledger.issues[cause]]
 }
 
 // Puts the merge of the issue's first functions in force, and returns those.
