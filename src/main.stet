@@ -2,6 +2,7 @@
 // crashes list --state FOLDER [--unmerged]
 // crashes fix ISSUE --state FOLDER --release N
 // crashes merge ISSUE --state FOLDER --depth N
+// crashes unmerge MID --state FOLDER
 import cli
 import client
 import io
@@ -23,6 +24,7 @@ type Command =
   | list(ListOptions)                 // print the issues
   | fix(issue: Text, FixOptions)      // record which release fixes an issue
   | merge(issue: Text, MergeOptions)  // join all the issues that begin with its first functions
+  | unmerge(mid: Text, StateOption)   // end the merge that has this id
 
 data IntakeOptions {
   state: cli.File,                 // where the issues and the waiting reports are kept
@@ -46,6 +48,10 @@ data MergeOptions {
   depth: Depth,     // how many functions the issues must share, from the crash on
 }
 
+data StateOption {
+  state: cli.File,  // the folder that intake was given
+}
+
 type Kibibytes = Int where 0 <= it <= 1 << 46  // More wouldn't fit in a Size.
 type Patience = Duration where it >= 0s
 
@@ -60,6 +66,7 @@ IntakeOptions is cli.Cli {
 ListOptions is cli.Cli { state as "--state FOLDER" }
 FixOptions is cli.Cli { state as "--state FOLDER" }
 MergeOptions is cli.Cli { state as "--state FOLDER" }
+StateOption is cli.Cli { state as "--state FOLDER" }
 
 table Exit   | code: u8 {
   refused    | 1
@@ -142,6 +149,16 @@ fn merge(id: Str, options: MergeOptions) {
   print(answer)
 }
 
+fn unmerge(id: Str, folder: StateFolder) {
+  _ = saved_ledger(folder)  // Otherwise a mistyped folder would seem to have no merges.
+  answer = change_merges(folder, id, (edit merges) => {
+    triage.unmerge(edit merges, id)
+    "{id} is unmerged\n"
+  })
+
+  print(answer)
+}
+
 fn change_merges(
   folder: StateFolder,
   id: Str,
@@ -191,6 +208,7 @@ fn run(command: Command) -> u8 {
       :list(options) => list(options)
       :fix(issue, options) => fix(issue, options)
       :merge(issue, options) => merge(issue, options)
+      :unmerge(mid, options) => unmerge(mid, StateFolder.open(options.state.path()))
     }
 
     0

@@ -1099,6 +1099,7 @@ test "reports that wait for their table have no issue to merge yet" with scenari
     expect ran.exit_code == 0 and ran.stdout == two_waiting
 
     expect_refused("merge {id_a} --depth 1", "there's no issue {id_a}")
+    expect_refused("unmerge {id_wide}", "there's no merge {id_wide} in force")
     expect output_of("list --unmerged") == two_waiting
   })
 }
@@ -1144,6 +1145,154 @@ test "only its present members reopen a merged issue, and it needs one to be fix
     expect output_of("merge {id_a} --depth 2") == "m{id_a} merges 1 issue\n"
     expect listed() == "3 open draw<save, 3 open draw<main, {d_and_e}"
     expect_refused("fix {id_wide} --release 3", "there's no issue {id_wide}")
+
+    for id in ["m{id_a}", id_split] { expect output_of("unmerge {id}") == "{id} is unmerged\n" }
+    expect listed() == "6 reopened draw, {d_and_e}" and listed_issues()[0].members == 3
+  })
+}
+
+test "a merge and its fix cover later issues, and the fix outlasts an unmerge" with scenarios {
+  with_five_issues(() => {
+    for command in [
+      "fix {id_a} --release 2",
+      "merge {id_b} --depth 1",
+      "fix {id_wide} --release 3",
+    ] {
+      _ = output_of(command)
+    }
+
+    expect summary_of_intake(crash_in(2, "0x1120 0x1308 0x1008")) == "7 fixed draw, {d_and_e}"
+    expect listed_issues()[0].members == 4
+    expect summary_of_intake(crash_in(3, "0x1120 0x1408 0x1008")) == "8 reopened draw, {d_and_e}"
+    expect listed_issues()[0].members == 5
+    first = listed_issues()[0].examples[0]
+    expect first.release == 3 and "{first.addresses[1]}" == "0x1408"
+
+    expect output_of("unmerge {id_wide}") == "{id_wide} is unmerged\n"
+    expect output_of("list") == output_of("list --unmerged")
+    issues = listed_issues()
+    expect issues[0].id == id_a and issues[0].status is :fixed and issues[0].fixed_in == 2
+    expect issues.size == 7 and issues[1..].all(issue => issue.status is :open)
+    expect_refused("unmerge {id_wide}", "there's no merge {id_wide} in force")
+
+    expect output_of("merge {id_a} --depth 1") == "{id_wide} merges 5 issues\n"
+    expect listed() == "8 reopened draw, {d_and_e}" and listed_issues()[0].fixed_in == 3
+  })
+}
+
+test "a merge can be ended while it isn't listed, and an issue can't" with scenarios {
+  with_five_issues(() => {
+    for id in [id_a, id_b] { _ = output_of("merge {id} --depth 2") }
+    _ = output_of("merge {id_a} --depth 1")
+    for id in [id_a, id_d] {
+      expect_refused("unmerge {id}", "there's no merge {id} in force")
+    }
+
+    for id in [id_wide, id_split, "m{id_a}"] { _ = output_of("unmerge {id}") }
+    expect output_of("list") == output_of("list --unmerged")
+  })
+}
+
+test "merge and unmerge need a folder that an intake has saved in" with scenarios {
+  command = each("merge {id_a} --depth 1", "unmerge {id_wide}")
+  with_tool(() => {
+    write_file("empty/other", "")
+    for folder in ["nowhere", "empty"] {
+      expect run_command("{command} --state {folder}") == CommandResult {
+        exit_code: 2,
+        stderr: "crashes: no intake has saved anything in that folder\n",
+      }
+    }
+  })
+}
+
+test "a folder with a damaged file is refused and left alone" with scenarios {
+  name = each("ledger", "fixes", "merges")
+  with_five_issues(() => {
+    _ = output_of("merge {id_b} --depth 1")
+    write_file("s/{name}", "damaged")
+    before = saved_files()
+    for command in [
+      "list",
+      "merge {id_b} --depth 2",
+      "unmerge {id_wide}",
+      "fix {id_d} --release 2",
+    ] {
+      ran = run_command("{command} --state s")
+      expect ran.exit_code == 2 and ran.stdout == "" and ran.stderr.contains("s/{name} is damaged")
+    }
+
+    expect saved_files() == before
+    expect (run_command("list --state s --unmerged").exit_code == 0) == (name == "merges")
+  })
+}
+
+test "a change to the merges that can't be saved is reported, unless it's refused" with scenarios {
+  with_five_issues(() => {
+    _ = output_of("merge {id_b} --depth 1")
+    set_disk_fault(:full)
+    for command in ["merge {id_b} --depth 2", "unmerge {id_wide}"] {
+      ran = run_command("{command} --state s")
+      expect ran.exit_code == 3 and ran.stdout == ""
+      expect ran.stderr.contains("may not have been saved")
+    }
+
+    expect_refused("unmerge {id_split}", "there's no merge {id_split} in force")
+    expect listed() == "6 open draw, {d_and_e}"
+  })
+}
+
+const both_lists: List<Text> = ["list --state s", "list --state s --unmerged"]
+
+test "whatever fails, a merge or an unmerge is recorded whole or not at all" with scenarios {
+  command = each("merge {id_b} --depth 2", "unmerge {id_wide}")
+  with_five_issues(() => {
+    _ = output_of("merge {id_b} --depth 1")
+    check_all_or_nothing("{command} --state s", reads: both_lists)
+  })
+}
+
+test "two commands at once act as if one came first" with scenarios {
+  (first, second) = each(
+    ("merge {id_b} --depth 2", "merge {id_c} --depth 3"),
+    ("merge {id_b} --depth 2", "unmerge {id_wide}"),
+    ("merge {id_wide} --depth 1", "unmerge {id_wide}"),
+    ("unmerge {id_wide}", "unmerge {id_wide}"),
+    ("unmerge {id_wide}", "merge {id_d} --depth 1"),
+    ("fix {id_wide} --release 2", "merge {id_b} --depth 2"),
+    ("fix {id_wide} --release 3", "unmerge {id_wide}"),
+    ("fix {id_d} --release 3", "merge {id_d} --depth 1"),
+  )
+
+  with_five_issues(() => {
+    _ = output_of("merge {id_b} --depth 1")
+    check_concurrent("{first} --state s", "{second} --state s", reads: both_lists)
+  })
+}
+
+test "several commands beside a running worker all take effect" with scenarios {
+  with_five_issues(() => {
+    for id in [id_b, id_d] { _ = output_of("merge {id} --depth 1") }
+    process = start_command(intake_command())
+    process.type_text(crash_in(3, "0x1120 0x1208 0x1408 0x1008"))
+    simulate(only: [], () => {
+      commands = [
+        "merge {id_b} --depth 2",
+        "merge {id_e} --depth 2",
+        "unmerge m{issue_id(["drawAll"])}",
+        "fix {id_wide} --release 2",
+      ]
+
+      for running in commands.map(command => start_command("{command} --state s")) {
+        expect running.wait_for_exit(1m) == 0
+      }
+    })
+
+    process.close_input()
+    expect process.wait_for_exit(1m) == 0
+    expect summary(process.stdout())
+      == "4 open draw<save, 3 fixed draw, 1 open drawAll<main, 1 open <unknown><draw"
+    expect output_of("list") == process.stdout()
   })
 }
 

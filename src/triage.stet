@@ -6,7 +6,12 @@ import ./merges { MergeIndex, Merges, merge_id }
 
 pub type Depth = Int where it >= 1
 
-pub type Refusal = no_issue | member(merged_id: Text) | too_deep(functions: Size) | only_unknown
+pub type Refusal =
+  | no_issue
+  | member(merged_id: Text)
+  | too_deep(functions: Size)
+  | only_unknown
+  | no_merge
 
 pub fn Refusal.message(self, id: Str) -> Text {
   match self {
@@ -14,6 +19,7 @@ pub fn Refusal.message(self, id: Str) -> Text {
     :member(merged_id) => "{id} is a member of {merged_id}, so fix that issue instead"
     :too_deep(functions) => "{id} has only {functions.with_noun("function", "functions")}"
     :only_unknown => "merging {id} by {unknown} alone would join unrelated crashes"
+    :no_merge => "there's no merge {id} in force"
   }
 }
 
@@ -40,6 +46,12 @@ pub fn merge(edit merges: Merges, ledger: Ledger, id: Str, depth: Depth) -> Caus
   if shared == [unknown] { fail Refusal.only_unknown }
   merges.add(shared)
   shared
+}
+
+// Its fix stays recorded under its id, and so comes back with the same merge.
+pub fn unmerge(edit merges: Merges, id: Str) fails Refusal {
+  functions = merge_with_id(merges, id) else fail Refusal.no_merge
+  merges.swap_remove(functions)
 }
 
 // A merge is listed only while it has a member.
