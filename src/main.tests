@@ -3,7 +3,7 @@ import codec
 import json
 import unix
 import ./causes { app_table_json, issue_id }
-import ./listing { ListedIssue }
+import ./listing { Example, ListedIssue, ReleaseCount }
 import ./symbols { Function, function }
 import server/scenarios {
   CommandResult, FakeResponse, PeerRequest, Peers, main_host, peer_address, run_command,
@@ -1371,6 +1371,152 @@ test "the list matches a model through late tables, fixes and restarts" (events:
 
       wait(3s)
       model.expect_listed(run_command("list --state s").stdout)
+    }
+  })
+}
+
+// Some of these begin with others, so that several merges can fit an issue.
+const paths = ["draw", "draw main", "draw save", "draw save main", "save main"]
+
+type PathAt = Int where 0 <= it < paths.size
+
+type Triage =
+  | crash(PathAt, release: Few, has_details: Bool)
+  | merge(PathAt, depth: Few, is_merged_id: Bool)
+  | unmerge(PathAt)
+  | fix(PathAt, release: Few, is_merged_id: Bool)
+
+type Triages = List<Triage> where it.size <= 12
+
+fn id_of(path: Str, is_merged: Bool = false) -> Text {
+  (if is_merged { "m" } else { "" }) + issue_id(path.words().map(name => copy name))
+}
+
+// What the list should say about merges, given the unmerged list. A path is names with spaces.
+type MergeModel { merges: Set<Text> = Set(), fixes: Map<Text, Release> = Map() }
+
+fn MergeModel.merge_of(self, issue: ListedIssue) -> Text? {
+  path = issue.functions.join(" ")
+  @merges.keys().filter(merge => "{path} ".starts_with("{merge} ")).max_by(merge => merge.size)
+}
+
+fn MergeModel.listed(self, unmerged: [ListedIssue]) -> List<ListedIssue> {
+  var issues = unmerged.filter(issue => @merge_of(issue) is none)
+  for merge in @merges {
+    members = unmerged.filter(issue => @merge_of(issue) == merge)
+    if not members.is_empty() { issues.push(@merged_issue(merge, members)) }
+  }
+
+  issues.sorted_by(issue => (-issue.count, issue.id[..]))
+}
+
+fn MergeModel.merged_issue(self, merge: Str, members: [ListedIssue]) -> ListedIssue {
+  crashes = members
+    .flat_map(member => copy member.releases)
+    .flat_map(row => List.filled(row.count, row.release))
+  offered = members.flat_map(member => copy member.examples)
+  var releases = List<ReleaseCount>(), examples = List<Example>()
+  for release in reverse 1..=3 {
+    count = crashes.count(crashed => crashed == release)
+    if count > 0 { releases.insert(0, ReleaseCount { release, count }) }
+    for has_details in [true, false] {
+      examples += offered.filter(
+        it => it.release == release and (it.details is not none) == has_details
+      )
+    }
+  }
+
+  id = id_of(merge, is_merged: true)
+  ListedIssue {
+    id,
+    status: match @fixes.get(id) {
+      none => :open
+      some(fix) => if crashes.all(release => release < fix) { :fixed } else { :reopened }
+    },
+    fixed_in: @fixes.get(id),
+    count: crashes.size,
+    members: members.size,
+    functions: merge.words().map(name => copy name),
+    releases,
+    examples: copy examples.first_items(3),
+  }
+}
+
+// Returns what the command should print, or none if it should be refused.
+fn MergeModel.merge(edit self, unmerged: [ListedIssue], id: Str, depth: Int) -> Text? {
+  issue = copy try (@listed(unmerged) + unmerged).first_where(issue => issue.id == id)
+  if depth > issue.functions.size { return none }
+  merge = issue.functions[..depth].join(" ")
+  @merges.add(merge)
+  members = unmerged.count(other => @merge_of(other) == merge)
+  "{id_of(merge, is_merged: true)} merges {members} issue{if members == 1 { "" } else { "s" }}\n"
+}
+
+fn MergeModel.unmerge(edit self, merge: Str) -> Text? {
+  if not @merges.has(merge) { return none }
+  @merges.swap_remove(merge)
+  "{id_of(merge, is_merged: true)} is unmerged\n"
+}
+
+fn MergeModel.fix(edit self, unmerged: [ListedIssue], id: Str, release: Release) -> Text? {
+  issue = copy try @listed(unmerged).first_where(issue => issue.id == id)
+  @fixes[id] = release
+  if issue.releases.all(row => row.release < release) {
+    "{id} is fixed in release {release}\n"
+  } else {
+    "{id} is reopened, since it has already crashed release {release} or a later one\n"
+  }
+}
+
+fn expect_answer(command: Str, expected: Text?) {
+  ran = run_command("{command} --state s")
+  expect ran.exit_code == (if expected is none { 1 } else { 0 })
+  expect ran.stdout == (expected else "")
+}
+
+fn unmerged_issues() -> List<ListedIssue> {
+  (json.decode<Listing>(output_of("list --unmerged")) catch e { panic("{e}") }).issues
+}
+
+fn crash_on(path: Str, release: Int, has_details: Bool) -> Text {
+  addresses = path.replace("main", "0x1008").replace("draw", "0x1108").replace("save", "0x1208")
+  crash_in(release, addresses, if has_details { copy path } else { none })
+}
+
+test "the list matches a model through crashes, merges and fixes in any order" (steps: Triages)
+    with scenarios {
+  upload_five_functions()
+  with_tool(() => {
+    var model = MergeModel {}, process = start_command(intake_command())
+    for at in [1, 3] {
+      process.type_text(crash_on(paths[at], 1, has_details: false))
+    }
+
+    wait(3s)  // for the first save
+    for step in steps {
+      before = unmerged_issues()
+      match step {
+        :crash(at, release, has_details) => {
+          process.type_text(crash_on(paths[at], release, has_details))
+          wait(3s)
+        }
+        :merge(at, depth, is_merged_id) => {
+          id = id_of(paths[at], is_merged_id)
+          expect_answer("merge {id} --depth {depth}", model.merge(before, id, depth))
+        }
+        :unmerge(at) => {
+          expect_answer("unmerge {id_of(paths[at], is_merged: true)}", model.unmerge(paths[at]))
+        }
+        :fix(at, release, is_merged_id) => {
+          id = id_of(paths[at], is_merged_id)
+          expect_answer("fix {id} --release {release}", model.fix(before, id, release))
+        }
+      }
+
+      after = unmerged_issues()
+      if step is :merge(_, _, _) | :unmerge(_) { expect after == before }
+      expect after.all(issue => issue.fixed_in == model.fixes.get(issue.id))
+      expect listed_issues() == model.listed(after)
     }
   })
 }
