@@ -1,9 +1,11 @@
 // The program's output: the list of issues, as JSON.
+part proofs/listing
+
 import json { Json }
 import ./causes { Cause, issue_id }
 import ./issues { Count, Fixes, Issue, Status, max_examples, status_of }
 import ./ledger { Ledger }
-import ./merges { MergeIndex, Merges, merge_id }
+import ./merges { MergeIndex, Merges, longest_merge, merge_id }
 import ./reports { Address, Release }
 
 pub data Listing is Json { received: Int, waiting: Int, ungrouped: Int, issues: List<ListedIssue> }
@@ -40,7 +42,7 @@ pub fn Listing.of(ledger: Ledger, fixes: Fixes) -> Listing {
   }
 
   // Each has its own fix, and its status follows from that and the releases that it lists.
-  claim every row in result.issues { row.id == issue_id(row.functions) }
+  claim every row in result.issues { row.id == issue_id(row.functions) and row.members is none }
   claim every row in result.issues { row.fixed_in == fixes.get(row.id) and has_right_status(row) }
 
   var listed = ledger.issues.map((cause, issue) => list_issue(cause, issue, fixes))
@@ -76,7 +78,7 @@ spec fn has_right_status(row: ListedIssue) -> Bool {
 }
 
 fn list_issue(cause: Cause, issue: Issue, fixes: Fixes) -> ListedIssue {
-  claim result.count == issue.count
+  claim result.count == issue.count and result.members is none
   claim result.status == issue.status(fixes.get(result.id))
   claim result.functions == cause and result.id == issue_id(cause) and has_counts_of(result, issue)
   claim result.fixed_in == fixes.get(result.id) and has_right_status(result)
@@ -99,6 +101,10 @@ fn list_issue(cause: Cause, issue: Issue, fixes: Fixes) -> ListedIssue {
 }
 
 fn list_releases(by_release: Map<Release, Count>) -> List<ReleaseCount> {
+  claim every release: Release {
+    crashes_in(result, release) == (by_release.get(release) else 0)
+  }
+
   releases = by_release.map((release, count) => ReleaseCount { release, count })
   releases.sorted_by(row => row.release)
 }
@@ -106,23 +112,120 @@ fn list_releases(by_release: Map<Release, Count>) -> List<ReleaseCount> {
 // Takes the unmerged list, and shows each merged issue in place of its members. Nothing of a merged
 // issue is saved but its fix, so it can't matter whether a report came before its merge or after.
 pub fn Listing.merged(take self, merges: Merges, fixes: Fixes) -> Listing {
-  Listing { received, waiting, ungrouped, issues } = take self
-  index = MergeIndex.of(merges)
-  var listed = List<ListedIssue>(), groups = Map<Cause, List<ListedIssue>>()
-  for issue in take issues {
-    match index.merge_of(issue.functions) {
-      none => listed.push(issue)
-      some(merge) => groups.get_or_insert(merge, []).push(issue)
+  proved require every row in @issues { row.members is none }
+
+  // No report is lost, or counted twice.
+  claim result.issues.sum(row => row.count) == (old @issues).sum(row => row.count)
+  claim result.received == old @received
+  claim result.waiting == old @waiting and result.ungrouped == old @ungrouped
+
+  // An issue that no merge fits is listed as it was. Any other is in just one merged issue.
+  claim is_permutation(
+    result.issues.filter(row => row.members is none),
+    (old @issues).filter(row => longest_merge(merges, row.functions) is none),
+  )
+  claim every member in old @issues {
+    if longest_merge(merges, member.functions) is some(merge) {
+      result.issues.count(row => row.members is not none and row.functions == merge) == 1
     }
   }
 
-  for merge, members in groups { listed.push(list_merged_issue(merge, members, fixes)) }
+  claim every row in result.issues {
+    row.members is none or is_merge_of(row, members_in(old @issues, merges, row.functions), fixes)
+  }
+
+  Listing { received, waiting, ungrouped, issues } = take self
+  groups = group_by_merge(issues, merges)
+  merged = list_merged_issues(groups.by_merge, fixes)
+  spec grouped = groups
+  spec added = merged
+  var listed = take groups.alone
+  listed.append(merged)
   sort_commonest_first(edit listed)
+  proof each_is_listed_once(listed, old @issues, merges, fixes, grouped, added)
   Listing { received, waiting, ungrouped, issues: listed }
+}
+
+data Groups { alone: List<ListedIssue> = [], by_merge: Map<Cause, List<ListedIssue>> = Map() }
+
+spec fn Groups.are_of(self, unmerged: [ListedIssue], merges: Merges) -> Bool {
+  @alone == unmerged.filter(row => longest_merge(merges, row.functions) is none)
+    and (every merge: Cause {
+      @by_merge.has(merge) or members_in(unmerged, merges, merge).is_empty()
+    })
+    and (every merge, members in @by_merge {
+      members.size >= 1 and members == members_in(unmerged, merges, merge)
+    })
+    and total(@alone) + @by_merge.values().sum(members => total(members)) == total(unmerged)
+}
+
+spec fn total(rows: [ListedIssue]) -> Int { rows.sum(row => row.count) }
+
+fn group_by_merge(take unmerged: List<ListedIssue>, merges: Merges) -> Groups {
+  claim result.are_of(old unmerged, merges)
+
+  index = MergeIndex.of(merges)
+  var groups = Groups {}
+  for at, row in take unmerged {
+    invariant groups.are_of((old unmerged)[..at], merges)
+
+    match index.merge_of(row.functions) {
+      none => groups.alone.push(row)
+      some(merge) => groups.by_merge.get_or_insert(merge, []).push(row)
+    }
+  }
+
+  groups
+}
+
+fn list_merged_issues(by_merge: Map<Cause, List<ListedIssue>>, fixes: Fixes) -> List<ListedIssue> {
+  claim are_rows_of(result, by_merge, fixes)
+
+  by_merge.map((merge, members) => list_merged_issue(merge, members, fixes))
+}
+
+spec fn members_in(unmerged: [ListedIssue], merges: Merges, merge: [Text]) -> [ListedIssue] {
+  unmerged.filter(row => longest_merge(merges, row.functions) == merge)
+}
+
+// The row has its members' sums and its own fix, which only their crashes can reopen.
+spec fn is_merge_of(row: ListedIssue, members: [ListedIssue], fixes: Fixes) -> Bool {
+  row.members == members.size
+    and members.size >= 1
+    and row.count == members.sum(member => member.count)
+    and (every release: Release {
+      crashes_in(row.releases, release) == sum_in(members, release)
+    })
+    and row.id == merge_id(row.functions)
+    and row.fixed_in == fixes.get(row.id)
+    and row.status == merged_status(members, row.fixed_in)
+}
+
+spec fn crashes_in(releases: [ReleaseCount], release: Release) -> Int {
+  releases.sum(crashed => if crashed.release == release { crashed.count } else { 0 })
+}
+
+spec fn sum_in(members: [ListedIssue], release: Release) -> Int {
+  members.sum(member => crashes_in(member.releases, release))
+}
+
+spec fn merged_status(members: [ListedIssue], fixed_in: Release?) -> Status {
+  fix = fixed_in else return :open
+  if any member in members {
+    any crashed in member.releases { crashed.release >= fix }
+  } {
+    :reopened
+  } else {
+    :fixed
+  }
 }
 
 // The members are in the order of the unmerged list, which settles ties between their examples.
 fn list_merged_issue(merge: Cause, members: [ListedIssue], fixes: Fixes) -> ListedIssue {
+  claim result.functions == merge and result.members is not none
+  claim result.count == members.sum(member => member.count)
+  claim members.is_empty() or is_merge_of(result, members, fixes)
+
   id = merge_id(merge)
   fixed_in: Release? = fixes.get(id)
   by_release = sum_by_release(members)
@@ -139,6 +242,13 @@ fn list_merged_issue(merge: Cause, members: [ListedIssue], fixes: Fixes) -> List
 }
 
 fn sum_by_release(members: [ListedIssue]) -> Map<Release, Count> {
+  claim every release: Release { (result.get(release) else 0) == sum_in(members, release) }
+  claim every release: Release {
+    result.has(release) == any member in members {
+      any crashed in member.releases { crashed.release == release }
+    }
+  }
+
   var sums = Map<Release, Count>()
   for member in members {
     for crashed in member.releases {
