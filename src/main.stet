@@ -138,6 +138,9 @@ fn fix(id: Str, options: FixOptions) {
 }
 
 fn merge(id: Str, options: MergeOptions) {
+  // It saves no issue and no fix.
+  claim never uses files except [files.read, StateFolder.change_merges]
+
   folder = StateFolder.open(options.state.path())
   saved = saved_ledger(folder)
   answer = change_merges(folder, id, (edit merges) => {
@@ -150,6 +153,8 @@ fn merge(id: Str, options: MergeOptions) {
 }
 
 fn unmerge(id: Str, folder: StateFolder) {
+  claim never uses files except [files.read, StateFolder.change_merges]
+
   _ = saved_ledger(folder)  // Otherwise a mistyped folder would seem to have no merges.
   answer = change_merges(folder, id, (edit merges) => {
     triage.unmerge(edit merges, id)

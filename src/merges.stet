@@ -4,8 +4,12 @@ import ./causes { Cause, issue_id }
 // The functions of each merge that's in force, starting with the one nearest to the crash.
 pub type Merges = Set<Cause>
 
-// No other issue has such an id, since "m" isn't a hexadecimal digit.
 pub fn merge_id(merge: [Text]) -> Text { "m{issue_id(merge)}" }
+
+// Fixes are recorded by id, so a merged issue's fix is never that of an issue in the unmerged list.
+pub proof fn a_merge_has_no_issues_id(merge: [Text], cause: [Text]) {
+  claim merge_id(merge) != issue_id(cause)
+}
 
 pub spec fn fits(merge: [Text], cause: [Text]) -> Bool {
   1 <= merge.size <= cause.size and cause[..merge.size] == merge
