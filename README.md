@@ -19,10 +19,14 @@ The first two reports become one issue, `draw` called by `main`. The third waits
   issues. It saves every 2 seconds and at the end, and the next run carries on from there.
 - `list` prints the saved issues as JSON, commonest first. Each has its id, status (`open`, `fixed`
   or `reopened`), functions, counts by release and up to three examples.
-- `fix` records which release fixes an issue. It and `list` work while a worker is running.
+- `fix` records which release fixes an issue.
+- `merge` joins the issues of one bug, and `unmerge` undoes that. See [Merging](#merging).
 
-The exit code is 1 if a line or an issue's id was rejected, 2 for a wrong option or something that
-can't be read, and 3 if a save or the output failed. If several apply, it's the highest.
+All but `intake` work while a worker is running.
+
+The exit code is 1 if a line, a fix, a merge or an unmerge was refused, 2 for a wrong option or
+something that can't be read, and 3 if a save or the output failed. If several apply, it's the
+highest.
 
 **A report** is one line of JSON, in which `details` is optional. Each sequence of bytes that isn't
 UTF-8 is read as U+FFFD, and then the line is judged as usual.
@@ -40,6 +44,29 @@ sender mustn't subtract that byte too. Examples show the addresses as they were 
   app's, under whichever of the app's names sorts first by its bytes.
 - A table is broken if it has any other overlap, an end before its start, or no function of the app
   left. The log says why, its reports wait, and it's tried again.
+
+## Merging
+
+A bug that's reached by many paths gets an issue for each. To make them one, give any of them and
+the number of functions that they share, starting from the crash. This goes on from "Try it":
+
+    $ tmp/main merge 426432afb25caf4b --state tmp/state --depth 1
+    m6781cd29ff814aa9 merges 1 issue
+    $ tmp/main fix m6781cd29ff814aa9 --state tmp/state --release 4
+    m6781cd29ff814aa9 is fixed in release 4
+    $ tmp/main unmerge m6781cd29ff814aa9 --state tmp/state
+    m6781cd29ff814aa9 is unmerged
+
+While that merge is in force, every issue that begins with `draw` is a member of it, even one that
+first appears later.
+- The list shows a merged issue in place of its members, with the shared functions, the sums of
+  their counts and the number of `members`. `list --unmerged` ignores all merges.
+- If several merges fit an issue, it's a member only of the longest, so a deeper merge splits a
+  second bug out of a wide one. A merge with no members isn't listed, but stays in force.
+- A merged issue has its own fix, and starts without one. Members keep theirs in the unmerged list,
+  and can't be fixed while they're members.
+- After `unmerge`, each member goes to the longest merge that's left, or else stands alone. The fix
+  comes back if the same merge is made again.
 
 ## In a flood
 
@@ -86,7 +113,7 @@ estimate of the area's memory, and doesn't cover tables or issues.
   named function of the app on both sides of it. Unknown addresses never make a recursion. A stack
   with no recursion and no unknown address keeps all of the app's functions, in their order.
 
-**Counts**
+**Counts**, where the issues are those of the unmerged list
 - Every report that's received is counted exactly once, and the list's numbers add up as above.
 - A report is translated with the table that was fetched for its own release. It's counted in its
   cause's issue, under that release, and in no other issue. That holds whether the table was at hand
@@ -97,11 +124,26 @@ estimate of the area's memory, and doesn't cover tables or issues.
 - The waiting area's recorded size never grows past its limit. While its lists of addresses fit, no
   waiting report loses its count. That the recorded size matches what it holds is only tested.
 
-**The list**
+**The unmerged list**
 - Each issue is listed once, with its own cause's count, its counts by release, and the fix that's
   recorded under its id.
 - A fixed issue is listed as reopened exactly when it has a crash from the fixing release or a later
   one, and otherwise as fixed.
+
+**Merges**
+- Each issue is a member of the longest merge in force that it begins with, and of no other. If
+  there's none, it's listed just as in the unmerged list.
+- A merge is listed once if it has members, and otherwise not at all. It has their number and the
+  sums of their counts, in all and by release, so the list's numbers still add up.
+- A merged issue has only the fix that's recorded under its own id, which no unmerged issue can
+  have. It's then reopened exactly when a present member has a crash from the fixing release or a
+  later one, and is otherwise fixed.
+- A `merge` that's accepted adds just the merge of the issue's first functions, never `<unknown>`
+  alone, and changes nothing if it's in force already. `unmerge` ends just one merge, with the id
+  that it's given, and is refused only if there's none. A refusal changes no merge.
+- Those two commands write only through the function that saves the merges. That this leaves the
+  saved issues and fixes alone is only tested.
+- `fix` accepts only an issue that stands alone, or a merged one that has members.
 
 The proofs begin with a report and a table that have been parsed, and end with the list before it's
 written as JSON. These are only tested:
@@ -111,8 +153,11 @@ written as JSON. These are only tested:
 - which lists of addresses are given up when the area is full
 - retries, whose table is fetched next, pauses, and how long a bad table can delay other releases
   (rule 6 in NOTES.md)
+- that `merge` and `fix` accept every id that they should, what they print, and that commands which
+  run at the same time all take effect
 - signals, recording a fix, keeping a second worker out, and saving through kills, power cuts and a
   failing disk
 
 One test compares the whole program with a plain model, through late tables, fixes and restarts.
-When a saved ledger is loaded, the program checks that its totals add up.
+Another does so through crashes, merges, unmerges and fixes in any order. When a saved ledger is
+loaded, the program checks that its totals add up.
