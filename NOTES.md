@@ -1,7 +1,10 @@
 # Notes
 
 ## Open questions
-None.
+- Should `list --release N` work out an issue's `status` from release N's crashes alone? Its ticket
+  shows each issue "as if those crashes were its only ones", but doesn't name the status. That would
+  show an issue as fixed, in the list of a release before its fix, after a later crash had reopened
+  it, which breaks rules 4 and 13. So for now the status is the same as in the whole list.
 
 ## Rules that must always hold
 1. Every report is counted exactly once: in an issue, as waiting, or as ungrouped.
@@ -32,10 +35,13 @@ None.
     lands in.
 11. Merging loses nothing. Whatever is merged and unmerged, and whenever, no issue in the unmerged
     list has its count, examples or fix changed by it.
-12. Each grouped report is counted in exactly one listed issue, whatever order the merges and
-    reports came in.
+12. Each grouped report is counted in exactly one issue of the whole list, and one of its own
+    release's list, whatever order the merges and reports came in.
 13. A fixed merged issue is reopened exactly when one of its present members has a crash from the
     fixing release or a later one.
+14. With `--release`, `received` is the listed issues' counts plus `waiting`, `ungrouped` and
+    `other_releases`.
+15. An issue's counts in the lists of all its releases add up to its count in the whole list.
 
 ## Other rules
 - A release is a whole number, and "later" means larger. A report with one like "1.2.3" is rejected.
@@ -63,7 +69,10 @@ None.
 - A second fix of an issue replaces the first. An issue can be fixed while `list` shows it.
 - A merged issue's id is `m` and then the id that an issue with just its functions would have.
 - A merged issue has up to three of its members' examples. Later releases come first, then those
-  with details, and then those that stand first in the unmerged list.
+  with details, and then those that stand first in the unmerged list. With `--release N`, it chooses
+  from all that its members have kept from release N, and ties go by `list --unmerged --release N`.
+- A member that has no crash from release N isn't counted in `members` by `list --release N`, but
+  can still be what reopened the merged issue.
 - `merge` takes any id that `list` or `list --unmerged` shows, so not that of a merge with no
   members. Repeating a merge changes nothing. It may print `merges 0 issues`, if longer merges have
   them all.
