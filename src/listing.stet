@@ -8,7 +8,13 @@ import ./ledger { Ledger }
 import ./merges { MergeIndex, Merges, longest_merge, merge_id }
 import ./reports { Address, Release }
 
-pub data Listing is Json { received: Int, waiting: Int, ungrouped: Int, issues: List<ListedIssue> }
+pub data Listing is Json {
+  received: Int,
+  waiting: Int,
+  ungrouped: Int,
+  other_releases: Int? = none,  // Only the list of one release has this.
+  issues: List<ListedIssue>,
+}
 
 pub data ListedIssue {
   id: Text,
@@ -134,7 +140,7 @@ pub fn Listing.merged(take self, merges: Merges, fixes: Fixes) -> Listing {
     row.members is none or is_merge_of(row, members_in(old @issues, merges, row.functions), fixes)
   }
 
-  Listing { received, waiting, ungrouped, issues } = take self
+  Listing { received, waiting, ungrouped, other_releases, issues } = take self
   groups = group_by_merge(issues, merges)
   merged = list_merged_issues(groups.by_merge, fixes)
   spec grouped = groups
@@ -143,7 +149,7 @@ pub fn Listing.merged(take self, merges: Merges, fixes: Fixes) -> Listing {
   listed.append(merged)
   sort_commonest_first(edit listed)
   proof each_is_listed_once(listed, old @issues, merges, fixes, grouped, added)
-  Listing { received, waiting, ungrouped, issues: listed }
+  Listing { received, waiting, ungrouped, other_releases, issues: listed }
 }
 
 data Groups { alone: List<ListedIssue> = [], by_merge: Map<Cause, List<ListedIssue>> = Map() }
@@ -267,6 +273,72 @@ fn best_examples(members: [ListedIssue]) -> List<Example> {
 
   examples.sort_by(example => (-example.release, example.details is none))
   examples.first_items(max_examples).map(example => copy example)
+}
+
+// Lists just the issues that have a crash from the release, and counts just those crashes. With no
+// merges, it's the release's unmerged list.
+pub fn Listing.of_release(
+  ledger: Ledger,
+  release: Release,
+  merges: Merges,
+  fixes: Fixes,
+) -> Listing {
+  Listing { received, ungrouped, issues, .. } = Listing.of(ledger, fixes)
+  listed = list_release(issues, release, merges, fixes)
+  waiting = ledger.waiting.count_by_release().get(release) else 0
+  Listing {
+    received,
+    waiting,
+    ungrouped,
+    other_releases: received - ungrouped - waiting - listed.sum(row => row.count),
+    issues: listed,
+  }
+}
+
+// It groups the whole unmerged list, since a member with no crash from the release can still reopen
+// its merged issue.
+fn list_release(
+  take unmerged: List<ListedIssue>,
+  release: Release,
+  merges: Merges,
+  fixes: Fixes,
+) -> List<ListedIssue> {
+  Groups { alone, by_merge } = group_by_merge(unmerged, merges)
+  var listed = narrow_issues(alone, release)
+  for merge, members in take by_merge {
+    if narrow_merged_issue(merge, members, release, fixes) is some(row) { listed.push(row) }
+  }
+
+  sort_commonest_first(edit listed)
+  listed
+}
+
+// Each keeps its status, so that an issue which another release has reopened never looks fixed.
+fn narrow_issues(take rows: List<ListedIssue>, release: Release) -> List<ListedIssue> {
+  for edit row in rows {
+    row.releases.retain(crashed => crashed.release == release)
+    row.examples.retain(example => example.release == release)
+    row.count = row.releases.sum(crashed => crashed.count)
+  }
+
+  rows.retain(row => row.count > 0)
+  rows
+}
+
+fn narrow_merged_issue(
+  merge: Cause,
+  take members: List<ListedIssue>,
+  release: Release,
+  fixes: Fixes,
+) -> ListedIssue? {
+  all_crashes = sum_by_release(members)
+  var crashed = narrow_issues(members, release)
+  if crashed.is_empty() { return none }
+
+  sort_commonest_first(edit crashed)
+  var row = list_merged_issue(merge, crashed, fixes)
+  row.status = status_of(all_crashes, row.fixed_in)
+  row
 }
 
 pub fn Listing.to_json(self) -> Text { json.pretty(json.encode(self)) + "\n" }

@@ -22,14 +22,18 @@ test "the list has the commonest issue first, with its status, counts and exampl
 }
 
 // Each crash is a release, the addresses in a table of main, draw, save and load, and any details.
-fn unmerged_list(crashes: [(Release, List<u64>, Text?)], fixes: Fixes = Map()) -> Listing {
+fn ledger_of(crashes: [(Release, List<u64>, Text?)]) -> Ledger {
   symbols = table_of("main draw save load")
   var ledger = Ledger.new()
   for (release, addresses, details) in crashes {
     ledger.group(Report { stack: stack_of(release, addresses), details }, symbols)
   }
 
-  Listing.of(ledger, fixes)
+  ledger
+}
+
+fn unmerged_list(crashes: [(Release, List<u64>, Text?)], fixes: Fixes = Map()) -> Listing {
+  Listing.of(ledger_of(crashes), fixes)
 }
 
 test "a merged issue has its members' sums and best examples, and only its own fix" {
@@ -67,4 +71,62 @@ test "among issues with the same count, a merged one is sorted by its own id" {
   unmerged = unmerged_list([(1, [16, 1], none), (1, [16, 33, 1], none), (1, [0], none)])
   expect unmerged.merged(merges_of(["draw", "draw save"]), Map()).issues.map(issue => issue.id)
     == ["76e04c1af2183b4d", "m3e2a8f9b8e617731", "m6781cd29ff814aa9"]
+}
+
+test "a release's list has just its own crashes, and counts the others above them" {
+  var ledger = ledger_of([(1, [0], none), (1, [16, 1], "old"), (2, [16, 1], "new")])
+  for release in [2, 3, 3] { ledger.hold(Report { stack: stack_of(release, [0]) }, 1000) }
+  ledger.hold(Report { stack: stack_of(2, [1]) }, 0)
+
+  expected = `{"received":7,"waiting":1,"ungrouped":1,"other_releases":4,"issues":[`
+    + `{"id":"426432afb25caf4b","status":"open","count":1,"functions":["draw","main"],`
+    + `"releases":[{"release":2,"count":1}],`
+    + `"examples":[{"release":2,"addresses":["0x10","0x1"],"details":"new"}]}]}`
+  expect json.encode(Listing.of_release(ledger, 2, Set(), Map())) == expected
+}
+
+test "in a release's list, a merged issue has examples that later releases crowd out of the whole" {
+  ledger = ledger_of([
+    (1, [16, 1], "a"),
+    (1, [16, 1], "b"),
+    (2, [16, 33], "c"),
+    (2, [16, 33], "d"),
+    (2, [16, 33], "e"),
+  ])
+
+  expect Listing.of_release(ledger, 1, merges_of(["draw"]), Map()).issues[0].examples
+      .map(it => it.details else "")
+    == ["a", "b"]
+}
+
+test "in a release's list, examples that tie are taken in the order of its own unmerged list" {
+  ledger = ledger_of([
+    (1, [16, 33, 1], none),
+    (1, [16, 33, 1], none),
+    (2, [16, 33, 1], "commonest in all"),
+    (2, [16, 1], "smaller id"),
+    (2, [16, 49], "commonest"),
+    (2, [16, 49], "also commonest"),
+  ])
+
+  expect Listing.of_release(ledger, 2, merges_of(["draw"]), Map()).issues[0].examples
+      .map(it => it.details else "")
+    == ["commonest", "also commonest", "smaller id"]
+}
+
+test "an issue that has been reopened isn't shown as fixed in an earlier release's list" {
+  ledger = ledger_of([(1, [16, 1], none), (3, [16, 1], none)])
+  (fix, status) = each((1, Status.reopened), (2, :reopened), (3, :reopened), (4, :fixed))
+  fixes: Fixes = Map.of_pairs([("426432afb25caf4b", fix)])
+  [row] = Listing.of_release(ledger, 1, Set(), fixes).issues else panic("there's one issue")
+  expect row.status == status and row.fixed_in == fix
+}
+
+test "a member that has no crash from the listed release still reopens its merged issue" {
+  ledger = ledger_of([(1, [16, 1], none), (3, [16, 33], none)])
+  (fix, status) = each((1, Status.reopened), (2, :reopened), (3, :reopened), (4, :fixed))
+  fixes: Fixes = Map.of_pairs([("m6781cd29ff814aa9", fix)])
+  [row] =
+    Listing.of_release(ledger, 1, merges_of(["draw"]), fixes).issues else panic("there's one issue")
+  expect row.status == status and row.fixed_in == fix and row.members == 1
 }
