@@ -1,5 +1,5 @@
 // crashes intake --state FOLDER --tables URL < REPORTS
-// crashes list --state FOLDER [--unmerged]
+// crashes list --state FOLDER [--unmerged] [--release N]
 // crashes fix ISSUE --state FOLDER --release N
 // crashes merge ISSUE --state FOLDER --depth N
 // crashes unmerge MID --state FOLDER
@@ -34,8 +34,9 @@ data IntakeOptions {
 }
 
 data ListOptions {
-  state: cli.File,  // the folder that intake was given
-  unmerged: Bool,   // ignore all merges
+  state: cli.File,    // the folder that intake was given
+  unmerged: Bool,     // ignore all merges
+  release: Release?,  // show only this release's crashes
 }
 
 data FixOptions {
@@ -116,7 +117,12 @@ fn table_server_at(setting: cli.Setting) -> TableServer {
 
 fn list(options: ListOptions) {
   folder = StateFolder.open(options.state.path())
-  print_issues(saved_ledger(folder), folder, is_merged: not options.unmerged)
+  print_issues(
+    saved_ledger(folder),
+    folder,
+    is_merged: not options.unmerged,
+    release: options.release,
+  )
 }
 
 fn fix(id: Str, options: FixOptions) {
@@ -193,10 +199,15 @@ fn refused(refusal: Refusal, id: Str) -> Failure {
 
 fn saved_ledger(folder: StateFolder) -> Ledger { folder.load_ledger() else fail nothing_saved() }
 
-fn print_issues(ledger: Ledger, folder: StateFolder, is_merged: Bool) {
+fn print_issues(ledger: Ledger, folder: StateFolder, is_merged: Bool, release: Release? = none) {
   fixes = folder.load_fixes()
-  var listing = Listing.of(ledger, fixes)
-  if is_merged { listing = listing.merged(folder.load_merges(), fixes) }
+  merges: Merges = if is_merged { folder.load_merges() } else { Set() }
+  listing = match release {
+    some(only) => Listing.of_release(ledger, only, merges, fixes)
+    none if is_merged => Listing.of(ledger, fixes).merged(merges, fixes)
+    none => Listing.of(ledger, fixes)
+  }
+
   print(listing.to_json())
 }
 

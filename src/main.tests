@@ -62,6 +62,7 @@ fn summary(output: Str) -> Text {
   var parts = listed.issues.map(issue => "{issue.count} {issue.status} {issue.functions.join("<")}")
   if listed.waiting > 0 { parts.push("{listed.waiting} waiting") }
   if listed.ungrouped > 0 { parts.push("{listed.ungrouped} ungrouped") }
+  if listed.other_releases is some(count) { parts.push("{count} in other releases") }
   parts.join(", ")
 }
 
@@ -845,6 +846,8 @@ test "saved issues and fixes stay as they are, whatever rule grouped them" with 
     write_file("s/ledger", codec.from_hex(earlier_ledger) else panic("it's hex"))
     write_file("s/fixes", codec.from_hex(earlier_fixes) else panic("it's hex"))
     expect listed() == "2 fixed <unknown>, 1 waiting"
+    expect listed_in(1) == "2 fixed <unknown>, 1 in other releases"
+    expect listed_in(2) == "1 waiting, 2 in other releases"
 
     ran = run_command(intake_command(), input: crash_under_draw)
     expect summary(ran.stdout)
@@ -1027,9 +1030,11 @@ fn output_of(command: Str) -> Text {
   ran.stdout
 }
 
-fn listed_issues() -> List<ListedIssue> {
-  (json.decode<Listing>(output_of("list")) catch e { panic("{e}") }).issues
+fn listing(options: Str = "") -> Listing {
+  json.decode<Listing>(output_of("list {options}")) catch e { panic("{e}") }
 }
+
+fn listed_issues() -> List<ListedIssue> { listing().issues }
 
 fn saved_files() -> List<List<u8>?> {
   ["ledger", "fixes", "merges"].map(name => read_file_bytes("s/{name}"))
@@ -1214,6 +1219,7 @@ test "a folder with a damaged file is refused and left alone" with scenarios {
     before = saved_files()
     for command in [
       "list",
+      "list --release 1",
       "merge {id_b} --depth 2",
       "unmerge {id_wide}",
       "fix {id_d} --release 2",
@@ -1223,7 +1229,10 @@ test "a folder with a damaged file is refused and left alone" with scenarios {
     }
 
     expect saved_files() == before
-    expect (run_command("list --state s --unmerged").exit_code == 0) == (name == "merges")
+    for option in ["", "--release 1"] {
+      expect (run_command("list --state s --unmerged {option}").exit_code == 0)
+        == (name == "merges")
+    }
   })
 }
 
@@ -1293,6 +1302,120 @@ test "several commands beside a running worker all take effect" with scenarios {
     expect summary(process.stdout())
       == "4 open draw<save, 3 fixed draw, 1 open drawAll<main, 1 open <unknown><draw"
     expect output_of("list") == process.stdout()
+  })
+}
+
+const id_load = "5c6812e3cad44192"  // load main
+
+fn listed_in(release: Int) -> Text { summary(output_of("list --release {release}")) }
+
+fn examples_of(issue: ListedIssue) -> Text {
+  issue.examples.map(example => "{example.release}{example.details else ""}").join(" ")
+}
+
+// The scene begins with 17 reports. Release 3 has none, and release 4 has no table.
+fn with_four_releases(scene: fn()) {
+  upload_five_functions()
+  Peers.responses[4] = FakeResponse { status: 404 }
+  with_tool(() => {
+    _ = summary_of_intake(
+      crash_in(1, "0x1120 0x1008", "a").repeat(5)
+        + crash_in(1, "0x1120 0x1208 0x1008")
+        + ["b1", "b2", "b3"].map(details => crash_in(2, "0x1120 0x1208 0x1008", details)).join("")
+        + crash_in(1, "0x1320 0x1008").repeat(2)
+        + crash_in(2, "0x1320 0x1008").repeat(4)
+        + crash_in(4, "0x1120 0x1008").repeat(2)
+    )
+    scene()
+  })
+}
+
+test "a release's list has its own counts, order and examples" with scenarios {
+  with_four_releases(() => {
+    expect listed_in(2) == "4 open load<main, 3 open draw<save<main, 10 in other releases"
+    expect listing("--release 2").issues.map(issue => (issue.id, examples_of(issue)))
+      == [(id_load, "2"), (id_b, "2b1 2b2 2b3")]
+
+    expect listed_in(1)
+      == "5 open draw<main, 2 open load<main, 1 open draw<save<main, 9 in other releases"
+    expect listing("--release 1").issues.map(issue => (issue.id, examples_of(issue)))
+      == [(id_a, "1a"), (id_load, "1"), (id_b, "")]
+  })
+}
+
+test "a release whose table is missing doesn't look like one with no crashes" with scenarios {
+  with_four_releases(() => {
+    expect listed_in(4) == "2 waiting, 15 in other releases"
+    for release in [0, 3, Int.max_value()] { expect listed_in(release) == "17 in other releases" }
+  })
+}
+
+test "in a release's list, a merged issue has just the members that crashed it" with scenarios {
+  with_four_releases(() => {
+    before = [1, 2].map(release => output_of("list --release {release}"))
+    expect output_of("merge {id_a} --depth 1") == "{id_wide} merges 2 issues\n"
+
+    expect listed_in(1) == "6 open draw, 2 open load<main, 9 in other releases"
+    first = listing("--release 1").issues[0]
+    expect first.id == id_wide and first.members == 2 and examples_of(first) == "1a"
+
+    expect listed_in(2) == "4 open load<main, 3 open draw, 10 in other releases"
+    expect listing("--release 2").issues.map(issue => issue.members) == [none, 1]
+    expect [1, 2].map(release => output_of("list --unmerged --release {release}")) == before
+  })
+}
+
+test "a release's list shows each issue's fix, and its status in the whole list" with scenarios {
+  with_four_releases(() => {
+    for command in [
+      "merge {id_a} --depth 1",
+      "fix {id_load} --release 3",
+      "fix {id_wide} --release 2",
+    ] {
+      _ = output_of(command)
+    }
+
+    expect listed_in(2) == "4 fixed load<main, 3 reopened draw, 10 in other releases"
+    expect listing("--release 2").issues.map(issue => issue.fixed_in) == [3, 2]
+    expect listed_in(1) == "6 reopened draw, 2 fixed load<main, 9 in other releases"
+  })
+}
+
+fn no_issues_in_release(received: Int, waiting: Int, ungrouped: Int, others: Int) -> Text {
+  no_issues(received, waiting, ungrouped)
+    .replace(`"issues"`, "\"other_releases\": {others},\n  \"issues\"")
+}
+
+test "a release's list has its own waiting reports, and everyone's ungrouped ones" with scenarios {
+  with_tool(() => {
+    input = crash_in(1, "0x1120 0x1008").repeat(2) + crash_in(1, "0x1320 0x1008")
+    first = run_command(without_tables, input: input)
+    expect first.exit_code == 0 and first.stdout == no_issues(received: 3, waiting: 3, ungrouped: 0)
+    expect output_of("list --release 1")
+      == no_issues_in_release(received: 3, waiting: 3, ungrouped: 0, others: 0)
+
+    second = run_command(without_tables, input: crash_in(2, "0x1120 0x1008").repeat(2))
+    expect second.exit_code == 0
+      and second.stdout == no_issues(received: 5, waiting: 5, ungrouped: 0)
+
+    whole = no_issues(received: 6, waiting: 5, ungrouped: 1)
+    third = run_command("{without_tables} --waiting-kib 0", input: crash_in(2, "0x1220 0x1008"))
+    expect third.exit_code == 0 and third.stdout == whole
+    expect output_of("list --release 2")
+      == no_issues_in_release(received: 6, waiting: 2, ungrouped: 1, others: 3)
+    expect output_of("list --unmerged --release 0")
+      == no_issues_in_release(received: 6, waiting: 0, ungrouped: 1, others: 5)
+    expect output_of("list") == whole
+  })
+}
+
+test "a release to list must be a whole number, as for a fix" with scenarios {
+  release = each("", "1.2.3", "-1", "1.5", "two", "9223372036854775808")
+  with_four_releases(() => {
+    for command in ["list", "list --unmerged", "fix {id_a}"] {
+      ran = run_command("{command} --state s --release {release}")
+      expect ran.exit_code == 2 and ran.stdout == "" and ran.stderr.contains("release")
+    }
   })
 }
 
@@ -1474,9 +1597,7 @@ fn expect_answer(command: Str, expected: Text?) {
   expect ran.stdout == (expected else "")
 }
 
-fn unmerged_issues() -> List<ListedIssue> {
-  (json.decode<Listing>(output_of("list --unmerged")) catch e { panic("{e}") }).issues
-}
+fn unmerged_issues() -> List<ListedIssue> { listing("--unmerged").issues }
 
 fn crash_on(path: Str, release: Int, has_details: Bool) -> Text {
   addresses = path.replace("main", "0x1008").replace("draw", "0x1108").replace("save", "0x1208")
