@@ -1457,6 +1457,22 @@ fn Model.expect_listed(self, output: Str) {
   }
 }
 
+fn Model.expect_listed_in(self, release: Release) {
+  listed = listing("--release {release}")
+  own = @crashes.filter(pair => pair.1 == release)
+  expect listed.received == @crashes.size and listed.ungrouped == 0
+  expect listed.waiting == if @uploaded.has(release) { 0 } else { own.size }
+  expect listed.other_releases == @crashes.size - own.size
+
+  var counts = Map<Text, Int>()
+  if @uploaded.has(release) {
+    for (function, _) in own { counts.increment("{function.name} main") }
+  }
+
+  expect listed.issues.size == counts.size
+  expect Map.of(listed.issues, issue => (issue.functions.join(" "), issue.count)) == counts
+}
+
 test "the list matches a model through late tables, fixes and restarts" (events: Events)
     with scenarios {
   for release in 1..=3 { Peers.responses[release] = FakeResponse { status: 404 } }
@@ -1494,6 +1510,7 @@ test "the list matches a model through late tables, fixes and restarts" (events:
 
       wait(3s)
       model.expect_listed(run_command("list --state s").stdout)
+      for release in 1..=3 { model.expect_listed_in(release) }
     }
   })
 }
@@ -1565,6 +1582,25 @@ fn MergeModel.merged_issue(self, merge: Str, members: [ListedIssue]) -> ListedIs
   }
 }
 
+// What `list --unmerged --release` should say, given the unmerged list.
+fn unmerged_in(release: Release, unmerged: [ListedIssue]) -> List<ListedIssue> {
+  var issues = List<ListedIssue>()
+  for issue in unmerged {
+    crashed = issue.releases.first_where(row => row.release == release) else continue
+    examples = issue.examples.filter(example => example.release == release)
+    issues.push(ListedIssue { ..issue, count: crashed.count, releases: [copy crashed], examples })
+  }
+
+  issues.sorted_by(issue => (-issue.count, issue.id[..]))
+}
+
+// It's the list that the release's crashes alone would give, with the whole list's statuses.
+fn MergeModel.listed_in(self, release: Release, unmerged: [ListedIssue]) -> List<ListedIssue> {
+  statuses = Map.of(@listed(unmerged), issue => (issue.id, issue.status))
+  @listed(unmerged_in(release, unmerged))
+    .map(issue => ListedIssue { ..issue, status: statuses[issue.id] })
+}
+
 // Returns what the command should print, or none if it should be refused.
 fn MergeModel.merge(edit self, unmerged: [ListedIssue], id: Str, depth: Int) -> Text? {
   issue = copy try (@listed(unmerged) + unmerged).first_where(issue => issue.id == id)
@@ -1598,6 +1634,18 @@ fn expect_answer(command: Str, expected: Text?) {
 }
 
 fn unmerged_issues() -> List<ListedIssue> { listing("--unmerged").issues }
+
+fn MergeModel.expect_releases_listed(self, unmerged: [ListedIssue]) {
+  var totals = Map<Text, Int>()
+  for release in 1..=3 {
+    expect listing("--unmerged --release {release}").issues == unmerged_in(release, unmerged)
+    issues = listing("--release {release}").issues
+    expect issues == @listed_in(release, unmerged)
+    for issue in issues { totals.get_or_insert(issue.id, 0) += issue.count }
+  }
+
+  expect totals == Map.of(listed_issues(), issue => (issue.id, issue.count))
+}
 
 fn crash_on(path: Str, release: Int, has_details: Bool) -> Text {
   addresses = path.replace("main", "0x1008").replace("draw", "0x1108").replace("save", "0x1208")
@@ -1638,6 +1686,7 @@ test "the list matches a model through crashes, merges and fixes in any order" (
       if step is :merge(_, _, _) | :unmerge(_) { expect after == before }
       expect after.all(issue => issue.fixed_in == model.fixes.get(issue.id))
       expect listed_issues() == model.listed(after)
+      model.expect_releases_listed(after)
     }
   })
 }
