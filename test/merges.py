@@ -2,6 +2,7 @@
 """Makes a thousand merges with the built program, $PROGRAM, and lists 100,000 issues under them.
 
 The merges have many depths and share their starts, so that no shortcut finds an issue's merge.
+Then it lists one release that has all of the issues, and one that has few.
 Usage: merges.py [CALLERS]
 """
 import collections
@@ -52,8 +53,10 @@ def names(functions):
     return tuple(f"f{n}" for n in functions)
 
 
-def intake(stacks):
-    reports = [{"release": 1, "addresses": [hex(16 * n + 1) for n in stack]} for stack in stacks]
+def intake(stacks, release=1):
+    reports = [
+        {"release": release, "addresses": [hex(16 * n + 1) for n in stack]} for stack in stacks
+    ]
     address = f"http://127.0.0.1:{server.server_port}"
     run("intake", "--tables", address, input="\n".join(map(json.dumps, reports)).encode())
 
@@ -87,3 +90,18 @@ assert len(json.loads(run("list", "--unmerged"))["issues"]) == MERGES * CALLERS
 merged = min(cpu_seconds("list") for _ in range(3))
 unmerged = min(cpu_seconds("list", "--unmerged") for _ in range(3))
 assert merged < 1.5 * unmerged, f"the list took {merged} s, and {unmerged} s unmerged"
+
+# Release 1 has every crash so far, so its list has the most to do.
+for options, whole in [([], merged), (["--unmerged"], unmerged)]:
+    expected = {**json.loads(run("list", *options)), "other_releases": 0}
+    assert json.loads(run("list", *options, "--release", "1")) == expected
+    seconds = min(cpu_seconds("list", *options, "--release", "1") for _ in range(3))
+    assert seconds < 1.5 * whole, f"release 1's list took {seconds} s, and the whole {whole} s"
+
+intake((bug(n) for n in range(MERGES)), release=2)
+listed = json.loads(run("list", "--release", "2"))
+found = collections.Counter(
+    (tuple(row["functions"]), row["members"], row["count"]) for row in listed["issues"]
+)
+assert found == {(names(bug(n)), 1, 1): 1 for n in range(MERGES)}
+assert listed["other_releases"] == MERGES * CALLERS
