@@ -36,6 +36,9 @@ pub fn Listing.of(ledger: Ledger, fixes: Fixes) -> Listing {
   claim result.received
     == result.issues.sum(issue => issue.count) + result.waiting + result.ungrouped
   claim result.waiting == ledger.waiting.count and result.ungrouped == ledger.ungrouped
+  claim every release: Release {
+    sum_in(result.issues, release) == grouped_in(ledger, release)
+  }
 
   // Each of the ledger's issues is listed once, with its own cause's counts.
   claim result.issues.size == ledger.issues.size
@@ -52,7 +55,13 @@ pub fn Listing.of(ledger: Ledger, fixes: Fixes) -> Listing {
   claim every row in result.issues { row.fixed_in == fixes.get(row.id) and has_right_status(row) }
 
   var listed = ledger.issues.map((cause, issue) => list_issue(cause, issue, fixes))
+  spec unsorted = listed
+  prove every release: Release { sum_in(unsorted, release) == grouped_in(ledger, release) }
   sort_commonest_first(edit listed)
+  prove every release: Release { sum_in(listed, release) == sum_in(unsorted, release) } by {
+    permutation_sum(listed, unsorted, member => crashes_in(member.releases, release))
+  }
+
   Listing {
     received: ledger.received,
     waiting: ledger.waiting.count,
@@ -74,6 +83,10 @@ spec fn has_counts_of(row: ListedIssue, issue: Issue) -> Bool {
     }
 }
 
+spec fn grouped_in(ledger: Ledger, release: Release) -> Int {
+  ledger.issues.values().sum(issue => issue.by_release.get(release) else 0)
+}
+
 spec fn has_right_status(row: ListedIssue) -> Bool {
   fix = row.fixed_in else return row.status is :open
   if any crashed in row.releases { crashed.release >= fix } {
@@ -88,6 +101,9 @@ fn list_issue(cause: Cause, issue: Issue, fixes: Fixes) -> ListedIssue {
   claim result.status == issue.status(fixes.get(result.id))
   claim result.functions == cause and result.id == issue_id(cause) and has_counts_of(result, issue)
   claim result.fixed_in == fixes.get(result.id) and has_right_status(result)
+  claim every release: Release {
+    crashes_in(result.releases, release) == (issue.by_release.get(release) else 0)
+  }
 
   id = issue_id(cause)
   fixed_in: Release? = fixes.get(id)
@@ -165,15 +181,23 @@ spec fn Groups.are_of(self, unmerged: [ListedIssue], merges: Merges) -> Bool {
     and total(@alone) + @by_merge.values().sum(members => total(members)) == total(unmerged)
 }
 
+spec fn Groups.crashes_in(self, release: Release) -> Int {
+  sum_in(@alone, release) + @by_merge.values().sum(members => sum_in(members, release))
+}
+
 spec fn total(rows: [ListedIssue]) -> Int { rows.sum(row => row.count) }
 
 fn group_by_merge(take unmerged: List<ListedIssue>, merges: Merges) -> Groups {
   claim result.are_of(old unmerged, merges)
+  claim every release: Release { result.crashes_in(release) == sum_in(old unmerged, release) }
 
   index = MergeIndex.of(merges)
   var groups = Groups {}
   for at, row in take unmerged {
     invariant groups.are_of((old unmerged)[..at], merges)
+    invariant every release: Release {
+      groups.crashes_in(release) == sum_in((old unmerged)[..at], release)
+    }
 
     match index.merge_of(row.functions) {
       none => groups.alone.push(row)
@@ -283,6 +307,22 @@ pub fn Listing.of_release(
   merges: Merges,
   fixes: Fixes,
 ) -> Listing {
+  claim result.received == ledger.received and result.ungrouped == ledger.ungrouped
+  claim result.other_releases is some(others)
+    and result.received == total(result.issues) + result.waiting + result.ungrouped + others
+
+  // Each number counts the reports that it should, and isn't just what's left over.
+  claim total(result.issues) == grouped_in(ledger, release)
+  claim result.waiting == ledger.waiting.count_in(release)
+  claim result.other_releases is some(others)
+    and others
+      == ledger.issues.values().sum(issue => issue.count)
+        - grouped_in(ledger, release)
+        + ledger.waiting.count
+        - ledger.waiting.count_in(release)
+
+  claim is_release_list(result.issues, Listing.of(ledger, fixes).issues, release, merges, fixes)
+
   Listing { received, ungrouped, issues, .. } = Listing.of(ledger, fixes)
   listed = list_release(issues, release, merges, fixes)
   waiting = ledger.waiting.count_by_release().get(release) else 0
@@ -295,6 +335,69 @@ pub fn Listing.of_release(
   }
 }
 
+// The row has crashes from the release, and from no other.
+spec fn is_only_of(row: ListedIssue, release: Release) -> Bool {
+  row.count >= 1
+    and row.count == crashes_in(row.releases, release)
+    and (every other: Release { other == release or crashes_in(row.releases, other) == 0 })
+}
+
+spec fn has_crash(row: ListedIssue, release: Release) -> Bool {
+  crashes_in(row.releases, release) > 0
+}
+
+// The row is the same issue, with the same fix and status, but counts only the release's crashes.
+spec fn is_narrowed(row: ListedIssue, whole: ListedIssue, release: Release) -> Bool {
+  is_only_of(row, release)
+    and row.count == crashes_in(whole.releases, release)
+    and row.id == whole.id
+    and row.functions == whole.functions
+    and row.fixed_in == whole.fixed_in
+    and row.status == whole.status
+}
+
+spec fn is_narrowed_merge(
+  row: ListedIssue,
+  members: [ListedIssue],
+  release: Release,
+  fixes: Fixes,
+) -> Bool {
+  is_only_of(row, release)
+    and row.count == sum_in(members, release)
+    and row.members == members.count(member => has_crash(member, release))
+    and row.id == merge_id(row.functions)
+    and row.fixed_in == fixes.get(row.id)
+    and row.status == merged_status(members, row.fixed_in)
+}
+
+spec fn is_release_list(
+  rows: [ListedIssue],
+  unmerged: [ListedIssue],
+  release: Release,
+  merges: Merges,
+  fixes: Fixes,
+) -> Bool {
+  total(rows) == sum_in(unmerged, release)
+    and (every row in rows {
+      if row.members is none {
+        longest_merge(merges, row.functions) is none
+          and any whole in unmerged { is_narrowed(row, whole, release) }
+      } else {
+        is_narrowed_merge(row, members_in(unmerged, merges, row.functions), release, fixes)
+      }
+    })
+    and (every whole in unmerged {
+      if has_crash(whole, release) and longest_merge(merges, whole.functions) is none {
+        any row in rows { row.members is none and is_narrowed(row, whole, release) }
+      }
+    })
+    and every merge: Cause {
+      if sum_in(members_in(unmerged, merges, merge), release) > 0 {
+        any row in rows { row.members is not none and row.functions == merge }
+      }
+    }
+}
+
 // It groups the whole unmerged list, since a member with no crash from the release can still reopen
 // its merged issue.
 fn list_release(
@@ -303,26 +406,64 @@ fn list_release(
   merges: Merges,
   fixes: Fixes,
 ) -> List<ListedIssue> {
-  Groups { alone, by_merge } = group_by_merge(unmerged, merges)
-  var listed = narrow_issues(alone, release)
-  for merge, members in take by_merge {
-    if narrow_merged_issue(merge, members, release, fixes) is some(row) { listed.push(row) }
-  }
+  proved require every row in unmerged { row.members is none }
+  claim is_release_list(result, old unmerged, release, merges, fixes)
 
+  groups = group_by_merge(unmerged, merges)
+  spec grouped = groups
+  Groups { alone, by_merge } = take groups
+  var listed = narrow_issues(alone, release)
+  merged = narrow_merged_issues(by_merge, release, fixes)
+  spec kept = listed
+  spec added = merged
+  listed.append(merged)
   sort_commonest_first(edit listed)
+  proof each_crash_is_listed(listed, old unmerged, release, merges, fixes, grouped, kept, added)
   listed
 }
 
-// Each keeps its status, so that an issue which another release has reopened never looks fixed.
 fn narrow_issues(take rows: List<ListedIssue>, release: Release) -> List<ListedIssue> {
-  for edit row in rows {
-    row.releases.retain(crashed => crashed.release == release)
-    row.examples.retain(example => example.release == release)
-    row.count = row.releases.sum(crashed => crashed.count)
+  claim are_narrowed(result, old rows, release)
+
+  var narrowed = List<ListedIssue>()
+  for at, row in take rows {
+    invariant are_narrowed(narrowed, (old rows)[..at], release)
+
+    if narrow_issue(row, release) is some(kept) { narrowed.push(kept) }
   }
 
-  rows.retain(row => row.count > 0)
-  rows
+  narrowed
+}
+
+// It keeps its status, so that an issue which another release has reopened never looks fixed.
+fn narrow_issue(take row: ListedIssue, release: Release) -> ListedIssue? {
+  claim match result {
+    some(narrowed) =>
+      is_narrowed(narrowed, old row, release) and narrowed.members == old row.members
+    none => crashes_in(old row.releases, release) == 0
+  }
+
+  row.releases.retain(crashed => crashed.release == release)
+  if row.releases.is_empty() { return none }
+
+  row.examples.retain(example => example.release == release)
+  row.count = row.releases.sum(crashed => crashed.count)
+  row
+}
+
+fn narrow_merged_issues(
+  take by_merge: Map<Cause, List<ListedIssue>>,
+  release: Release,
+  fixes: Fixes,
+) -> List<ListedIssue> {
+  claim are_narrowed_merges(result, old by_merge, release, fixes)
+
+  var narrowed = List<ListedIssue>()
+  for merge, members in take by_merge {
+    if narrow_merged_issue(merge, members, release, fixes) is some(kept) { narrowed.push(kept) }
+  }
+
+  narrowed
 }
 
 fn narrow_merged_issue(
@@ -331,12 +472,20 @@ fn narrow_merged_issue(
   release: Release,
   fixes: Fixes,
 ) -> ListedIssue? {
+  claim match result {
+    some(row) => row.functions == merge and is_narrowed_merge(row, old members, release, fixes)
+    none => sum_in(old members, release) == 0
+  }
+
   all_crashes = sum_by_release(members)
+  prove every fix: Release? { status_of(all_crashes, fix) == merged_status(members, fix) }
   var crashed = narrow_issues(members, release)
   if crashed.is_empty() { return none }
 
+  spec unsorted = crashed
   sort_commonest_first(edit crashed)
   var row = list_merged_issue(merge, crashed, fixes)
+  proof merge_is_only_of(row, crashed, unsorted, release, fixes)
   row.status = status_of(all_crashes, row.fixed_in)
   row
 }

@@ -56,3 +56,102 @@ proof fn each_is_listed_once(
       == 1
   }
 }
+
+// They're the rows that have a crash from the release, each narrowed to it.
+spec fn are_narrowed(narrowed: [ListedIssue], rows: [ListedIssue], release: Release) -> Bool {
+  total(narrowed) == sum_in(rows, release)
+    and narrowed.size == rows.count(row => has_crash(row, release))
+    and (every row in narrowed {
+      any whole in rows {
+        is_narrowed(row, whole, release) and row.members == whole.members
+      }
+    })
+    and every whole in rows {
+      if has_crash(whole, release) {
+        any row in narrowed {
+          is_narrowed(row, whole, release) and row.members == whole.members
+        }
+      }
+    }
+}
+
+// There's a row for each merge whose members have a crash from the release.
+spec fn are_narrowed_merges(
+  rows: [ListedIssue],
+  by_merge: Map<Cause, List<ListedIssue>>,
+  release: Release,
+  fixes: Fixes,
+) -> Bool {
+  total(rows) == by_merge.values().sum(members => sum_in(members, release))
+    and (every row in rows {
+      by_merge.get(row.functions) is some(members)
+        and is_narrowed_merge(row, members, release, fixes)
+    })
+    and every merge, members in by_merge {
+      if sum_in(members, release) > 0 {
+        any row in rows { row.functions == merge }
+      }
+    }
+}
+
+proof fn merge_is_only_of(
+  row: ListedIssue,
+  members: [ListedIssue],
+  unsorted: [ListedIssue],
+  release: Release,
+  fixes: Fixes,
+) {
+  require is_merge_of(row, members, fixes) and is_permutation(members, unsorted)
+  require every member in unsorted { is_only_of(member, release) }
+  claim is_only_of(row, release) and row.count == total(unsorted)
+
+  permutation_sum(members, unsorted, member => member.count)
+  permutation_has_same_items(members, unsorted)
+  prove every member in members { is_only_of(member, release) }
+  prove sum_in(members, release) == total(members)
+  prove every other: Release { other == release or sum_in(members, other) == 0 }
+}
+
+proof fn each_crash_is_listed(
+  listed: [ListedIssue],
+  unmerged: [ListedIssue],
+  release: Release,
+  merges: Merges,
+  fixes: Fixes,
+  groups: Groups,
+  alone: [ListedIssue],
+  merged: [ListedIssue],
+) {
+  require every row in unmerged { row.members is none }
+  require groups.are_of(unmerged, merges)
+  require groups.crashes_in(release) == sum_in(unmerged, release)
+  require are_narrowed(alone, groups.alone, release)
+  require are_narrowed_merges(merged, groups.by_merge, release, fixes)
+  require is_permutation(listed, alone + merged)
+  claim is_release_list(listed, unmerged, release, merges, fixes)
+
+  permutation_sum(listed, alone + merged, row => row.count)
+  permutation_has_same_items(listed, alone + merged)
+  prove every row in groups.alone { row.members is none }
+  prove every whole in groups.alone {
+    if has_crash(whole, release) {
+      any row in alone { row.members is none and is_narrowed(row, whole, release) }
+    }
+  }
+
+  prove every row in alone {
+    any same in listed { identical(same, row) }
+  }
+
+  prove every whole in groups.alone {
+    if has_crash(whole, release) {
+      any row in listed { row.members is none and is_narrowed(row, whole, release) }
+    }
+  }
+
+  prove every whole in unmerged {
+    if longest_merge(merges, whole.functions) is none {
+      any same in groups.alone { identical(same, whole) }
+    }
+  }
+}
