@@ -76,6 +76,7 @@ fn sort_commonest_first(edit listed: List<ListedIssue>) {
 
 spec fn has_counts_of(row: ListedIssue, issue: Issue) -> Bool {
   row.count == issue.count
+    and row.count == crashes_in_all(row.releases)
     and row.releases.size == issue.by_release.size
     and (every crashed in row.releases { issue.by_release.get(crashed.release) == crashed.count })
     and every release, _ in issue.by_release {
@@ -123,6 +124,7 @@ fn list_issue(cause: Cause, issue: Issue, fixes: Fixes) -> ListedIssue {
 }
 
 fn list_releases(by_release: Map<Release, Count>) -> List<ReleaseCount> {
+  claim crashes_in_all(result) == by_release.values().sum()
   claim every release: Release {
     crashes_in(result, release) == (by_release.get(release) else 0)
   }
@@ -223,6 +225,7 @@ spec fn is_merge_of(row: ListedIssue, members: [ListedIssue], fixes: Fixes) -> B
   row.members == members.size
     and members.size >= 1
     and row.count == members.sum(member => member.count)
+    and crashes_in_all(row.releases) == members.sum(member => crashes_in_all(member.releases))
     and (every release: Release {
       crashes_in(row.releases, release) == sum_in(members, release)
     })
@@ -234,6 +237,8 @@ spec fn is_merge_of(row: ListedIssue, members: [ListedIssue], fixes: Fixes) -> B
 spec fn crashes_in(releases: [ReleaseCount], release: Release) -> Int {
   releases.sum(crashed => if crashed.release == release { crashed.count } else { 0 })
 }
+
+spec fn crashes_in_all(releases: [ReleaseCount]) -> Int { releases.sum(crashed => crashed.count) }
 
 spec fn sum_in(members: [ListedIssue], release: Release) -> Int {
   members.sum(member => crashes_in(member.releases, release))
@@ -272,6 +277,7 @@ fn list_merged_issue(merge: Cause, members: [ListedIssue], fixes: Fixes) -> List
 }
 
 fn sum_by_release(members: [ListedIssue]) -> Map<Release, Count> {
+  claim result.values().sum() == members.sum(member => crashes_in_all(member.releases))
   claim every release: Release { (result.get(release) else 0) == sum_in(members, release) }
   claim every release: Release {
     result.has(release) == any member in members {
@@ -333,6 +339,44 @@ pub fn Listing.of_release(
     other_releases: received - ungrouped - waiting - listed.sum(row => row.count),
     issues: listed,
   }
+}
+
+// A release's list shows each issue of the whole list that has a crash from it, and no other. Each
+// has its status from there, and the count that it has there for the release. Those add up.
+pub proof fn releases_share_out_the_whole_list(
+  ledger: Ledger,
+  release: Release,
+  merges: Merges,
+  fixes: Fixes,
+) {
+  claim is_share_of(
+    Listing.of_release(ledger, release, merges, fixes).issues,
+    Listing.of(ledger, fixes).merged(merges, fixes).issues,
+    release,
+  )
+
+  unmerged = Listing.of(ledger, fixes)
+  whole = unmerged.merged(merges, fixes).issues
+  both_lists_agree(
+    Listing.of_release(ledger, release, merges, fixes).issues,
+    whole,
+    unmerged.issues,
+    release,
+    merges,
+    fixes,
+  )
+}
+
+spec fn is_share_of(rows: [ListedIssue], whole: [ListedIssue], release: Release) -> Bool {
+  (every row in rows {
+    any issue in whole { is_narrowed(row, issue, release) }
+  })
+    and every issue in whole {
+      issue.count == crashes_in_all(issue.releases)
+        and if has_crash(issue, release) {
+          any row in rows { is_narrowed(row, issue, release) }
+        }
+    }
 }
 
 // The row has crashes from the release, and from no other.

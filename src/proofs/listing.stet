@@ -155,3 +155,62 @@ proof fn each_crash_is_listed(
     }
   }
 }
+
+proof fn both_lists_agree(
+  rows: [ListedIssue],
+  whole: [ListedIssue],
+  unmerged: [ListedIssue],
+  release: Release,
+  merges: Merges,
+  fixes: Fixes,
+) {
+  require every row in unmerged {
+    row.members is none and row.count == crashes_in_all(row.releases)
+  }
+
+  require is_release_list(rows, unmerged, release, merges, fixes)
+  require is_permutation(
+    whole.filter(row => row.members is none),
+    unmerged.filter(row => longest_merge(merges, row.functions) is none),
+  )
+  require every member in unmerged {
+    if longest_merge(merges, member.functions) is some(merge) {
+      whole.count(row => row.members is not none and row.functions == merge) == 1
+    }
+  }
+
+  require every row in whole {
+    row.members is none or is_merge_of(row, members_in(unmerged, merges, row.functions), fixes)
+  }
+
+  claim is_share_of(rows, whole, release)
+
+  permutation_has_same_items(
+    whole.filter(row => row.members is none),
+    unmerged.filter(row => longest_merge(merges, row.functions) is none),
+  )
+  prove every row in whole {
+    if row.members is none {
+      longest_merge(merges, row.functions) is none and any same in unmerged { identical(same, row) }
+    }
+  }
+
+  prove every row in unmerged {
+    if longest_merge(merges, row.functions) is none {
+      any same in whole { identical(same, row) }
+    }
+  }
+
+  prove every row in rows {
+    if row.members is not none {
+      any issue in whole {
+        issue.members is not none and issue.functions == row.functions
+      }
+    }
+  } by {
+    if row.members is not none {
+      prove members_in(unmerged, merges, row.functions).size > 0
+      prove any member in unmerged { longest_merge(merges, member.functions) == row.functions }
+    }
+  }
+}
