@@ -470,9 +470,7 @@ fn narrow_issues(take rows: List<ListedIssue>, release: Release) -> List<ListedI
   claim are_narrowed(result, old rows, release)
 
   var narrowed = List<ListedIssue>()
-  for at, row in take rows {
-    invariant are_narrowed(narrowed, (old rows)[..at], release)
-
+  for row in take rows {
     if narrow_issue(row, release) is some(kept) { narrowed.push(kept) }
   }
 

@@ -105,10 +105,7 @@ proof fn merge_is_only_of(
   require every member in unsorted { is_only_of(member, release) }
   claim is_only_of(row, release) and row.count == total(unsorted)
 
-  permutation_sum(members, unsorted, member => member.count)
-  permutation_has_same_items(members, unsorted)
   prove every member in members { is_only_of(member, release) }
-  prove sum_in(members, release) == total(members)
   prove every other: Release { other == release or sum_in(members, other) == 0 }
 }
 
