@@ -18,7 +18,8 @@ The first two reports become one issue, `draw` called by `main`. The third waits
 - `intake` reads reports from standard input until it ends or a signal comes, and then prints the
   issues. It saves every 2 seconds and at the end, and the next run carries on from there.
 - `list` prints the saved issues as JSON, commonest first. Each has its id, status (`open`, `fixed`
-  or `reopened`), functions, counts by release and up to three examples.
+  or `reopened`), functions, counts by release and up to three examples. `--release N` shows just
+  [one release](#one-release).
 - `fix` records which release fixes an issue.
 - `merge` joins the issues of one bug, and `unmerge` undoes that. See [Merging](#merging).
 
@@ -68,6 +69,36 @@ first appears later.
 - After `unmerge`, each member goes to the longest merge that's left, or else stands alone. The fix
   comes back if the same merge is made again.
 
+## One release
+
+To see what's crashing in one release, give `list` its number, with or without `--unmerged`. This
+goes on from "Try it", and is shortened:
+
+    $ tmp/main list --state tmp/state --release 2
+    {
+      "received": 3,
+      "waiting": 0,
+      "ungrouped": 0,
+      "other_releases": 2,
+      "issues": [
+        {
+          "id": "426432afb25caf4b",
+          "status": "fixed",
+          "fixed_in": 3,
+          "count": 1,
+          ...
+
+It lists just the issues that have a crash from that release.
+- `count`, `releases`, `members` and the order go by that release's crashes alone.
+- `examples` are those that were kept from that release. There may be none, since examples from
+  later releases are preferred.
+- `status` and `fixed_in` are the same as in the whole list. So an issue that another release has
+  reopened is still shown as reopened.
+- `waiting` counts only that release's reports, so a missing table doesn't look like a release with
+  no crashes. `other_releases` counts the grouped and waiting reports of all the others.
+- `received` and `ungrouped` are those of the whole folder, since an ungrouped report's release
+  isn't kept. So some of the ungrouped reports may be from this release.
+
 ## In a flood
 
 Reports whose table is missing wait in an area of `--waiting-kib` (32 MiB by default), where those
@@ -79,8 +110,9 @@ with the same addresses share one entry and a count. If it fills up, the worker 
 3. It gives up the rarest lists of addresses, and counts their reports as `ungrouped`. The commonest,
    up to half of the area, are always kept, so a very long list may be given up in their place.
 
-So `received` is always the issues' counts plus `waiting` plus `ungrouped`. The limit is on an
-estimate of the area's memory, and doesn't cover tables or issues.
+So `received` is always the issues' counts plus `waiting` plus `ungrouped`, and with `--release`,
+plus `other_releases`. The limit is on an estimate of the area's memory, and doesn't cover tables or
+issues.
 
 ## Limits
 
@@ -145,10 +177,20 @@ estimate of the area's memory, and doesn't cover tables or issues.
   saved issues and fixes alone is only tested.
 - `fix` accepts only an issue that stands alone, or a merged one that has members.
 
+**One release's list**, merged or not
+- It has each issue of the whole list that has a crash from the release, and no other, with the fix
+  and the status that it has there.
+- An issue's count is the one that the whole list gives it for that release, and it shows no other
+  release. Its counts for all releases add up to its whole count.
+- A merged issue's `members` is the number of its members that have a crash from the release.
+- The issues' counts add up to the release's grouped reports, `waiting` is its waiting ones, and
+  `other_releases` is the rest of both. With the folder's `ungrouped`, they add up to `received`.
+
 The proofs begin with a report and a table that have been parsed, and end with the list before it's
 written as JSON. These are only tested:
 - reading reports and tables, including bytes that aren't UTF-8
 - handing each report over once, and asking for the right table's URL
+- that `list` prints the list that its options ask for
 - where `<unknown>` appears in a cause, the choice of examples, the list's order and its JSON
 - which lists of addresses are given up when the area is full
 - retries, whose table is fetched next, pauses, and how long a bad table can delay other releases
@@ -159,5 +201,5 @@ written as JSON. These are only tested:
   failing disk
 
 One test compares the whole program with a plain model, through late tables, fixes and restarts.
-Another does so through crashes, merges, unmerges and fixes in any order. When a saved ledger is
-loaded, the program checks that its totals add up.
+Another does so through crashes, merges, unmerges and fixes in any order. Both check each release's
+list too. When a saved ledger is loaded, the program checks that its totals add up.
