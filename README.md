@@ -130,7 +130,7 @@ issues.
 
 ## What's proved
 
-**Causes**
+**Causes.** A report's cause is the list of functions that it's grouped by.
 - A table's entries are accepted exactly when they aren't broken by the rules above. It then has
   just the functions that those rules give, and their order makes no difference to either.
 - Every table that translates a report has one of the app's functions, and no address is in two.
@@ -146,17 +146,22 @@ issues.
   with no recursion and no unknown address keeps all of the app's functions, in their order.
 
 **Counts**, where the issues are those of the unmerged list
-- Every report that's received is counted exactly once, and the list's numbers add up as above.
+- Every report that's received is counted exactly once: in an issue, as waiting, or as ungrouped. So
+  the list's numbers add up to `received`.
 - A report is translated with the table that was fetched for its own release. It's counted in its
   cause's issue, under that release, and in no other issue. That holds whether the table was at hand
   or the report waited for it, and whichever examples are kept.
-- No report is left waiting once its table has come, and the table of every waiting report is on
-  the list of those to fetch. That they then get fetched is only tested.
+- When a table comes, all the reports that waited for it are grouped. Later ones don't wait while
+  it's in memory, but only 64 tables are kept there, so they may have to wait for it again.
+- The table of every waiting report is on the list of those to fetch. That it then gets fetched is
+  only tested.
 - No issue's count ever goes down during a run.
-- The waiting area's recorded size never grows past its limit. While its lists of addresses fit, no
-  waiting report loses its count. That the recorded size matches what it holds is only tested.
+- The waiting area's estimate of its size never grows past its limit. That the estimate covers all
+  that the area holds is only tested.
+- No report becomes ungrouped while the waiting reports' addresses fit in the area.
 
-**The unmerged list**
+**The unmerged list.** Here and below, an issue's crashes are those that have been grouped. One
+that's waiting or ungrouped reopens nothing.
 - Each issue is listed once, with its own cause's count, its counts by release, and the fix that's
   recorded under its id.
 - A fixed issue is listed as reopened exactly when it has a crash from the fixing release or a later
@@ -173,33 +178,37 @@ issues.
 - A `merge` that's accepted adds just the merge of the issue's first functions, never `<unknown>`
   alone, and changes nothing if it's in force already. `unmerge` ends just one merge, with the id
   that it's given, and is refused only if there's none. A refusal changes no merge.
-- Those two commands write only through the function that saves the merges. That this leaves the
-  saved issues and fixes alone is only tested.
-- `fix` accepts only an issue that stands alone, or a merged one that has members.
+- `merge` and `unmerge` write to the folder only to save the merges. That this leaves the saved
+  issues and fixes alone is only tested.
+- The check for `fix` passes only an issue that's in no merge, or a merged one that has members.
 
 **One release's list**, merged or not
 - It has each issue of the whole list that has a crash from the release, and no other, with the fix
   and the status that it has there.
-- An issue's count is the one that the whole list gives it for that release, and it shows no other
-  release. Its counts for all releases add up to its whole count.
+- An issue's `count` is the one that the whole list gives it for that release, and its `releases`
+  has no other. Its counts for all releases add up to its whole count.
 - A merged issue's `members` is the number of its members that have a crash from the release.
 - The issues' counts add up to the release's grouped reports, `waiting` is its waiting ones, and
   `other_releases` is the rest of both. With the folder's `ungrouped`, they add up to `received`.
 
-The proofs begin with a report and a table that have been parsed, and end with the list before it's
-written as JSON. These are only tested:
+The proofs cover the work that's done in memory. They begin once a report or a table has been read,
+and end before the list is written as JSON. These are only tested:
 - reading reports and tables, including bytes that aren't UTF-8
 - handing each report over once, and asking for the right table's URL
-- that `list` prints the list that its options ask for
-- where `<unknown>` appears in a cause, the choice of examples, the list's order and its JSON
+- that each command applies the rules above to the folder and the options that it's given
+- where `<unknown>` appears in a cause, the list's order and its JSON
+- the choice of examples, and that a release's list has only that release's
 - which lists of addresses are given up when the area is full
 - retries, whose table is fetched next, pauses, and how long a bad table can delay other releases
   (rule 6 in NOTES.md)
 - that `merge` and `fix` accept every id that they should, what they print, and that commands which
   run at the same time all take effect
-- signals, recording a fix, keeping a second worker out, and saving through kills, power cuts and a
-  failing disk
+- saving and loading the counts, fixes and merges, even through kills, power cuts and a failing disk
+- signals, and keeping a second worker out
 
 One test compares the whole program with a plain model, through late tables, fixes and restarts.
 Another does so through crashes, merges, unmerges and fixes in any order. Both check each release's
-list too. When a saved ledger is loaded, the program checks that its totals add up.
+list too.
+
+When saved counts are loaded, the program checks that their totals add up. Other damage to a saved
+file, such as a changed name, may go unnoticed.
