@@ -8,7 +8,7 @@ import ./symbols { Function, function }
 import server/scenarios {
   CommandResult, FakeResponse, PeerRequest, Peers, main_host, peer_address, run_command,
   check_all_or_nothing, check_concurrent, set_peer, becomes_true, start_command, wait, power_loss,
-  read_file_bytes, set_disk_fault, write_file, remove_file,
+  read_file_bytes, set_disk_fault, write_file, remove_file, HostProcess,
 }
 
 // Release N has main, draw, save and the library's sort at 0xN00, 0xN10, 0xN20 and 0xN30.
@@ -981,6 +981,40 @@ test "a run with a smaller area keeps the waiting reports until it needs room" w
     expect summary_of_intake(flood(1)) == "256 waiting"
     expect summary_of_intake(crash(1, "10 00"), "--waiting-kib 2") == "257 waiting"
     expect summary_of_intake(crash(1, "20 00"), "--waiting-kib 2") == "11 waiting, 247 ungrouped"
+  })
+}
+
+const not_found = FakeResponse { status: 404 }
+const empty_table = FakeResponse { body: `{"functions":[]}` }
+
+// Different stacks that are all draw and main, in the table `app`.
+fn draw_flood(release: Int, stacks: Size) -> Text {
+  List
+    .filled_by(stacks, n => {
+      crash_in(release, "0x{(0x1100 + n % 256).hex(4)} 0x{(0x1001 + n / 256).hex(4)}")
+    })
+    .join("")
+}
+
+// Returns what the worker prints.
+fn summary_at_end(process: HostProcess) -> Text {
+  process.close_input()
+  expect process.wait_for_exit(1h) == 0
+  summary(process.stdout())
+}
+
+test "a flood that comes after its table was uploaded is all grouped" with scenarios {
+  Peers.responses[0] = not_found
+  Peers.responses[1] = each(not_found, empty_table)
+  (others, waiting) = each((0, ""), (100, ", 100 waiting"))
+  with_tool(() => {
+    process = start_command(intake_command("--waiting-kib 64"))
+    process.type_text(draw_flood(0, others) + crash_at("0x1120 0x1008"))
+    wait(4s)
+    upload(app)
+    wait(1s)
+    process.type_text(draw_flood(1, 5000))
+    expect summary_at_end(process) == "5001 open draw<main{waiting}"
   })
 }
 
