@@ -1018,6 +1018,33 @@ test "a flood that comes after its table was uploaded is all grouped" with scena
   })
 }
 
+type Rivals = List<u8> where it.size <= 7
+
+test "no report is given up once its table has been on the server for a second" (
+  rivals: Rivals,
+  missing_for: u8,
+  uploaded_for: u8,
+  download_time: u8,
+  was_broken: Bool,
+) with scenarios {
+  room = each(0, 2, 16)
+  for release in 1..=8 {
+    Peers.responses[release] = if was_broken { empty_table } else { not_found }
+  }
+
+  with_tool(() => {
+    process = start_command(intake_command("--waiting-kib {room}"))
+    for at, stacks in rivals { process.type_text(draw_flood(2 + at, Int(stacks) / 8)) }
+    process.type_text(crash(1, "20 00"))
+    wait(1s + 200ms * Int(missing_for))
+
+    Peers.responses[1] = FakeResponse { body: table_json(1), delay_ms: 20 * Int(download_time) }
+    wait(1010ms + 100ms * Int(uploaded_for))
+    process.type_text(flood(1))
+    expect summary_at_end(process).starts_with("256 open draw<main")
+  })
+}
+
 const id_a = "426432afb25caf4b"       // draw main
 const id_b = "cff287f24cbe6468"       // draw save main
 const id_c = "6dcbed1e0a2d6c0d"       // draw save load main
