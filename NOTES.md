@@ -16,12 +16,15 @@
 4. A fixed issue reopens when it counts a crash from the fixing release or a later one, and for no
    other crash.
 5. The waiting area never grows past its limit.
-6. A table that's missing, slow or broken doesn't stop the reports of other releases. It can delay
-   them in just two ways:
+6. Tables that are missing, slow or broken don't stop the reports of other releases, however many
+   there are. One can delay them in just three ways:
    - While the waiting area is full and the table is on its way, the input pauses for at most
      `--patience` (30 seconds by default). A pause that ends sooner doesn't rule out the next, so
      several tables' delays add up. After one that ran out, for ten times as long the input pauses
      only for a new table's first try, until such pauses that made no room add up to `--patience`.
+   - Before reports are given up, the input pauses for at most `--patience` while missing or broken
+     tables are asked for again. After such a pause has made no room, there's no other for a second,
+     or for ten times its length if that's longer.
    - While eight other tables are being fetched, a release's table waits for its turn. A fetch takes
      10 seconds if the server never answers. Turns go alternately to the table that has failed least
      often in this run, and to the one that the most reports have asked for, counting those that an
@@ -88,10 +91,17 @@
   and is tried again after 1 second, doubling up to 30. Redirects aren't followed.
 - A table is "on its way" unless its last try found it broken or got a 3xx or 4xx, apart from 408
   and 429. At the end of its input, the worker waits up to `--patience` for those that are.
+- Before it gives up reports, the worker asks again for up to eight missing or broken tables whose
+  last try ended at least a second ago. It takes those that the most reports wait for, counting the
+  one that found no room. A try that's under way serves as well. While the input pauses for them,
+  they go ahead of other tables, and the pause ends as soon as there's room.
+- Such an extra try doesn't double the delay or count as a failure for the turns. It puts off the
+  next usual try only to keep a second between the two. If it meets an outage, the table is on its
+  way, and the wait for it counts toward that pause's length.
 - Once all of a table's reports have been given up, nothing waits for it. The worker stops fetching
   it when it next gives up another release's report, unless a fetch is under way just then. For up
   to 256 such tables, the last try still counts until the next one is 30 seconds overdue, so a
-  missing table doesn't pause the input each time that its release crashes.
+  missing table doesn't count as on its way each time that its release crashes.
 - The 64 most recently used tables are kept in memory, and none on disk.
 - A run with a lower `--waiting-kib` keeps the waiting reports until it needs room.
 - Reports have no ids, so one that's sent twice is counted twice.

@@ -107,7 +107,9 @@ with the same addresses share one entry and a count. If it fills up, the worker 
 1. It discards details, which changes no count.
 2. It pauses its input for up to `--patience` (30s by default), if a table is on its way. That
    delays the reports of every release.
-3. It gives up the rarest lists of addresses, and counts their reports as `ungrouped`. The commonest,
+3. It asks again for up to eight missing or broken tables, in case they've been uploaded, and pauses
+   for those tries too. If that makes no room, it doesn't do so again for at least a second.
+4. It gives up the rarest lists of addresses, and counts their reports as `ungrouped`. The commonest,
    up to half of the area, are always kept, so a very long list may be given up in their place.
 
 So `received` is always the issues' counts plus `waiting` plus `ungrouped`, and with `--release`,

@@ -1,10 +1,12 @@
 // Decides which release's table to fetch next, and when to try again.
 import backoff
+import sorted { SortedSet }
 import ./reports { Release }
 import ./turns { Standing, Turns }
 
 const first_delay = 1s
 const longest_delay = 30s
+const shortest_delay = 1s  // even for a table that's asked for again
 const max_set_aside = 256
 
 // Both kinds are tried again. A table that's `unavailable` is missing or broken, so it won't come
@@ -15,15 +17,21 @@ data Attempts {
   standing: Standing = Standing {},
   is_running: Bool = false,
   last_setback: Setback? = none,
+  last_failed: MonotonicTime = MonotonicTime.distant_past(),
+  // When the doubling delay ends. `ask_again` makes a table due before that, for an extra try.
+  usual_due: MonotonicTime = MonotonicTime.distant_past(),
 }
 
 pub type Fetches {
   wanted: Map<Release, Attempts> = Map(),
   turns: Turns = Turns.new(),          // the wanted tables that aren't being fetched
-  // These three are among the wanted tables. A flood asks about them too often for a search.
+  awaited: List<Release> = [],         // those whose tries the input waits for, from `ask_again`
+  // These four are among the wanted tables. A flood asks about them too often for a search.
   unneeded: Set<Release> = Set(),      // No report waits for them.
   on_their_way: Set<Release> = Set(),  // They may come at the next try.
   fresh: Set<Release> = Set(),         // They have neither failed nor outlasted a pause.
+  // Their last try, which ended at that time, found them missing or broken.
+  unavailable: SortedSet<(MonotonicTime, Release)> = SortedSet.new(),
   // Tables that failed lately, and that no report waits for now. They aren't fetched. If one is
   // wanted again it carries on from its last try, or it would count as on its way and pause the
   // input every time.
@@ -78,7 +86,12 @@ fn Fetches.add_demand(edit self, release: Release) -> Bool {
   is_new = not @wanted.has(release)
   if is_new {
     earlier = @set_aside.swap_remove(release) else Attempts {}
-    if earlier.last_setback != :unavailable { @on_their_way.add(release) }
+    if earlier.last_setback == :unavailable {
+      _ = @unavailable.add((earlier.last_failed, release))
+    } else {
+      @on_their_way.add(release)
+    }
+
     if earlier.standing.failures == 0 { @fresh.add(release) }
     @wanted[release] = earlier
   }
@@ -131,12 +144,43 @@ fn Fetches.is_worth_waiting_for(self, release: Release, unheld: Release?) -> Boo
 
 pub fn Fetches.pause_ran_out(edit self) { @fresh = Set() }
 
+// The missing or broken tables that have gone long enough without a try. One that's being fetched
+// is among them, since that try may bring it.
+pub fn Fetches.worth_asking_again(self, unheld: Release, now: MonotonicTime) -> List<Release> {
+  var releases = List<Release>()
+  for (last_failed, release) in @unavailable.iter() {
+    if now < last_failed + shortest_delay { break }
+    if @is_worth_waiting_for(release, unheld) { releases.push(release) }
+  }
+
+  releases
+}
+
+// Makes these wanted tables due, and puts them ahead of all others until `stop_awaiting`.
+pub fn Fetches.ask_again(edit self, releases: [Release], now: MonotonicTime) {
+  for release in releases {
+    edit attempts = @wanted[release]
+    attempts.standing.due = min(attempts.standing.due, now)
+    if not attempts.is_running { @turns.put(release, attempts.standing) }
+  }
+
+  @awaited = releases
+}
+
+// Whether any of those tries has yet to end.
+pub fn Fetches.is_awaiting(self) -> Bool { not @awaited.is_empty() }
+
+// Tries that haven't begun now take their turn, or slow ones could keep all the fetches for good.
+pub fn Fetches.stop_awaiting(edit self) { @awaited.clear() }
+
 // The caller has to report the outcome by `arrived` or `failed`.
 pub fn Fetches.start_next(edit self, now: MonotonicTime) -> Release? {
   // An old failure says nothing, since the table may have been uploaded by now.
   @set_aside.retain((_, attempts) => now < attempts.standing.due + longest_delay)
 
-  next = try @turns.take_next(now)
+  awaited = @awaited.first_where(release => not @wanted[release].is_running)
+  next = try (awaited else @turns.take_next(now))
+  @turns.remove(next)
   @wanted[next].is_running = true
   next
 }
@@ -148,22 +192,37 @@ fn Fetches.remove(edit self, release: Release) -> Attempts? {
   @unneeded.swap_remove(release)
   @on_their_way.swap_remove(release)
   @fresh.swap_remove(release)
-  @wanted.swap_remove(release)
+  @awaited.retain(other => other != release)
+  attempts = try @wanted.swap_remove(release)
+  _ = @unavailable.remove((attempts.last_failed, release))
+  attempts
 }
 
 // Returns true if this is news, because the last try didn't have the same setback.
 pub fn Fetches.failed(edit self, release: Release, setback: Setback, now: MonotonicTime) -> Bool {
+  edit attempts = @wanted.get(release) else panic("a running fetch is never forgotten")
   @fresh.swap_remove(release)
+  @awaited.retain(other => other != release)
+  _ = @unavailable.remove((attempts.last_failed, release))
   match setback {
     :outage => @on_their_way.add(release)
-    :unavailable => @on_their_way.swap_remove(release)
+    :unavailable => {
+      @on_their_way.swap_remove(release)
+      _ = @unavailable.add((now, release))
+    }
   }
 
-  edit attempts = @wanted.get(release) else panic("a running fetch is never forgotten")
   attempts.is_running = false
-  attempts.standing.failures += 1
-  attempts.standing.due =
-    now + backoff.delay_after(attempts.standing.failures, first_delay, longest_delay)
+  attempts.last_failed = now
+
+  // An extra try doesn't lengthen the delay, or a flood would put off the usual ones.
+  if now >= attempts.usual_due {
+    attempts.standing.failures += 1
+    attempts.usual_due =
+      now + backoff.delay_after(attempts.standing.failures, first_delay, longest_delay)
+  }
+
+  attempts.standing.due = max(attempts.usual_due, now + shortest_delay)
   @turns.put(release, attempts.standing)
   replace(edit attempts.last_setback, setback) != setback
 }

@@ -77,7 +77,7 @@ data Rival { failures: Few, reports: Few }
 
 fn Fetches.add_table(edit self, release: Release, failures: Int, reports: Int) {
   for _ in 0..reports { _ = @want(release) }
-  for _ in 0..failures { _ = @failed(release, :outage, start) }
+  for n in 0..failures { _ = @failed(release, :outage, start + 1m * n) }
 }
 
 test "no crowd of tables holds back the one that most reports want, or the only new one" (
@@ -116,4 +116,39 @@ test "every one of a great many tables gets its tries quickly" {
 
     expect tried.size == tables
   }
+}
+
+test "extra tries put off the usual ones only to keep a second between tries" {
+  var fetches = wanting([7]), now = start
+  for delay in [0s, 1s, 2s, 4s] {
+    now += delay
+    expect fetches.start_next(now) == 7
+    _ = fetches.failed(7, :unavailable, now)
+  }
+
+  (last_extra, next_usual) = each((6s, 8s), (7500ms, 8500ms))
+  for extra in [1s, 2s, last_extra] {
+    fetches.ask_again([7], now + extra)
+    expect fetches.start_next(now + extra) == 7
+    _ = fetches.failed(7, :unavailable, now + extra)
+  }
+
+  expect fetches.start_next(now + next_usual - 1ms) is none
+  expect fetches.start_next(now + next_usual) == 7
+}
+
+test "a table that's asked for again goes first only while the input waits for it" {
+  is_awaited = each(false, true)
+  var fetches = wanting([7])
+  _ = fetches.start_next(start)
+  _ = fetches.failed(7, :unavailable, start)
+  _ = fetches.start_next(start + 1s)
+  _ = fetches.failed(7, :unavailable, start + 1s)
+  for _ in 0..2 { _ = fetches.want(8) }
+
+  fetches.ask_again([7], start + 2s)
+  if not is_awaited { fetches.stop_awaiting() }
+  order: List<Release> = if is_awaited { [7, 8] } else { [8, 7] }
+  for release in order { expect fetches.start_next(start + 2s) == release }
+  expect fetches.start_next(start + 2s) is none
 }

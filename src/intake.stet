@@ -8,6 +8,7 @@ import ./symbols { Table }
 
 // A table that's pushed out is fetched again when its release next crashes.
 const max_tables = 64
+const max_asked_again = 8
 
 pub type Intake {
   pub readonly ledger: Ledger,
@@ -104,6 +105,23 @@ pub fn Intake.is_expecting_new_table(self, unheld: Release) -> Bool {
 }
 
 pub fn Intake.pause_ran_out(edit self) { @fetches.pause_ran_out() }
+
+// Asks again for the missing or broken tables that the most reports wait for, counting one from
+// `unheld` that has found no room. Returns false if there's none to ask for yet.
+pub fn Intake.ask_again(edit self, unheld: Release, now: MonotonicTime) -> Bool {
+  var releases = @fetches.worth_asking_again(unheld, now)
+  if releases.is_empty() { return false }  // A flood gets here too often for the count below.
+
+  var reports = @ledger.waiting.count_by_release()
+  reports.increment(unheld)
+  releases.sort_by(release => -reports[release])
+  @fetches.ask_again(releases.first_items(max_asked_again), now)
+  true
+}
+
+pub fn Intake.is_awaiting_tries(self) -> Bool { @fetches.is_awaiting() }
+
+pub fn Intake.stop_awaiting_tries(edit self) { @fetches.stop_awaiting() }
 
 pub fn Intake.start_fetch(edit self, now: MonotonicTime) -> Release? { @fetches.start_next(now) }
 

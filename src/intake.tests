@@ -111,6 +111,7 @@ test "a report with no room is quick, however the saved releases' tables have fa
     expect intake.is_expecting_table(0) == (standing is not :missing)
     expect intake.is_expecting_new_table(0) == (standing is :untried and n == 0)
     intake.pause_ran_out()
+    expect not intake.ask_again(0, now + if standing is :missing { 999ms } else { 1h })
     _ = intake.receive(crash(0))
   }
 
@@ -156,4 +157,40 @@ test "after a restart, neither the table with the most reports nor a new one wai
   // Each kind of turn comes twice in four fetches.
   first_fetches = List.filled_by(4, _ => intake.start_fetch(now))
   expect first_fetches.has(0) and first_fetches.has(1)
+}
+
+type LastTry = missing_just_now | missing_earlier | overloaded
+data Crashing { reports: Few, last_try: LastTry }
+
+test "up to eight missing tables are asked for again, those that the most reports wait for" (
+  drawn: List<Crashing>,
+  place: u8,
+) {
+  releases = drawn + List.filled(each(1, 8), Crashing { reports: 2, last_try: :missing_earlier })
+  unheld = Int(place) % releases.size
+  var intake = Intake.new(Ledger.new(), 1 << 30)
+  for release, crashing in releases {
+    _ = intake.want_table(release)
+    for _ in 0..crashing.reports { _ = intake.receive(crash(release)) }
+    ended = now + if crashing.last_try is :missing_just_now { 1ms } else { 0s }
+    setback: Setback = if crashing.last_try is :overloaded { :outage } else { :unavailable }
+    _ = intake.fetch_failed(release, setback, ended)
+  }
+
+  // How many reports each table that may be asked for would group.
+  var stakes = Map<Release, Int>()
+  for release, crashing in releases {
+    reports = crashing.reports + if release == unheld { 1 } else { 0 }
+    if crashing.last_try is :missing_earlier and reports > 0 { stakes[release] = reports }
+  }
+
+  expect intake.ask_again(unheld, now + 1s)
+  var asked = List<Int>()
+  while intake.is_awaiting_tries() {
+    release = intake.start_fetch(now + 1s) else panic("a try is awaited")
+    asked.push(stakes[release])
+    _ = intake.fetch_failed(release, :unavailable, now + 1s)
+  }
+
+  expect asked == stakes.values().sorted().reversed().first_items(8)
 }

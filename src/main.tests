@@ -184,6 +184,18 @@ fn is_read_within(limit: Duration, release: Int) -> Bool {
   becomes_true(limit, () => Peers.requested.has(release))
 }
 
+// The same for just that delay, give or take 100 ms.
+fn is_read_after(delay: Duration, release: Int) -> Bool {
+  if delay > 0s {
+    wait(delay - 100ms)
+    if Peers.requested.has(release) { return false }
+    wait(100ms)
+  }
+
+  wait(100ms)
+  Peers.requested.has(release)
+}
+
 test "while the area has room, a bad table doesn't delay another release at all" with scenarios {
   Peers.responses[1] = each(
     FakeResponse { status: 404 },
@@ -242,7 +254,7 @@ test "a dead server costs two pauses, however many new releases crash" with scen
   })
 }
 
-test "a missing table pauses the input once, even if its reports are all given up" with scenarios {
+test "a missing table doesn't count as new again when its reports are all given up" with scenarios {
   for release in [1, 3] {
     Peers.responses[release] = FakeResponse { status: 404, delay_ms: 2000 }
   }
@@ -251,7 +263,9 @@ test "a missing table pauses the input once, even if its reports are all given u
   with_tool(() => {
     process = start_command(intake_command("--waiting-kib {room}"))
     process.type_text((flood(1) + flood(3)).repeat(10) + crash(2, "20 00"))
-    expect is_read_within(4100ms, 2)
+
+    // Two first tries take 2 seconds each, and release 1's second try then has 1 to go.
+    expect is_read_after(5s, 2)
     wait(1m)
     expect listed().starts_with("1 open save<main, ")
     expect process.stderr().count("is waiting for its table") == 2
@@ -1042,6 +1056,95 @@ test "no report is given up once its table has been on the server for a second" 
     wait(1010ms + 100ms * Int(uploaded_for))
     process.type_text(flood(1))
     expect summary_at_end(process).starts_with("256 open draw<main")
+  })
+}
+
+test "asking again in vain rules out another pause for ten times as long" with scenarios {
+  (answer_ms, patience, pause) = each((300, 30s, 300ms), (2000, 30s, 2s), (5000, 1s, 1s))
+  (is_too_soon, margin) = each((true, -500ms), (false, 500ms))
+  Peers.responses[1] = not_found
+  with_tool(() => {
+    process = start_command(intake_command("--waiting-kib 2 --patience {patience}"))
+    process.type_text(crash(1, "10 00"))
+    wait(65s)  // The usual tries come at about 61 and 91 seconds.
+
+    Peers.responses[1] = FakeResponse { status: 404, delay_ms: answer_ms }
+    process.type_text(flood(1) + crash(2, "00"))
+    expect is_read_after(pause, 2)
+
+    wait(pause * 10 + margin)
+    process.type_text(flood(1) + crash(3, "00"))
+    expect is_read_after(if is_too_soon { 0s } else { pause }, 3)
+  })
+}
+
+test "a steady flood has its missing table asked for once a second" with scenarios {
+  Peers.responses[1] = not_found
+  with_tool(() => {
+    process = start_command(intake_command("--waiting-kib 0 --patience {each(0s, 30s)}"))
+    for _ in 0..105 {
+      process.type_text(crash(1, "00"))
+      wait(100ms)
+    }
+
+    expect 10 <= Peers.requested.size <= 11
+  })
+}
+
+test "a table that meets an outage when it's asked for again is waited for" with scenarios {
+  Peers.responses[1] = not_found
+  with_tool(() => {
+    process = start_command(intake_command("--waiting-kib 2"))
+    process.type_text(crash(1, "10 00"))
+    wait(5s)
+    Peers.responses[1] = FakeResponse { status: 503 }
+    process.type_text(flood(1))
+    wait(1s)
+    Peers.responses.clear()
+    expect summary_at_end(process) == "257 open draw<main"
+  })
+}
+
+test "a missing table that often meets an outage doesn't keep the input blocked" with scenarios {
+  Peers.responses[1] = not_found
+  with_tool(() => {
+    process = start_command(intake_command("--waiting-kib 2"))
+    process.type_text(crash(1, "10 00"))
+    wait(65s)
+
+    // The extra try is refused, so the input pauses until the usual one, at about 91 seconds.
+    Peers.responses[1] = FakeResponse { status: 429 }
+    process.type_text(flood(1) + crash(2, "00"))
+    wait(1s)
+    Peers.responses[1] = not_found
+    expect not is_read_within(24s, 2) and is_read_within(2s, 2)
+
+    wait(3s)
+    Peers.responses[1] = FakeResponse { status: 429 }
+    process.type_text(flood(1) + crash(3, "00"))
+    expect is_read_after(0s, 3)
+  })
+}
+
+test "asking again for many slow, missing tables stops no other release" with scenarios {
+  for release in 10..50 {
+    Peers.responses[release] = FakeResponse { status: 404, delay_ms: 2000 + 37 * release }
+  }
+
+  patience = each(0s, 100ms, 30s)
+  with_tool(() => {
+    process = start_command(intake_command("--waiting-kib 16 --patience {patience}"))
+    process.type_text(List.filled_by(40, n => crash(10 + n, "00").repeat(2)).join(""))
+    wait(2m)
+
+    // A stack that never fits has the worker ask again whenever it may.
+    for second in 0..60 {
+      process.type_text(crash(10, "00 ".repeat(2100)))
+      if second == 30 { process.type_text(crash(1, "10 00")) }
+      wait(1s)
+    }
+
+    expect listed().starts_with("1 open draw<main, 80 waiting")
   })
 }
 

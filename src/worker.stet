@@ -28,6 +28,9 @@ shared port Desk = Intake {
   is_expecting_table,
   is_expecting_new_table,
   pause_ran_out,
+  ask_again,
+  is_awaiting_tries,
+  stop_awaiting_tries,
   start_fetch,
   table_arrived,
   fetch_failed,
@@ -79,6 +82,8 @@ type Reader {
   // Until then it pauses only for new tables, and may lose only `spare_patience` on those pauses.
   wary_until: MonotonicTime = MonotonicTime.distant_past(),
   spare_patience: Duration = 0s,
+  // Until then it asks for no missing table again.
+  discouraged_until: MonotonicTime = MonotonicTime.distant_past(),
   rejected_lines: Int = 0,
   failure: Text? = none,
 }
@@ -109,15 +114,26 @@ fn Reader.handle_line(edit self, number: Int, line: [u8]) {
     return
   }
 
-  if not Desk.has_room(report.stack) { @pause_for_tables(report.stack) }
+  if not Desk.has_room(report.stack) { @seek_room(report.stack) }
   if Desk.receive(report) { table_wanted.wake_all() }
+}
+
+// Tries all that may make room for the stack, before any report is given up for it.
+fn Reader.seek_room(edit self, stack: Stack) {
+  if Desk.want_table(stack.release) { table_wanted.wake_all() }
+  @pause_for_tables(stack)
+  if Desk.has_room(stack) { return }
+
+  started = Clock.monotonic()
+  if not @ask_again(stack.release, () => Desk.has_room(stack)) { return }
+  @pause_for_tables(stack)  // A table whose try met an outage is now on its way.
+  if not Desk.has_room(stack) { @asked_in_vain(started) }
 }
 
 // Stops reading while a table that's on its way may make room, since the alternative is to leave
 // reports ungrouped. A pause that runs out of patience makes the reader wary for ten times as long,
 // so that a dead server can't keep the input blocked.
 fn Reader.pause_for_tables(edit self, stack: Stack) {
-  if Desk.want_table(stack.release) { table_wanted.wake_all() }
   if Clock.monotonic() < @wary_until { return @pause_for_new_tables(stack) }
 
   has_ended_in_time = pause_until(@patience, () => {
@@ -141,6 +157,24 @@ fn Reader.pause_for_new_tables(edit self, stack: Stack) {
   })
 
   if not Desk.has_room(stack) { @spare_patience -= Clock.monotonic() - started }
+}
+
+// A missing table may have been uploaded since its last try. Returns false if none may be asked for
+// yet. Otherwise it pauses for the tries, unless one helps before the rest have ended.
+fn Reader.ask_again(self, unheld: Release, has_helped: nonblocking fn() -> Bool) -> Bool {
+  now = Clock.monotonic()
+  if now < @discouraged_until or not Desk.ask_again(unheld, now) { return false }
+
+  table_wanted.wake_all()
+  _ = pause_until(@patience, () => has_helped() or not Desk.is_awaiting_tries())
+  Desk.stop_awaiting_tries()
+  true
+}
+
+// Holds off asking again, so that tables which never come can't keep the input blocked.
+fn Reader.asked_in_vain(edit self, started: MonotonicTime) {
+  now = Clock.monotonic()
+  @discouraged_until = now + max(1s, (now - started) * 10)
 }
 
 // Returns false if the time ran out. A signal doesn't cut it short.
