@@ -1148,6 +1148,30 @@ test "asking again for many slow, missing tables stops no other release" with sc
   })
 }
 
+// Releases 1 to `last` have tables that take 50 ms to come.
+fn upload_many(last: Int) {
+  for release in 1..=last {
+    Peers.responses[release] = FakeResponse { body: table_json(release), delay_ms: 50 }
+  }
+}
+
+fn crashes_in_turn(reports: Size, releases: Int) -> Text {
+  List.filled_by(reports, n => crash(1 + n % releases, "10 00")).join("")
+}
+
+test "a missing table that has filled the area doesn't slow down 100 others" with scenarios {
+  Peers.responses[0] = not_found
+  upload_many(100)
+  with_tool(() => {
+    expect summary_of_intake(draw_flood(0, 2000)) == "2000 waiting"
+    process = start_command(intake_command("--waiting-kib 256"))
+    process.type_text(crashes_in_turn(2000, releases: 100))
+    process.close_input()
+    expect process.wait_for_exit(15s) == 0
+    expect summary(process.stdout()).starts_with("2000 open draw<main, ")
+  })
+}
+
 const id_a = "426432afb25caf4b"       // draw main
 const id_b = "cff287f24cbe6468"       // draw save main
 const id_c = "6dcbed1e0a2d6c0d"       // draw save load main
