@@ -1172,6 +1172,55 @@ test "a missing table that has filled the area doesn't slow down 100 others" wit
   })
 }
 
+// Reports that an earlier run left waiting. An area of 128 KiB holds 744 stacks like theirs.
+data Backlog { tables: Few, stacks: u8, answer: Few }
+
+fn Backlog.size(self) -> Size { 600 + 4 * Int(@stacks) }
+
+fn Backlog.crashes(self, from: Size, count: Size) -> List<Text> {
+  List.filled_by(count, n => crash_in(200 + n % @tables, "0x{(from + n).hex(1)} 0x1"))
+}
+
+// The tables are missing, overloaded or broken, and stay that way.
+fn Backlog.leave(self) {
+  for n in 0..@tables { Peers.responses[200 + n] = bad_answers[@answer - 1] }
+  expect summary_of_intake(@crashes(0, @size()).join(""), "--patience 0s") == "{@size()} waiting"
+}
+
+test "whatever has filled the area, many releases' reports are all grouped in seconds" (
+  backlog: Backlog,
+  more_releases: u8,
+  keeps_crashing: Bool,
+) with scenarios {
+  releases = 65 + Int(more_releases) / 8
+  upload_many(releases)
+  with_tool(() => {
+    backlog.leave()
+    var lines = crashes_in_turn(600, releases).lines().map(line => "{line}\n")
+    if keeps_crashing {
+      for at, line in backlog.crashes(backlog.size(), 300) { lines[2 * at].add(line) }
+    }
+
+    // A fetch for each report would take 30 seconds.
+    process = start_command(intake_command("--waiting-kib 128 --patience 1s"))
+    process.type_text(lines.join(""))
+    process.close_input()
+    expect process.wait_for_exit(8s) == 0
+    expect summary(process.stdout()).starts_with("600 open draw<main, ")
+  })
+}
+
+test "up to 64 releases with tables cost the waiting reports nothing" (backlog: Backlog)
+    with scenarios {
+  releases = each(10, 64)
+  upload_many(releases)
+  with_tool(() => {
+    backlog.leave()
+    expect summary_of_intake(crashes_in_turn(200, releases), "--waiting-kib 128 --patience 1s")
+      == "200 open draw<main, {backlog.size()} waiting"
+  })
+}
+
 const id_a = "426432afb25caf4b"       // draw main
 const id_b = "cff287f24cbe6468"       // draw save main
 const id_c = "6dcbed1e0a2d6c0d"       // draw save load main
