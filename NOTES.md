@@ -94,7 +94,7 @@
 - Before it gives up reports, the worker asks again for up to eight missing or broken tables whose
   last try ended at least a second ago. It takes those that the most reports wait for, counting the
   one that found no room. A try that's under way serves as well. While the input pauses for them,
-  they go ahead of other tables, and the pause ends as soon as there's room.
+  they go ahead of other tables, and the pause ends as soon as one has made room.
 - Such an extra try doesn't double the delay or count as a failure for the turns. It puts off the
   next usual try only to keep a second between the two. If it meets an outage, the table is on its
   way, and the wait for it counts toward that pause's length.
@@ -103,6 +103,11 @@
   to 256 such tables, the last try still counts until the next one is 30 seconds overdue, so a
   missing table doesn't count as on its way each time that its release crashes.
 - The 64 most recently used tables are kept in memory, and none on disk.
+- Once more than 64 releases' tables have come in a run, stalled tables can't keep a full area. A
+  table is stalled if it's missing or broken, or its tries have been failing for `--patience`. If
+  another release's report finds no room, and with theirs would take over seven eighths of the area,
+  they're asked for again as above, and then their rarest reports are given up until a quarter is
+  left. That isn't done for a report which needs over a quarter itself.
 - A run with a lower `--waiting-kib` keeps the waiting reports until it needs room.
 - Reports have no ids, so one that's sent twice is counted twice.
 - SIGTERM, SIGINT and SIGHUP lose only a line that's half read. The lines that have been read still

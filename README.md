@@ -112,7 +112,11 @@ with the same addresses share one entry and a count. If it fills up, the worker 
 4. It gives up the rarest lists of addresses, and counts their reports as `ungrouped`. The commonest,
    up to half of the area, are always kept, so a very long list may be given up in their place.
 
-So `received` is always the issues' counts plus `waiting` plus `ungrouped`, and with `--release`,
+Only 64 tables are kept in memory. With more releases than that, their reports keep needing room
+while a table is fetched again. So if tables that aren't coming have nearly all of a full area, the
+worker skips step 2 and gives up just those tables' rarest reports, to free a quarter of it.
+
+Either way, `received` is always the issues' counts plus `waiting` plus `ungrouped`, and with `--release`,
 plus `other_releases`. The limit is on an estimate of the area's memory, and doesn't cover tables or
 issues.
 

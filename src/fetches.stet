@@ -17,6 +17,7 @@ data Attempts {
   standing: Standing = Standing {},
   is_running: Bool = false,
   last_setback: Setback? = none,
+  first_failed: MonotonicTime? = none,
   last_failed: MonotonicTime = MonotonicTime.distant_past(),
   // When the doubling delay ends. `ask_again` makes a table due before that, for an extra try.
   usual_due: MonotonicTime = MonotonicTime.distant_past(),
@@ -144,6 +145,19 @@ fn Fetches.is_worth_waiting_for(self, release: Release, unheld: Release?) -> Boo
 
 pub fn Fetches.pause_ran_out(edit self) { @fresh = Set() }
 
+// Whether the table seems not to be coming: it's missing or broken, or its tries have all failed
+// since `cutoff` or earlier.
+pub fn Fetches.is_stalled(self, release: Release, cutoff: MonotonicTime) -> Bool {
+  attempts = @wanted.get(release) else return false
+  attempts.last_setback == :unavailable or (attempts.first_failed is some(at) and at <= cutoff)
+}
+
+pub fn Fetches.stalled(self, cutoff: MonotonicTime) -> Set<Release> {
+  claim every release in result { @is_stalled(release, cutoff) }
+
+  Set.of(@wanted.keys().filter(release => @is_stalled(release, cutoff)))
+}
+
 // The missing or broken tables that have gone long enough without a try. One that's being fetched
 // is among them, since that try may bring it.
 pub fn Fetches.worth_asking_again(self, unheld: Release, now: MonotonicTime) -> List<Release> {
@@ -213,6 +227,7 @@ pub fn Fetches.failed(edit self, release: Release, setback: Setback, now: Monoto
   }
 
   attempts.is_running = false
+  attempts.first_failed = attempts.first_failed else now
   attempts.last_failed = now
 
   // An extra try doesn't lengthen the delay, or a flood would put off the usual ones.

@@ -5,6 +5,7 @@ import ./fetches { Fetches, Setback }
 import ./ledger { Ledger, count_in, is_counted, is_raised, waiting_with }
 import ./reports { Release, Report, Stack }
 import ./symbols { Table }
+import ./waiting { is_worth_cutting_back_for }
 
 // A table that's pushed out is fetched again when its release next crashes.
 const max_tables = 64
@@ -14,6 +15,7 @@ pub type Intake {
   pub readonly ledger: Ledger,
   waiting_limit: Size,
   tables: Lru<Release, Table> = Lru.new(max_tables, max_tables),
+  has_pushed_out_table: Bool = false,
   fetches: Fetches,
 }
   claim lru.is_well_formed(@tables) and @tables.max_weight >= 1
@@ -87,11 +89,41 @@ pub fn Intake.receive(edit self, report: Report) -> Bool {
   if is_held { @fetches.want(release) } else { @fetches.want_for_now(release) }
 }
 
+// Once tables are being pushed out, good releases' reports keep having to wait for them again. If
+// stalled tables left those no room, each would pause the input for a fetch of its own. `cutoff` is
+// as for `Fetches.is_stalled`.
+pub fn Intake.is_crowded_out(self, stack: Stack, cutoff: MonotonicTime) -> Bool {
+  // The last test goes through the whole area, which a flood of hopeless reports can't afford.
+  @has_pushed_out_table
+    and not @fetches.is_stalled(stack.release, cutoff)
+    and is_worth_cutting_back_for(stack, @waiting_limit)
+    and @ledger.waiting.is_taken_over(@fetches.stalled(cutoff), stack, @waiting_limit)
+}
+
+// Gives up the stalled tables' rarest reports, if this stack is crowded out and has no room.
+pub fn Intake.cut_back_stalled(edit self, stack: Stack, cutoff: MonotonicTime) {
+  claim @ledger.received == old @ledger.received and identical(@ledger.issues, old @ledger.issues)
+  claim @ledger.waiting.bytes() <= (old @ledger).waiting.bytes()
+  claim if (old self).has_room(stack) or not old @has_pushed_out_table {
+    identical(@ledger, old @ledger)
+  }
+
+  claim every other: Stack {
+    (old @fetches).is_stalled(other.release, cutoff)
+      or @ledger.waiting.count_of(other) == (old @ledger).waiting.count_of(other)
+  }
+
+  if @has_room(stack) or not @is_crowded_out(stack, cutoff) { return }
+  @ledger.cut_back(@fetches.stalled(cutoff), stack, @waiting_limit)
+  @fetches.need_only(@ledger.waiting.releases())
+  @fetches.forget_unneeded(except: stack.release)
+}
+
 pub fn Intake.snapshot(self) -> Ledger { @ledger }
 
 pub fn Intake.encode_ledger(self) -> List<u8> { @ledger.encode() }
 
-// Every change to the ledger changes this, since it receives a report or groups waiting ones.
+// Every change to the ledger changes this, since it receives a report or removes waiting ones.
 pub fn Intake.revision(self) -> (Int, Int) { (@ledger.received, @ledger.waiting.count) }
 
 pub fn Intake.want_table(edit self, release: Release) -> Bool { @fetches.want_for_now(release) }
@@ -145,6 +177,7 @@ pub fn Intake.table_arrived(edit self, release: Release, take symbols: Table) {
 
   @ledger.group_waiting(release, symbols)
   @fetches.arrived(release)
+  if @tables.size() == max_tables { @has_pushed_out_table = true }
   _ = @tables.put(release, symbols, weight: 1)
 }
 

@@ -131,6 +131,18 @@ pub fn Ledger.hold(edit self, report: Report, waiting_limit: Size) {
   @ungrouped += @waiting.hold(report, waiting_limit)
 }
 
+// Makes room for the stack by giving up some of these releases' waiting reports.
+pub fn Ledger.cut_back(edit self, releases: Set<Release>, stack: Stack, waiting_limit: Size) {
+  claim @received == old @received and identical(@issues, old @issues)
+  claim @waiting.bytes() <= (old @waiting).bytes()
+  claim every other: Stack { @waiting.count_of(other) <= (old @waiting).count_of(other) }
+  claim every other: Stack {
+    releases.has(other.release) or @waiting.count_of(other) == (old @waiting).count_of(other)
+  }
+
+  @ungrouped += @waiting.cut_back(releases, stack, waiting_limit)
+}
+
 // Moves the reports that were waiting for this table to their issues.
 pub fn Ledger.group_waiting(edit self, release: Release, symbols: Table) {
   claim @received == old @received and @ungrouped == old @ungrouped

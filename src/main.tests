@@ -1221,6 +1221,22 @@ test "up to 64 releases with tables cost the waiting reports nothing" (backlog: 
   })
 }
 
+test "many releases don't cost a table its reports if it has come, or soon will" with scenarios {
+  Peers.responses[0] = FakeResponse { status: each(404, 503) }
+  upload_many(100)
+  with_tool(() => {
+    process = start_command(intake_command("--waiting-kib 128"))
+    process.type_text(crashes_in_turn(100, releases: 100))
+    wait(1s)
+    process.type_text(draw_flood(0, 744))  // These just fill the area.
+    wait(9s)
+
+    Peers.responses[0] = FakeResponse { body: app_table_json, delay_ms: 500 }
+    process.type_text(crashes_in_turn(200, releases: 100))
+    expect summary_at_end(process) == "1044 open draw<main"
+  })
+}
+
 const id_a = "426432afb25caf4b"       // draw main
 const id_b = "cff287f24cbe6468"       // draw save main
 const id_c = "6dcbed1e0a2d6c0d"       // draw save load main

@@ -10,6 +10,9 @@ import ./reports { Release, Report, Stack }
 // `last_arrival` is the area's `arrivals` as of this stack's latest report.
 data Entry { count: Count, last_arrival: Int, details: List<Text> = [], detail_bytes: Size = 0 }
 
+// The stacks with the fewest reports are given up first, and among equals those seen longest ago.
+fn Entry.rank(self) -> (Int, Int) { (@count, @last_arrival) }
+
 pub type WaitingArea {
   pub readonly count: Int = 0,
   pub readonly stack_bytes: Int = 0,
@@ -142,15 +145,14 @@ fn WaitingArea.discard_details(edit self) {
   @detail_bytes = 0
 }
 
-// Gives up the stacks that have the fewest reports, and among equals those that were seen longest
-// ago, until the rest fit. Returns how many reports they had.
+// Gives up the rarest stacks until the rest fit. Returns how many reports they had.
 fn WaitingArea.discard_rarest(edit self, target_bytes: Size) -> Int {
   claim result >= 0 and @count + result == old @count
   claim @bytes() <= target_bytes
   claim every stack: Stack { @count_of(stack) <= (old self).count_of(stack) }
 
   var ranked = @entries.entry_list()
-  ranked.sort_by(pair => (pair.value.count, pair.value.last_arrival))
+  ranked.sort_by(pair => pair.value.rank())
 
   count_before = @count
   for at, pair in ranked {
@@ -161,6 +163,49 @@ fn WaitingArea.discard_rarest(edit self, target_bytes: Size) -> Int {
   }
 
   count_before - @count
+}
+
+// Whether `cut_back` can make room for this stack, and still keep the commonest half of the area.
+pub fn is_worth_cutting_back_for(stack: Stack, limit: Size) -> Bool {
+  size_of_stack(stack) <= limit / 4
+}
+
+// Whether these releases' stacks leave less than an eighth of the area beside this one.
+pub fn WaitingArea.is_taken_over(self, releases: Set<Release>, stack: Stack, limit: Size) -> Bool {
+  @stack_bytes_of(releases) + size_of_stack(stack) > limit - limit / 8
+}
+
+// Gives up these releases' rarest stacks, until they leave a quarter of the area beside this one.
+// Returns how many reports they had.
+pub fn WaitingArea.cut_back(edit self, releases: Set<Release>, stack: Stack, limit: Size) -> Int {
+  claim result >= 0 and @count + result == old @count
+  claim @bytes() <= (old self).bytes()
+  claim every other: Stack { @count_of(other) <= (old self).count_of(other) }
+  claim every other: Stack {
+    releases.has(other.release) or @count_of(other) == (old self).count_of(other)
+  }
+
+  var ranked = @entries.entry_list().filter(pair => releases.has(pair.key.release))
+  ranked.sort_by(pair => pair.value.rank())
+
+  count_before = @count
+  var excess = @stack_bytes_of(releases) + size_of_stack(stack) - (limit - limit / 4)
+  for pair in ranked {
+    if excess <= 0 { break }
+    excess -= size_of_stack(pair.key)
+    _ = @remove(pair.key)
+  }
+
+  count_before - @count
+}
+
+fn WaitingArea.stack_bytes_of(self, releases: Set<Release>) -> Int {
+  var total = 0
+  for stack, _ in @entries {
+    if releases.has(stack.release) { total += size_of_stack(stack) }
+  }
+
+  total
 }
 
 // Removes the release's reports, and returns them in the order in which each stack was last seen.

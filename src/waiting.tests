@@ -102,3 +102,33 @@ test "the commonest stacks, up to half of the area, are never given up" (
     for _ in 0..repeats { _ = area.hold(report, limit) }
   }
 }
+
+test "cutting back frees a quarter of the area, and keeps the commonest half and all others" (
+  arrivals: List<(Few, u8, Few)>,
+  depth: u8,
+  room: u8,
+) {
+  limit = 1024 + 32 * Int(room)
+  var area = WaitingArea.new()
+  for (release, size, repeats) in arrivals {
+    report = Report { stack: stack_of(release, List.filled(Int(size), u64(1))) }
+    for _ in 0..=repeats { _ = area.hold(report, 1 << 30) }
+  }
+
+  stack = stack_of(9, List.filled(Int(depth), u64(1)))
+  if not is_worth_cutting_back_for(stack, limit) { return }
+
+  stalled = Set.of<Release>([0, 1, 2])
+  entries = area.entries.entry_list()
+  _ = area.cut_back(stalled, stack, limit)
+  for pair in entries {
+    as_common = entries.filter(other => other.value.count >= pair.value.count)
+    if pair.key.release == 3 or as_common.sum(other => size_of_stack(other.key)) <= limit / 2 {
+      expect area.count_of(pair.key) == pair.value.count
+    }
+  }
+
+  _ = area.remove_release(3)
+  expect limit - area.bytes() - size_of_stack(stack) >= limit / 4
+  expect not area.is_taken_over(stalled, stack, limit)
+}

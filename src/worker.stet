@@ -24,6 +24,8 @@ const fetch_ended = tasks.Notify.new()
 shared port Desk = Intake {
   has_room,
   receive,
+  is_crowded_out,
+  cut_back_stalled,
   want_table,
   is_expecting_table,
   is_expecting_new_table,
@@ -118,9 +120,10 @@ fn Reader.handle_line(edit self, number: Int, line: [u8]) {
   if Desk.receive(report) { table_wanted.wake_all() }
 }
 
-// Tries all that may make room for the stack, before any report is given up for it.
+// Tries all that may make room for the stack, before the area gives up its rarest reports for it.
 fn Reader.seek_room(edit self, stack: Stack) {
   if Desk.want_table(stack.release) { table_wanted.wake_all() }
+  @cut_back_stalled(stack)
   @pause_for_tables(stack)
   if Desk.has_room(stack) { return }
 
@@ -128,6 +131,18 @@ fn Reader.seek_room(edit self, stack: Stack) {
   if not @ask_again(stack.release, () => Desk.has_room(stack)) { return }
   @pause_for_tables(stack)  // A table whose try met an outage is now on its way.
   if not Desk.has_room(stack) { @asked_in_vain(started) }
+}
+
+// Takes room from tables that aren't coming, once those have been asked for again. The stack's own
+// table may come meanwhile, but that doesn't help, since the next release would be crowded out too.
+fn Reader.cut_back_stalled(edit self, stack: Stack) {
+  started = Clock.monotonic()
+  cutoff = started - @patience
+  if not Desk.is_crowded_out(stack, cutoff) { return }
+
+  has_asked = @ask_again(stack.release, () => not Desk.is_crowded_out(stack, cutoff))
+  if has_asked and Desk.is_crowded_out(stack, cutoff) { @asked_in_vain(started) }
+  Desk.cut_back_stalled(stack, cutoff)
 }
 
 // Stops reading while a table that's on its way may make room, since the alternative is to leave
