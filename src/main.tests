@@ -1148,6 +1148,20 @@ test "asking again for many slow, missing tables stops no other release" with sc
   })
 }
 
+test "200 missing tables hardly delay a release that has its table" with scenarios {
+  for release in 100..300 { Peers.responses[release] = not_found }
+  with_tool(() => {
+    process = start_command(intake_command("--waiting-kib 64"))
+    for n in 0..10_000 {
+      process.type_text(crash_in(100 + n % 200, "0x{n.hex(1)}") + crash(1, "10 00"))
+    }
+
+    process.close_input()
+    expect process.wait_for_exit(3s) == 0
+    expect summary(process.stdout()).starts_with("10000 open draw<main, ")
+  })
+}
+
 // Releases 1 to `last` have tables that take 50 ms to come.
 fn upload_many(last: Int) {
   for release in 1..=last {
