@@ -45,6 +45,8 @@
 14. With `--release`, `received` is the listed issues' counts plus `waiting`, `ungrouped` and
     `other_releases`.
 15. An issue's counts in the lists of all its releases add up to its count in the whole list.
+16. SIGTERM, SIGINT and SIGHUP lose at most one half-read line, whatever kind of input the worker
+    has. The rest is left on that input.
 
 ## Other rules
 - A release is a whole number, and "later" means larger. A report with one like "1.2.3" is rejected.
@@ -110,9 +112,10 @@
   left. That isn't done for a report which needs over a quarter itself.
 - A run with a lower `--waiting-kib` keeps the waiting reports until it needs room.
 - Reports have no ids, so one that's sent twice is counted twice.
-- SIGTERM, SIGINT and SIGHUP lose only a line that's half read. The lines that have been read still
-  get their pauses first. After the last save, a signal can cut the printing short. A kill, a power
-  cut or a second Ctrl-C loses the reports that were read since the last save.
+- After a signal, the lines that have been read still get their pauses. The next worker on the same
+  input rejects the rest of a half-read line, and so exits with 1. After the last save, a signal can
+  cut the printing short. A kill, a power cut or a second Ctrl-C loses the reports that were read
+  since the last save.
 - Only one `intake` may use a state folder at a time. If a save fails, it carries on and tries again.
   It keeps to the folder that it started with, even if that's moved, and can't save if that's removed.
 - A state folder may be reached through a link, but the files in it can't be links.

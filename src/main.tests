@@ -511,7 +511,7 @@ test "whatever else goes wrong, the user is told just when counts weren't saved"
 }
 
 // The input comes a byte at a time, and fails after 54, which is a line of `crash(1, "00")`.
-const failing_input = "short_reads(stdin, 1), error(Stdin.read_into, 55, failed(other))"
+const failing_input = "short_reads(stdin, 1), error(Stdin.read, 55, failed(other))"
 
 test "the reports that came before the input broke off are counted" with scenarios {
   with_tool(() => {

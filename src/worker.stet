@@ -91,9 +91,9 @@ type Reader {
 }
 
 fn Reader.run(edit self) {
-  var input = io.stdin(), lines = streams.LineReader.new(system.no_limit)
+  var lines = streams.LineReader.new(system.no_limit)
   {
-    while lines.next(() => next_chunk(edit input)) { @handle_line(lines.number, lines.line()) }
+    while lines.next(next_chunk) { @handle_line(lines.number, lines.line()) }
   } catch e {
     if not tasks.is_canceled() { @failure = "{e}" }
   }
@@ -102,10 +102,11 @@ fn Reader.run(edit self) {
 }
 
 // Reading a file or a full pipe never waits, so this gives the other tasks their turn. A cancel is
-// only noticed between chunks, so that every whole line which has left the pipe is counted.
-fn next_chunk(edit input: io.Reader) -> List<u8>? {
+// only noticed between chunks, so that every whole line which has left the input is counted.
+// An `io.Reader` won't do, since it uses up all of a file at once, and leaves the next worker none.
+fn next_chunk() -> List<u8>? {
   if not tasks.yield_now() { fail NoAnswer {} }
-  input.next()
+  io.read_stdin_chunk()
 }
 
 fn Reader.handle_line(edit self, number: Int, line: [u8]) {

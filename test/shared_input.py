@@ -6,6 +6,7 @@ A simulated machine can't show this, since its programs' input is never a file.
 import json
 import os
 import signal
+import socket
 import subprocess
 import sys
 import tempfile
@@ -43,11 +44,29 @@ def check(name, source, kind):
         failures.append(f"{name}, {kind.name}: {first} reports were counted, and then {both}")
 
 
+def socket_pair():
+    return [end.detach() for end in socket.socketpair()]
+
+
 with open("reports", "wb") as reports:
     reports.write(INPUT)
 
-with open("reports", "rb") as source:
-    check("a file", source, signal.SIGTERM)
+for kind in [signal.SIGTERM, signal.SIGINT, signal.SIGHUP]:
+    with open("reports", "rb") as source:
+        check("a file", source, kind)
+
+with open("reports", "r+b") as source:
+    check("a file that's open for writing too", source, signal.SIGTERM)
+
+for name, connect in [("a pipe", os.pipe), ("a socket", socket_pair)]:
+    source, sink = connect()
+    writer = subprocess.Popen(["cat", "reports"], stdout=sink)
+    os.close(sink)
+    try:
+        check(name, source, signal.SIGTERM)
+    finally:
+        os.close(source)
+        writer.wait(60)
 
 if failures:
     sys.exit("\n".join(failures))
