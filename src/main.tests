@@ -1251,6 +1251,29 @@ test "many releases don't cost a table its reports if it has come, or soon will"
   })
 }
 
+test "the log says that a table is broken, though it was missing at first" with scenarios {
+  Peers.responses[1] = not_found
+  with_tool(() => {
+    process = start_command(intake_command())
+    process.type_text(crash_at("0x1120 0x1008"))
+    wait(2s)  // The tries come after 0, 1, 3, 7 and 15 seconds.
+    upload([])
+    wait(10s)
+    upload(app + [function("part", 0x1100, 0x1180)])
+    wait(10s)
+
+    expect Peers.requested.size == 5
+    expect process.stderr()
+        .lines()
+        .map(line => line.trim_prefix("release 1 is waiting for its table: "))
+      == [
+        "answered 404",
+        "its table is broken: it has none of the app's functions",
+        "its table is broken: the functions part and draw overlap",
+      ]
+  })
+}
+
 const id_a = "426432afb25caf4b"       // draw main
 const id_b = "cff287f24cbe6468"       // draw save main
 const id_c = "6dcbed1e0a2d6c0d"       // draw save load main
