@@ -1274,6 +1274,54 @@ test "the log says that a table is broken, though it was missing at first" with 
   })
 }
 
+table Answer | status: Int | body: Str          | reason: Str {
+  good       | 200         | `{"functions":[{"name":"a","start":"0x0","end":"0x1"}]}` | ""
+  missing    | 404         | ""                 | "answered 404"
+  forbidden  | 403         | ""                 | "answered 403"
+  failing    | 500         | ""                 | "answered 500"
+  overloaded | 503         | ""                 | "answered 503"
+  empty      | 200         | `{"functions":[]}` | "none of the app's functions"
+  backwards  | 200         | `{"functions":[{"name":"a","start":"0x1","end":"0x0"}]}` | "ends before it starts"
+}
+
+// The release crashes, and then 64 others may push its table out of memory.
+data Try { release: Few, answer: Answer, is_long_wait: Bool, is_pushed_out: Bool }
+
+type Tries = List<Try> where it.size <= 8
+
+test "the log has each try whose reason differs from its table's last, and no other" (tries: Tries)
+    with scenarios {
+  room = each(0, 64)  // Without room, the worker soon forgets that it wanted a table.
+  with_tool(() => {
+    process = start_command(intake_command("--waiting-kib {room} --patience 1s"))
+    var answers = Map<Int, Answer>(), given = Map<Int, List<Answer>>()
+    for Try { release, answer, is_long_wait, is_pushed_out } in tries {
+      answers[release] = answer
+      Peers.responses[release] = FakeResponse { status: answer.status, body: answer.body }
+      process.type_text(crash(release, "00"))
+      wait(1100ms)
+      if is_pushed_out {
+        process.type_text(List.filled_by(64, n => crash(100 + n, "00")).join(""))
+      }
+
+      wait(if is_long_wait { 70s } else { 2s })
+
+      for asked in replace(edit Peers.requested, []) {
+        if asked < 100 { given.get_or_insert(asked, []).push(answers[asked]) }
+      }
+    }
+
+    wait(10ms)  // for a try that's under way
+    for release, edit expected in given {
+      expected.dedup()
+      expected.retain(answer => answer is not :good)
+      logged = process.stderr().lines().filter(line => line.starts_with("release {release} "))
+      expect logged.size == expected.size
+      for at, line in logged { expect line.ends_with(expected[at].reason) }
+    }
+  })
+}
+
 const id_a = "426432afb25caf4b"       // draw main
 const id_b = "cff287f24cbe6468"       // draw save main
 const id_c = "6dcbed1e0a2d6c0d"       // draw save load main
