@@ -91,6 +91,7 @@
 - A release's table is taken never to change once it has been accepted.
 - Eight tables are fetched at once. A fetch fails after 10 seconds of silence or 10 minutes in all,
   and is tried again after 1 second, doubling up to 30. Redirects aren't followed.
+- A failed try is logged unless the table's previous try in this run failed for the same reason.
 - A table is "on its way" unless its last try found it broken or got a 3xx or 4xx, apart from 408
   and 429. At the end of its input, the worker waits up to `--patience` for those that are.
 - Before it gives up reports, the worker asks again for up to eight missing or broken tables whose

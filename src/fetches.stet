@@ -212,8 +212,7 @@ fn Fetches.remove(edit self, release: Release) -> Attempts? {
   attempts
 }
 
-// Returns true if this is news, because the last try didn't have the same setback.
-pub fn Fetches.failed(edit self, release: Release, setback: Setback, now: MonotonicTime) -> Bool {
+pub fn Fetches.failed(edit self, release: Release, setback: Setback, now: MonotonicTime) {
   edit attempts = @wanted.get(release) else panic("a running fetch is never forgotten")
   @fresh.swap_remove(release)
   @awaited.retain(other => other != release)
@@ -227,6 +226,7 @@ pub fn Fetches.failed(edit self, release: Release, setback: Setback, now: Monoto
   }
 
   attempts.is_running = false
+  attempts.last_setback = setback
   attempts.first_failed = attempts.first_failed else now
   attempts.last_failed = now
 
@@ -239,5 +239,4 @@ pub fn Fetches.failed(edit self, release: Release, setback: Setback, now: Monoto
 
   attempts.standing.due = max(attempts.usual_due, now + shortest_delay)
   @turns.put(release, attempts.standing)
-  replace(edit attempts.last_setback, setback) != setback
 }

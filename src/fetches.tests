@@ -18,7 +18,7 @@ test "the delay between tries doubles, up to 30 seconds" {
   var fetches = wanting([7]), now = start
   expect fetches.start_next(now) == 7
   for delay in [1s, 2s, 4s, 8s, 16s, 30s, 30s] {
-    expect fetches.failed(7, :outage, now) == (delay == 1s)
+    fetches.failed(7, :outage, now)
     now += delay
     expect fetches.start_next(now - 1ms) is none
     expect fetches.start_next(now) == 7
@@ -28,7 +28,7 @@ test "the delay between tries doubles, up to 30 seconds" {
 test "a new release goes ahead of one that has failed" {
   var fetches = wanting([7])
   _ = fetches.start_next(start)
-  _ = fetches.failed(7, :unavailable, start)
+  fetches.failed(7, :unavailable, start)
   _ = fetches.want(8)
   expect fetches.start_next(start + 1h) == 8
 }
@@ -37,11 +37,11 @@ test "a table is expected until it arrives or turns out to be unavailable" {
   var fetches = wanting([7, 8])
   expect fetches.start_next(start) == 7 and fetches.start_next(start) == 8
   fetches.arrived(7)
-  _ = fetches.failed(8, :outage, start)
+  fetches.failed(8, :outage, start)
   expect fetches.is_expecting()
 
   expect fetches.start_next(start + 1s) == 8
-  _ = fetches.failed(8, :unavailable, start + 1s)
+  fetches.failed(8, :unavailable, start + 1s)
   expect not fetches.is_expecting()
 }
 
@@ -60,7 +60,7 @@ test "a release that nothing waits for is forgotten, unless it's being fetched" 
 test "a table that's wanted again carries on from its last try, unless that was long ago" {
   var fetches = wanting([7])
   _ = fetches.start_next(start)
-  _ = fetches.failed(7, :unavailable, start)
+  fetches.failed(7, :unavailable, start)
   fetches.keep_only(Set())
   expect fetches.want(7) and not fetches.is_expecting()
   expect fetches.start_next(start + 999ms) is none
@@ -77,7 +77,7 @@ data Rival { failures: Few, reports: Few }
 
 fn Fetches.add_table(edit self, release: Release, failures: Int, reports: Int) {
   for _ in 0..reports { _ = @want(release) }
-  for n in 0..failures { _ = @failed(release, :outage, start + 1m * n) }
+  for n in 0..failures { @failed(release, :outage, start + 1m * n) }
 }
 
 test "no crowd of tables holds back the one that most reports want, or the only new one" (
@@ -110,7 +110,7 @@ test "every one of a great many tables gets its tries quickly" {
     while fetches.start_next(now) is some(release) {
       expect not tried.has(release)
       tried.add(release)
-      _ = fetches.failed(release, :outage, now)
+      fetches.failed(release, :outage, now)
       _ = fetches.want(release)
     }
 
@@ -123,14 +123,14 @@ test "extra tries put off the usual ones only to keep a second between tries" {
   for delay in [0s, 1s, 2s, 4s] {
     now += delay
     expect fetches.start_next(now) == 7
-    _ = fetches.failed(7, :unavailable, now)
+    fetches.failed(7, :unavailable, now)
   }
 
   (last_extra, next_usual) = each((6s, 8s), (7500ms, 8500ms))
   for extra in [1s, 2s, last_extra] {
     fetches.ask_again([7], now + extra)
     expect fetches.start_next(now + extra) == 7
-    _ = fetches.failed(7, :unavailable, now + extra)
+    fetches.failed(7, :unavailable, now + extra)
   }
 
   expect fetches.start_next(now + next_usual - 1ms) is none
@@ -141,9 +141,9 @@ test "a table that's asked for again goes first only while the input waits for i
   is_awaited = each(false, true)
   var fetches = wanting([7])
   _ = fetches.start_next(start)
-  _ = fetches.failed(7, :unavailable, start)
+  fetches.failed(7, :unavailable, start)
   _ = fetches.start_next(start + 1s)
-  _ = fetches.failed(7, :unavailable, start + 1s)
+  fetches.failed(7, :unavailable, start + 1s)
   for _ in 0..2 { _ = fetches.want(8) }
 
   fetches.ask_again([7], start + 2s)

@@ -1,5 +1,6 @@
 // All that a running worker knows. It does no waiting, so the worker's tasks can share it.
 import lru { Lru }
+import sha256
 import ./causes { Cause }
 import ./fetches { Fetches, Setback }
 import ./ledger { Ledger, count_in, is_counted, is_raised, waiting_with }
@@ -17,6 +18,9 @@ pub type Intake {
   tables: Lru<Release, Table> = Lru.new(max_tables, max_tables),
   has_pushed_out_table: Bool = false,
   fetches: Fetches,
+  // Why each table's last try failed. It outlasts `fetches`, which forgets made-up releases, so it
+  // keeps only a short hash for each.
+  last_reasons: Map<Release, u64> = Map(),
 }
   claim lru.is_well_formed(@tables) and @tables.max_weight >= 1
   claim every entry in @tables.entries { lru.never_expires(entry) }
@@ -177,16 +181,23 @@ pub fn Intake.table_arrived(edit self, release: Release, take symbols: Table) {
 
   @ledger.group_waiting(release, symbols)
   @fetches.arrived(release)
+  _ = @last_reasons.swap_remove(release)
   if @tables.size() == max_tables { @has_pushed_out_table = true }
   _ = @tables.put(release, symbols, weight: 1)
 }
 
-// Returns true if this is news.
+// Returns true if this is news, because the table's last try didn't fail for the same reason.
 pub fn Intake.fetch_failed(
   edit self,
   release: Release,
   setback: Setback,
+  reason: Str,
   now: MonotonicTime,
 ) -> Bool {
   @fetches.failed(release, setback, now)
+
+  hash = sha256.sha256(reason).be64(0) else panic("a SHA-256 has 32 bytes")
+  is_news = @last_reasons.get(release) != hash
+  @last_reasons[release] = hash
+  is_news
 }

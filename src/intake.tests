@@ -103,7 +103,7 @@ test "a report with no room is quick, however the saved releases' tables have fa
   if standing is :outlasted_pause { intake.pause_ran_out() }
   if standing is :missing | :overloaded {
     setback: Setback = if standing is :missing { :unavailable } else { :outage }
-    for release in 0..=releases { _ = intake.fetch_failed(release, setback, now) }
+    for release in 0..=releases { _ = intake.fetch_failed(release, setback, "", now) }
   }
 
   for n in 0..releases {
@@ -174,7 +174,7 @@ test "up to eight missing tables are asked for again, those that the most report
     for _ in 0..crashing.reports { _ = intake.receive(crash(release)) }
     ended = now + if crashing.last_try is :missing_just_now { 1ms } else { 0s }
     setback: Setback = if crashing.last_try is :overloaded { :outage } else { :unavailable }
-    _ = intake.fetch_failed(release, setback, ended)
+    _ = intake.fetch_failed(release, setback, "", ended)
   }
 
   // How many reports each table that may be asked for would group.
@@ -189,7 +189,7 @@ test "up to eight missing tables are asked for again, those that the most report
   while intake.is_awaiting_tries() {
     release = intake.start_fetch(now + 1s) else panic("a try is awaited")
     asked.push(stakes[release])
-    _ = intake.fetch_failed(release, :unavailable, now + 1s)
+    _ = intake.fetch_failed(release, :unavailable, "", now + 1s)
   }
 
   expect asked == stakes.values().sorted().reversed().first_items(8)

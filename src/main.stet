@@ -84,7 +84,7 @@ fn intake(options: IntakeOptions) -> u8 {
   folder = locked.folder
   earlier = folder.load_ledger() else Ledger.new()
 
-  // The worker logs a failed fetch itself, once and not at each try.
+  // The worker logs a failed fetch itself, and only when its reason is new.
   outcome = with Http = client.new_pool(quiet: true) {
     worker.run(earlier, locked, worker.Options {
       server,

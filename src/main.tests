@@ -1274,6 +1274,19 @@ test "the log says that a table is broken, though it was missing at first" with 
   })
 }
 
+test "a reason is logged once, however many tables fail and however long ago" with scenarios {
+  for release in 100..400 { Peers.responses[release] = not_found }
+  with_tool(() => {
+    process = start_command(intake_command("--waiting-kib 0"))
+    for _ in 0..2 {
+      process.type_text(List.filled_by(300, n => crash(100 + n, "00")).join(""))
+      wait(5m)
+    }
+
+    expect Peers.requested.size >= 600 and process.stderr().count("answered 404") == 300
+  })
+}
+
 table Answer | status: Int | body: Str          | reason: Str {
   good       | 200         | `{"functions":[{"name":"a","start":"0x0","end":"0x1"}]}` | ""
   missing    | 404         | ""                 | "answered 404"

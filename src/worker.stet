@@ -216,7 +216,7 @@ fn fetch(server: TableServer, release: Release) {
   }
 
   symbols = server.fetch(release) catch e {
-    is_news = Desk.fetch_failed(release, e.setback, Clock.monotonic())
+    is_news = Desk.fetch_failed(release, e.setback, e.reason, Clock.monotonic())
     if is_news and not tasks.is_canceled() {
       Log.line("release {release} is waiting for its table: {system.unquoted_line(e.reason)}")
     }
