@@ -1,5 +1,6 @@
 // These tests run the real main on a simulated machine, against a fake server of tables.
 import codec
+import file_details
 import json
 import unix
 import ./causes { app_table_json, issue_id }
@@ -1584,6 +1585,20 @@ test "a folder with a damaged file is refused and left alone" with scenarios {
       expect (run_command("list --state s --unmerged {option}").exit_code == 0)
         == (name == "merges")
     }
+  })
+}
+
+test "a fix doesn't write through a link that list refuses" with scenarios {
+  with_five_issues(() => {
+    _ = output_of("fix {id_a} --release 3")
+    main_host().run_function(() => {
+      io.rename("s/fixes", "s/real")
+      file_details.make_symlink("real", "s/fixes")
+    })
+
+    before = read_file_bytes("s/real")
+    ran = run_command("fix {id_a} --state s --release 5")
+    expect ran.exit_code == 2 and ran.stdout == "" and read_file_bytes("s/real") == before
   })
 }
 
