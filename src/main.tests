@@ -1602,6 +1602,75 @@ test "a fix doesn't write through a link that list refuses" with scenarios {
   })
 }
 
+type Spoiling = damage | link_beside | link_outside | broken_link | folder | deny
+
+fn spoil(name: Str, spoiling: Spoiling) {
+  if spoiling is :damage { return write_file("s/{name}", "not a saved file") }
+  if spoiling is :deny {
+    return main_host().edit_disk(disk => disk.denied.push("s/{name}"))
+  }
+
+  main_host().run_function(() => {
+    if spoiling is :link_outside {
+      io.rename("s/{name}", "real")
+    } else {
+      io.rename("s/{name}", "s/real")
+    }
+
+    match spoiling {
+      :link_beside => file_details.make_symlink("real", "s/{name}")
+      :link_outside => file_details.make_symlink("../real", "s/{name}")
+      :broken_link => file_details.make_symlink("nothing", "s/{name}")
+      else => io.make_folders("s/{name}/x")
+    }
+  })
+}
+
+fn all_files() -> Map<Text, List<u8>> { main_host().edit_disk(disk => copy disk.files) }
+
+test "what list can't read, every change refuses in the same words, whatever the id"
+    with scenarios {
+  name = each("ledger", "fixes", "merges")
+  spoiling = each(Spoiling.all)
+  with_five_issues(() => {
+    for command in ["fix {id_d} --release 3", "merge {id_b} --depth 1"] { _ = output_of(command) }
+    spoil(name, spoiling)
+    before = all_files()
+    refusal = run_command("list --state s")
+    expect refusal.exit_code == 2 and refusal.stdout == "" and refusal.stderr.contains(name)
+
+    for id in [id_d, id_wide, id_b, "abc"] {
+      for command in ["fix {id} --release 5", "merge {id} --depth 2", "unmerge {id}"] {
+        expect run_command("{command} --state s") == refusal
+        expect all_files() == before
+      }
+    }
+  })
+}
+
+test "unreadable fixes fail an intake after it has saved, and then a fix" with scenarios {
+  with_tool(() => {
+    write_file(if each(false, true) { "s/fixes/x" } else { "s/fixes" }, "not a saved file")
+    for command in [without_tables, "fix {id_a} --state s --release 5"] {
+      ran = run_command(command, input: crash_at("0x1120 0x1008"))
+      expect ran.exit_code == 2 and ran.stdout == "" and ran.stderr.contains("fixes")
+    }
+  })
+}
+
+test "a run with no room keeps what waits, and has no issue to fix" with scenarios {
+  with_tool(() => {
+    first = run_command(without_tables, input: crash_at("0x1120 0x1008"))
+    expect first.exit_code == 0 and first.stdout == no_issues(received: 1, waiting: 1, ungrouped: 0)
+
+    input = crash_in(2, "0x1120 0x1008") + crash_at("0x1120 0x1008") + crash_in(2, "0x1220 0x1008")
+    second = run_command("{without_tables} --waiting-kib 0", input: input)
+    expect second.exit_code == 0
+    expect second.stdout == no_issues(received: 4, waiting: 2, ungrouped: 2)
+    expect_refused("fix {id_a} --release 5", "there's no issue {id_a}")
+  })
+}
+
 test "a change to the merges that can't be saved is reported, unless it's refused" with scenarios {
   with_five_issues(() => {
     _ = output_of("merge {id_b} --depth 1")
