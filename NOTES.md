@@ -85,8 +85,8 @@
   function is `<unknown>`. A depth below 1, or too large for 64 bits, is a wrong option.
 - `unmerge` takes any merge in force, listed or not, and refuses every other id.
 - Fixes, merges and unmerges that run at the same time all take effect.
-- `fix`, `merge` and `unmerge` change nothing in a folder whose ledger, fixes or merges can't be
-  read. `list --unmerged` doesn't read the merges.
+- `fix`, `merge` and `unmerge` exit with 2 and change nothing, whatever the id, in a folder whose
+  ledger, fixes or merges can't be read. `list --unmerged` doesn't read the merges.
 - Only a report's bytes are ever replaced by U+FFFD. A table that isn't UTF-8 is broken.
 - A release's table is taken never to change once it has been accepted.
 - Eight tables are fetched at once. A fetch fails after 10 seconds of silence or 10 minutes in all,

@@ -128,6 +128,7 @@ fn list(options: ListOptions) {
 fn fix(id: Str, options: FixOptions) {
   folder = StateFolder.open(options.state.path())
   saved = saved_ledger(folder)
+  _ = folder.load_fixes()  // `record_fix` would follow a link, and comes after the id is judged.
   merges = folder.load_merges()
   covered = triage.issues_to_fix(merges, saved, id) catch e { fail refused(e, id) }
   folder.record_fix(id, options.release) catch io.Error(e) {
