@@ -1,10 +1,12 @@
 # Notes
 
 ## Open questions
-- Should `list --release N` work out an issue's `status` from release N's crashes alone? Its ticket
-  shows each issue "as if those crashes were its only ones", but doesn't name the status. That would
-  show an issue as fixed, in the list of a release before its fix, after a later crash had reopened
-  it, which breaks rules 4 and 13. So for now the status is the same as in the whole list.
+- With more than 64 releases, may a table whose server keeps failing (503, or no answer) lose its
+  rarest reports to make room, as a missing one may? It slows the others just as much, so for now it
+  may, once its tries have been failing for `--patience`.
+- Should the input pause for every new release's first try, even in a flood of made-up releases?
+  For now it does, or a real new release could lose reports. So while the area is full and far more
+  than 256 missing tables' releases crash in turn, other releases go at the pace of those fetches.
 
 ## Rules that must always hold
 1. Every report is counted exactly once: in an issue, as waiting, or as ungrouped.
@@ -114,9 +116,9 @@
 - A run with a lower `--waiting-kib` keeps the waiting reports until it needs room.
 - Reports have no ids, so one that's sent twice is counted twice.
 - After a signal, the lines that have been read still get their pauses. The next worker on the same
-  input rejects the rest of a half-read line, and so exits with 1. After the last save, a signal can
-  cut the printing short. A kill, a power cut or a second Ctrl-C loses the reports that were read
-  since the last save.
+  input may reject the rest of a half-read line, and so exit with 1. After the last save, a signal
+  can cut the printing short. A kill, a power cut or a second Ctrl-C loses the reports that were
+  read since the last save.
 - Only one `intake` may use a state folder at a time. If a save fails, it carries on and tries again.
   It keeps to the folder that it started with, even if that's moved, and can't save if that's removed.
 - A state folder may be reached through a link, but the files in it can't be links.

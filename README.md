@@ -126,10 +126,19 @@ issues.
 - Functions with one name are the same function, so give different ones different names.
 - Stacks are taken to be whole. A recursion that's cut off at different places can land in several
   issues.
-- Slow tables may take all eight fetches, and keep other releases' reports waiting. A fetch ends
-  after 10 seconds of silence, or 10 minutes in all.
+- A release whose reports were all given up looks free of crashes.
+- While slow tables take all eight fetches, a good release's reports wait, and may be given up. A
+  fetch ends after 10 seconds of silence, or 10 minutes in all.
+- A wrong table that was accepted may be used until a restart, and its reports stay where they
+  landed.
+- A table's unknown fields are ignored, so a misspelled `library` goes unnoticed.
+- An https server must give a table's length, or send it in chunks.
+- A fix can be replaced, but not removed.
 - Tables, lines and issues have no size limit, so a huge one can use up the worker's memory.
-- Waiting reports don't expire, so a made-up release's table is asked for again and again.
+- Waiting reports don't expire, so a made-up release's table is asked for again and again. Each such
+  release also takes a few dozen bytes of memory until the run ends, so that it's logged only once.
+- Lines that are added to an input file during a run are passed over if the worker has already
+  reached its end.
 - A worker that a signal stops has the usual exit code, which may be 0 with input left unread.
 - An id is a 64-bit hash, so two causes can share one, and with it a fix. That's very unlikely by
   chance, but someone who tries can make such a pair in minutes.
@@ -165,6 +174,8 @@ issues.
 - The waiting area's estimate of its size never grows past its limit. That the estimate covers all
   that the area holds is only tested.
 - No report becomes ungrouped while the waiting reports' addresses fit in the area.
+- Freeing a quarter of the area for other releases gives up reports only for the tables that count
+  as not coming. Which tables those are, and that it takes more than 64 releases, is only tested.
 
 **The unmerged list.** Here and below, an issue's crashes are those that have been grouped. One
 that's waiting or ungrouped reopens nothing.
@@ -205,12 +216,13 @@ and end before the list is written as JSON. These are only tested:
 - where `<unknown>` appears in a cause, the list's order and its JSON
 - the choice of examples, and that a release's list has only that release's
 - which lists of addresses are given up when the area is full
-- retries, whose table is fetched next, pauses, and how long a bad table can delay other releases
-  (rule 6 in NOTES.md)
+- retries, asking again before reports are given up, whose table is fetched next, pauses, and how
+  long a bad table can delay other releases (rule 6 in NOTES.md)
+- which failed tries are logged
 - that `merge` and `fix` accept every id that they should, what they print, and that commands which
   run at the same time all take effect
 - saving and loading the counts, fixes and merges, even through kills, power cuts and a failing disk
-- signals, and keeping a second worker out
+- signals, what they leave on the input, and keeping a second worker out
 
 One test compares the whole program with a plain model, through late tables, fixes and restarts.
 Another does so through crashes, merges, unmerges and fixes in any order. Both check each release's
