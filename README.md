@@ -114,11 +114,12 @@ with the same addresses share one entry and a count. If it fills up, the worker 
 
 Only 64 tables are kept in memory. With more releases than that, their reports keep needing room
 while a table is fetched again. So if tables that aren't coming have nearly all of a full area, the
-worker skips step 2 and gives up just those tables' rarest reports, to free a quarter of it.
+worker skips step 2. It asks for them again, and then gives up just their rarest reports, to free a
+quarter of the area.
 
-Either way, `received` is always the issues' counts plus `waiting` plus `ungrouped`, and with `--release`,
-plus `other_releases`. The limit is on an estimate of the area's memory, and doesn't cover tables or
-issues.
+Either way, `received` is always the issues' counts plus `waiting` plus `ungrouped`, and with
+`--release`, plus `other_releases`. The limit is on an estimate of the area's memory, and doesn't
+cover tables or issues.
 
 ## Limits
 
