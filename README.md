@@ -20,10 +20,11 @@ The first two reports become one issue, `draw` called by `main`. The third waits
 - `list` prints the saved issues as JSON, commonest first. Each has its id, status (`open`, `fixed`
   or `reopened`), functions, counts by release and up to three examples. `--release N` shows just
   [one release](#one-release).
-- `fix` records which release fixes an issue.
+- `fix` records which release fixes an issue that `list` shows.
 - `merge` joins the issues of one bug, and `unmerge` undoes that. See [Merging](#merging).
 
-All but `intake` work while a worker is running.
+All but `intake` work while a worker is running. Fixes, merges and unmerges that run at the same time
+all take effect.
 
 The exit code is 1 if a line, a fix, a merge or an unmerge was refused, 2 for a wrong option or
 something that can't be read, and 3 if a save or the output failed. If several apply, it's the
@@ -130,6 +131,11 @@ cover tables or issues.
 - A release whose reports were all given up looks free of crashes.
 - While slow tables take all eight fetches, a good release's reports wait, and may be given up. A
   fetch ends after 10 seconds of silence, or 10 minutes in all.
+- While the area is full, the input pauses for each new release's first try, or a real new release
+  could lose reports. So if far more than 256 releases whose tables are missing crash in turn, other
+  releases go at the pace of those fetches.
+- A waiting report keeps its details only if they leave the area at most half full. So one release's
+  missing table can cost another the details of the reports that wait for its own.
 - A wrong table that was accepted may be used until a restart, and its reports stay where they
   landed.
 - A table's unknown fields are ignored, so a misspelled `library` goes unnoticed.
