@@ -138,10 +138,14 @@ cover tables or issues.
   missing table can cost another the details of the reports that wait for its own.
 - A wrong table that was accepted may be used until a restart, and its reports stay where they
   landed.
+- A table that has left memory is fetched again, so keep each one on the server for as long as its
+  release may crash.
 - A table's unknown fields are ignored, so a misspelled `library` goes unnoticed.
 - An https server must give a table's length, or send it in chunks.
 - A fix can be replaced, but not removed.
 - Tables, lines and issues have no size limit, so a huge one can use up the worker's memory.
+- Each save writes all of the issues and waiting reports, however little has changed. With 100,000
+  issues of 30 functions each, one report a second has the worker write 3 GB in 30 seconds.
 - Waiting reports don't expire, so a made-up release's table is asked for again and again. Each such
   release also takes a few dozen bytes of memory until the run ends, so that it's logged only once.
 - Lines that are added to an input file during a run are passed over if the worker has already
