@@ -1658,6 +1658,23 @@ test "unreadable fixes fail an intake after it has saved, and then a fix" with s
   })
 }
 
+test "damaged merges fail an intake after it has saved" with scenarios {
+  with_tool(() => {
+    write_file("s/merges", "not a saved file")
+    ran = run_command(without_tables, input: crash_at("0x1120 0x1008"))
+    expect ran.exit_code == 2 and ran.stdout == "" and ran.stderr.contains("s/merges is damaged")
+    expect output_of("list --unmerged") == no_issues(received: 1, waiting: 1, ungrouped: 0)
+  })
+}
+
+test "an intake prints no list if the ledger is damaged" with scenarios {
+  with_tool(() => {
+    write_file("s/ledger", "not a saved file")
+    ran = run_command(without_tables, input: crash_at("0x1120 0x1008"))
+    expect ran.exit_code == 2 and ran.stdout == "" and ran.stderr.contains("s/ledger is damaged")
+  })
+}
+
 test "a run with no room keeps what waits, and has no issue to fix" with scenarios {
   with_tool(() => {
     first = run_command(without_tables, input: crash_at("0x1120 0x1008"))
@@ -1841,6 +1858,40 @@ test "a release's list has its own waiting reports, and everyone's ungrouped one
     expect output_of("list --unmerged --release 0")
       == no_issues_in_release(received: 6, waiting: 0, ungrouped: 1, others: 5)
     expect output_of("list") == whole
+  })
+}
+
+test "blank lines, CR LF, odd fields and the extreme releases are all accepted" with scenarios {
+  with_tool(() => {
+    input = "\n  \n"
+      + `{"release":0,"addresses":[]}`
+      + "\r\n"
+      + `{"release":1,"addresses":["0XfF"],"details":{"os":14},"user":7}`
+      + "\n\n"
+      + `{"release":9223372036854775807,"addresses":["0x1120"],"details":null}`
+    ran = run_command(without_tables, input: input)
+    expect ran.exit_code == 0 and ran.stdout == no_issues(received: 3, waiting: 3, ungrouped: 0)
+    expect output_of("list --release 9223372036854775807")
+      == no_issues_in_release(received: 3, waiting: 1, ungrouped: 0, others: 2)
+  })
+}
+
+test "an address of over 64 bits is rejected, even once lines are no longer logged" with scenarios {
+  with_tool(() => {
+    input = "nonsense\n".repeat(11) + crash_at("0x10000000000000000") + crash_at("0x1120")
+    ran = run_command(without_tables, input: input)
+    expect ran.exit_code == 1 and ran.stdout == no_issues(received: 1, waiting: 1, ungrouped: 0)
+    expect ran.stderr.ends_with("crashes: rejected 12 lines\n")
+  })
+}
+
+test "a full area gives up the rarest stacks, and keeps a common one" with scenarios {
+  with_tool(() => {
+    rare = List.filled_by(6, n => crash_in(2, "0x{2 + n}")).join("")
+    ran = run_command("{without_tables} --waiting-kib 1", input: crash_at("0x1").repeat(5) + rare)
+    expect ran.exit_code == 0 and ran.stdout == no_issues(received: 11, waiting: 9, ungrouped: 2)
+    expect output_of("list --release 1")
+      == no_issues_in_release(received: 11, waiting: 5, ungrouped: 2, others: 4)
   })
 }
 
