@@ -19,14 +19,14 @@ data Attempts {
   last_setback: Setback? = none,
   first_failed: MonotonicTime? = none,
   last_failed: MonotonicTime = MonotonicTime.distant_past(),
-  // When the doubling delay ends. `ask_again` makes a table due before that, for an extra try.
+  // When the doubling delay ends. `make_urgent` makes a table due before that, for an extra try.
   usual_due: MonotonicTime = MonotonicTime.distant_past(),
 }
 
 pub type Fetches {
   wanted: Map<Release, Attempts> = Map(),
   turns: Turns = Turns.new(),          // the wanted tables that aren't being fetched
-  awaited: List<Release> = [],         // those whose tries the input waits for, from `ask_again`
+  urgent: List<Release> = [],          // those whose tries the input waits for, from `make_urgent`
   // These four are among the wanted tables. A flood asks about them too often for a search.
   unneeded: Set<Release> = Set(),      // No report waits for them.
   on_their_way: Set<Release> = Set(),  // They may come at the next try.
@@ -67,7 +67,7 @@ pub spec fn Fetches.is_wanted(self, release: Release) -> Bool {
 }
 
 // This is for a report that's waiting. Returns false if the table was wanted already.
-pub fn Fetches.want(edit self, release: Release) -> Bool {
+pub fn Fetches.want_for_held_report(edit self, release: Release) -> Bool {
   claim every other: Release {
     @is_wanted(other) == (other == release or (old self).is_wanted(other))
   }
@@ -77,7 +77,7 @@ pub fn Fetches.want(edit self, release: Release) -> Bool {
 }
 
 // The same for a report that has no room to wait, which is no reason to go on wanting its table.
-pub fn Fetches.want_for_now(edit self, release: Release) -> Bool {
+pub fn Fetches.want_for_unheld_report(edit self, release: Release) -> Bool {
   is_new = @add_demand(release)
   if is_new { @unneeded.add(release) }
   is_new
@@ -129,12 +129,12 @@ pub fn Fetches.forget_unneeded(edit self, except: Release?) {
 
 // Whether a table that's worth waiting for may arrive soon. `unheld` is the release of a report
 // that has found no room, if there is one.
-pub fn Fetches.is_expecting(self, unheld: Release? = none) -> Bool {
+pub fn Fetches.has_table_on_its_way(self, unheld: Release? = none) -> Bool {
   @on_their_way.any(release => @is_worth_waiting_for(release, unheld))
 }
 
 // The same for a table that hasn't yet had its chance.
-pub fn Fetches.is_expecting_new(self, unheld: Release) -> Bool {
+pub fn Fetches.has_new_table_on_its_way(self, unheld: Release) -> Bool {
   @fresh.any(release => @is_worth_waiting_for(release, unheld))
 }
 
@@ -170,30 +170,30 @@ pub fn Fetches.worth_asking_again(self, unheld: Release, now: MonotonicTime) -> 
   releases
 }
 
-// Makes these wanted tables due, and puts them ahead of all others until `stop_awaiting`.
-pub fn Fetches.ask_again(edit self, releases: [Release], now: MonotonicTime) {
+// Makes these wanted tables due, and puts them ahead of all others until `end_urgency`.
+pub fn Fetches.make_urgent(edit self, releases: [Release], now: MonotonicTime) {
   for release in releases {
     edit attempts = @wanted[release]
     attempts.standing.due = min(attempts.standing.due, now)
     if not attempts.is_running { @turns.put(release, attempts.standing) }
   }
 
-  @awaited = releases
+  @urgent = releases
 }
 
 // Whether any of those tries has yet to end.
-pub fn Fetches.is_awaiting(self) -> Bool { not @awaited.is_empty() }
+pub fn Fetches.has_urgent_tries(self) -> Bool { not @urgent.is_empty() }
 
 // Tries that haven't begun now take their turn, or slow ones could keep all the fetches for good.
-pub fn Fetches.stop_awaiting(edit self) { @awaited.clear() }
+pub fn Fetches.end_urgency(edit self) { @urgent.clear() }
 
 // The caller has to report the outcome by `arrived` or `failed`.
 pub fn Fetches.start_next(edit self, now: MonotonicTime) -> Release? {
   // An old failure says nothing, since the table may have been uploaded by now.
   @set_aside.retain((_, attempts) => now < attempts.standing.due + longest_delay)
 
-  awaited = @awaited.first_where(release => not @wanted[release].is_running)
-  next = try (awaited else @turns.take_next(now))
+  urgent = @urgent.first_where(release => not @wanted[release].is_running)
+  next = try (urgent else @turns.take_next(now))
   @turns.remove(next)
   @wanted[next].is_running = true
   next
@@ -206,7 +206,7 @@ fn Fetches.remove(edit self, release: Release) -> Attempts? {
   @unneeded.swap_remove(release)
   @on_their_way.swap_remove(release)
   @fresh.swap_remove(release)
-  @awaited.retain(other => other != release)
+  @urgent.retain(other => other != release)
   attempts = try @wanted.swap_remove(release)
   _ = @unavailable.remove((attempts.last_failed, release))
   attempts
@@ -215,7 +215,7 @@ fn Fetches.remove(edit self, release: Release) -> Attempts? {
 pub fn Fetches.failed(edit self, release: Release, setback: Setback, now: MonotonicTime) {
   edit attempts = @wanted.get(release) else panic("a running fetch is never forgotten")
   @fresh.swap_remove(release)
-  @awaited.retain(other => other != release)
+  @urgent.retain(other => other != release)
   _ = @unavailable.remove((attempts.last_failed, release))
   match setback {
     :outage => @on_their_way.add(release)

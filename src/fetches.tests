@@ -2,14 +2,14 @@ const start = MonotonicTime.distant_past()
 
 fn wanting(releases: [Release]) -> Fetches {
   var fetches = Fetches.new()
-  for release in releases { _ = fetches.want(release) }
+  for release in releases { _ = fetches.want_for_held_report(release) }
   fetches
 }
 
 test "a table is fetched once, however many reports want it" {
   var fetches = wanting([7, 8, 7])
   expect fetches.start_next(start) == 7
-  expect not fetches.want(7)
+  expect not fetches.want_for_held_report(7)
   expect fetches.start_next(start) == 8
   expect fetches.start_next(start + 1h) is none
 }
@@ -29,7 +29,7 @@ test "a new release goes ahead of one that has failed" {
   var fetches = wanting([7])
   _ = fetches.start_next(start)
   fetches.failed(7, :unavailable, start)
-  _ = fetches.want(8)
+  _ = fetches.want_for_held_report(8)
   expect fetches.start_next(start + 1h) == 8
 }
 
@@ -38,11 +38,11 @@ test "a table is expected until it arrives or turns out to be unavailable" {
   expect fetches.start_next(start) == 7 and fetches.start_next(start) == 8
   fetches.arrived(7)
   fetches.failed(8, :outage, start)
-  expect fetches.is_expecting()
+  expect fetches.has_table_on_its_way()
 
   expect fetches.start_next(start + 1s) == 8
   fetches.failed(8, :unavailable, start + 1s)
-  expect not fetches.is_expecting()
+  expect not fetches.has_table_on_its_way()
 }
 
 fn Fetches.keep_only(edit self, releases: Set<Release>) {
@@ -62,13 +62,13 @@ test "a table that's wanted again carries on from its last try, unless that was 
   _ = fetches.start_next(start)
   fetches.failed(7, :unavailable, start)
   fetches.keep_only(Set())
-  expect fetches.want(7) and not fetches.is_expecting()
+  expect fetches.want_for_held_report(7) and not fetches.has_table_on_its_way()
   expect fetches.start_next(start + 999ms) is none
 
   fetches.keep_only(Set())
   idle = each(30999ms, 31s)
   expect fetches.start_next(start + idle) is none
-  expect fetches.want(7) and fetches.is_expecting() == (idle == 31s)
+  expect fetches.want_for_held_report(7) and fetches.has_table_on_its_way() == (idle == 31s)
   expect fetches.start_next(start + idle) == 7
 }
 
@@ -76,7 +76,7 @@ type Few = Int where 0 <= it <= 3
 data Rival { failures: Few, reports: Few }
 
 fn Fetches.add_table(edit self, release: Release, failures: Int, reports: Int) {
-  for _ in 0..reports { _ = @want(release) }
+  for _ in 0..reports { _ = @want_for_held_report(release) }
   for n in 0..failures { @failed(release, :outage, start + 1m * n) }
 }
 
@@ -111,7 +111,7 @@ test "every one of a great many tables gets its tries quickly" {
       expect not tried.has(release)
       tried.add(release)
       fetches.failed(release, :outage, now)
-      _ = fetches.want(release)
+      _ = fetches.want_for_held_report(release)
     }
 
     expect tried.size == tables
@@ -128,7 +128,7 @@ test "extra tries put off the usual ones only to keep a second between tries" {
 
   (last_extra, next_usual) = each((6s, 8s), (7500ms, 8500ms))
   for extra in [1s, 2s, last_extra] {
-    fetches.ask_again([7], now + extra)
+    fetches.make_urgent([7], now + extra)
     expect fetches.start_next(now + extra) == 7
     fetches.failed(7, :unavailable, now + extra)
   }
@@ -138,17 +138,17 @@ test "extra tries put off the usual ones only to keep a second between tries" {
 }
 
 test "a table that's asked for again goes first only while the input waits for it" {
-  is_awaited = each(false, true)
+  is_urgent = each(false, true)
   var fetches = wanting([7])
   _ = fetches.start_next(start)
   fetches.failed(7, :unavailable, start)
   _ = fetches.start_next(start + 1s)
   fetches.failed(7, :unavailable, start + 1s)
-  for _ in 0..2 { _ = fetches.want(8) }
+  for _ in 0..2 { _ = fetches.want_for_held_report(8) }
 
-  fetches.ask_again([7], start + 2s)
-  if not is_awaited { fetches.stop_awaiting() }
-  order: List<Release> = if is_awaited { [7, 8] } else { [8, 7] }
+  fetches.make_urgent([7], start + 2s)
+  if not is_urgent { fetches.end_urgency() }
+  order: List<Release> = if is_urgent { [7, 8] } else { [8, 7] }
   for release in order { expect fetches.start_next(start + 2s) == release }
   expect fetches.start_next(start + 2s) is none
 }

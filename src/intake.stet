@@ -10,7 +10,7 @@ import ./waiting { is_worth_cutting_back_for }
 
 // A table that's pushed out is fetched again when its release next crashes.
 const max_tables = 64
-const max_asked_again = 8
+const max_urgent_tries = 8
 
 pub type Intake {
   pub readonly ledger: Ledger,
@@ -82,7 +82,7 @@ pub fn Intake.receive(edit self, report: Report) -> Bool {
 
   ungrouped_before = @ledger.ungrouped
   @ledger.hold(report, @waiting_limit)
-  if @ledger.ungrouped == ungrouped_before { return @fetches.want(release) }
+  if @ledger.ungrouped == ungrouped_before { return @fetches.want_for_held_report(release) }
 
   // Either this report was given up or others were. Only the second is rare enough for a search.
   is_held = @ledger.waiting.count_of(report.stack) > 0
@@ -90,7 +90,11 @@ pub fn Intake.receive(edit self, report: Report) -> Bool {
 
   // Otherwise a flood of made-up releases would fill memory with tables to fetch.
   @fetches.forget_unneeded(except: release)
-  if is_held { @fetches.want(release) } else { @fetches.want_for_now(release) }
+  if is_held {
+    @fetches.want_for_held_report(release)
+  } else {
+    @fetches.want_for_unheld_report(release)
+  }
 }
 
 // Once tables are being pushed out, good releases' reports keep having to wait for them again. If
@@ -130,34 +134,36 @@ pub fn Intake.encode_ledger(self) -> List<u8> { @ledger.encode() }
 // Every change to the ledger changes this, since it receives a report or removes waiting ones.
 pub fn Intake.revision(self) -> (Int, Int) { (@ledger.received, @ledger.waiting.count) }
 
-pub fn Intake.want_table(edit self, release: Release) -> Bool { @fetches.want_for_now(release) }
-
-pub fn Intake.is_expecting_table(self, unheld: Release? = none) -> Bool {
-  @fetches.is_expecting(unheld)
+pub fn Intake.want_for_unheld_report(edit self, release: Release) -> Bool {
+  @fetches.want_for_unheld_report(release)
 }
 
-pub fn Intake.is_expecting_new_table(self, unheld: Release) -> Bool {
-  @fetches.is_expecting_new(unheld)
+pub fn Intake.has_table_on_its_way(self, unheld: Release? = none) -> Bool {
+  @fetches.has_table_on_its_way(unheld)
+}
+
+pub fn Intake.has_new_table_on_its_way(self, unheld: Release) -> Bool {
+  @fetches.has_new_table_on_its_way(unheld)
 }
 
 pub fn Intake.pause_ran_out(edit self) { @fetches.pause_ran_out() }
 
-// Asks again for the missing or broken tables that the most reports wait for, counting one from
-// `unheld` that has found no room. Returns false if there's none to ask for yet.
-pub fn Intake.ask_again(edit self, unheld: Release, now: MonotonicTime) -> Bool {
+// Makes urgent the missing or broken tables that the most reports wait for, counting one from
+// `unheld` that has found no room. Returns false if none may be tried again yet.
+pub fn Intake.choose_urgent_tries(edit self, unheld: Release, now: MonotonicTime) -> Bool {
   var releases = @fetches.worth_asking_again(unheld, now)
   if releases.is_empty() { return false }  // A flood gets here too often for the count below.
 
   var reports = @ledger.waiting.count_by_release()
   reports.increment(unheld)
   releases.sort_by(release => -reports[release])
-  @fetches.ask_again(releases.first_items(max_asked_again), now)
+  @fetches.make_urgent(releases.first_items(max_urgent_tries), now)
   true
 }
 
-pub fn Intake.is_awaiting_tries(self) -> Bool { @fetches.is_awaiting() }
+pub fn Intake.has_urgent_tries(self) -> Bool { @fetches.has_urgent_tries() }
 
-pub fn Intake.stop_awaiting_tries(edit self) { @fetches.stop_awaiting() }
+pub fn Intake.end_urgency(edit self) { @fetches.end_urgency() }
 
 pub fn Intake.start_fetch(edit self, now: MonotonicTime) -> Release? { @fetches.start_next(now) }
 

@@ -19,11 +19,11 @@ test "reports wait for their table, and later ones are grouped at once" {
   var intake = Intake.new(Ledger.new(), 1000)
   expect intake.receive(crash(7))
   expect not intake.receive(crash(7))
-  expect intake.ledger.waiting.count == 2 and intake.is_expecting_table()
+  expect intake.ledger.waiting.count == 2 and intake.has_table_on_its_way()
 
   expect intake.deliver_tables() == [7]
   expect not intake.receive(crash(7))
-  expect intake.ledger.issues[["main"]].count == 3 and not intake.is_expecting_table()
+  expect intake.ledger.issues[["main"]].count == 3 and not intake.has_table_on_its_way()
 }
 
 test "for examples, reports that waited are as early as the latest with their stack" {
@@ -80,7 +80,7 @@ test "no flood is slowed down by what an earlier run left waiting" {
   var intake = Intake.new(saved, limit)
   for n in 0..30_000 {
     stack = stack_of(saved_releases + n % new_releases, List.filled(depth, u64(n)))
-    if not intake.has_room(stack) { _ = intake.want_table(stack.release) }
+    if not intake.has_room(stack) { _ = intake.want_for_unheld_report(stack.release) }
     _ = intake.receive(Report { stack })
   }
 
@@ -90,7 +90,7 @@ test "no flood is slowed down by what an earlier run left waiting" {
 
 type Standing = untried | outlasted_pause | missing | overloaded
 
-// It makes every call that the reader does, and runs out of time if one goes through the tables.
+// A flood makes these calls for each report. This runs out of time if one goes through the tables.
 test "a report with no room is quick, however the saved releases' tables have fared" {
   standing = each(Standing.all)
   releases = 100_000
@@ -99,7 +99,7 @@ test "a report with no room is quick, however the saved releases' tables have fa
   for release in 1..=releases { saved.hold(crash(release), 1 << 30) }
 
   var intake = Intake.new(saved, 0)
-  _ = intake.want_table(0)
+  _ = intake.want_for_unheld_report(0)
   if standing is :outlasted_pause { intake.pause_ran_out() }
   if standing is :missing | :overloaded {
     setback: Setback = if standing is :missing { :unavailable } else { :outage }
@@ -107,11 +107,12 @@ test "a report with no room is quick, however the saved releases' tables have fa
   }
 
   for n in 0..releases {
-    expect not intake.has_room(crash(0).stack) and not intake.want_table(0)
-    expect intake.is_expecting_table(0) == (standing is not :missing)
-    expect intake.is_expecting_new_table(0) == (standing is :untried and n == 0)
+    expect not intake.has_room(crash(0).stack) and not intake.want_for_unheld_report(0)
+    expect not intake.is_crowded_out(crash(0).stack, now)
+    expect intake.has_table_on_its_way(0) == (standing is not :missing)
+    expect intake.has_new_table_on_its_way(0) == (standing is :untried and n == 0)
     intake.pause_ran_out()
-    expect not intake.ask_again(0, now + if standing is :missing { 999ms } else { 1h })
+    expect not intake.choose_urgent_tries(0, now + if standing is :missing { 999ms } else { 1h })
     _ = intake.receive(crash(0))
   }
 
@@ -127,7 +128,7 @@ test "once a report is given up, only its table and those of waiting reports are
   for (release, size, pauses) in arrivals + [(0, 3, false)] {
     depth = [1, 20, 50, 200][size]  // The last never fits.
     stack = stack_of(release, List.filled(depth, u64(0)))
-    if pauses and not intake.has_room(stack) { _ = intake.want_table(release) }
+    if pauses and not intake.has_room(stack) { _ = intake.want_for_unheld_report(release) }
     _ = intake.receive(Report { stack })
   }
 
@@ -170,7 +171,7 @@ test "up to eight missing tables are asked for again, those that the most report
   unheld = Int(place) % releases.size
   var intake = Intake.new(Ledger.new(), 1 << 30)
   for release, crashing in releases {
-    _ = intake.want_table(release)
+    _ = intake.want_for_unheld_report(release)
     for _ in 0..crashing.reports { _ = intake.receive(crash(release)) }
     ended = now + if crashing.last_try is :missing_just_now { 1ms } else { 0s }
     setback: Setback = if crashing.last_try is :overloaded { :outage } else { :unavailable }
@@ -184,10 +185,10 @@ test "up to eight missing tables are asked for again, those that the most report
     if crashing.last_try is :missing_earlier and reports > 0 { stakes[release] = reports }
   }
 
-  expect intake.ask_again(unheld, now + 1s)
+  expect intake.choose_urgent_tries(unheld, now + 1s)
   var asked = List<Int>()
-  while intake.is_awaiting_tries() {
-    release = intake.start_fetch(now + 1s) else panic("a try is awaited")
+  while intake.has_urgent_tries() {
+    release = intake.start_fetch(now + 1s) else panic("a try is urgent")
     asked.push(stakes[release])
     _ = intake.fetch_failed(release, :unavailable, "", now + 1s)
   }

@@ -26,13 +26,13 @@ shared port Desk = Intake {
   receive,
   is_crowded_out,
   cut_back_stalled,
-  want_table,
-  is_expecting_table,
-  is_expecting_new_table,
+  want_for_unheld_report,
+  has_table_on_its_way,
+  has_new_table_on_its_way,
   pause_ran_out,
-  ask_again,
-  is_awaiting_tries,
-  stop_awaiting_tries,
+  choose_urgent_tries,
+  has_urgent_tries,
+  end_urgency,
   start_fetch,
   table_arrived,
   fetch_failed,
@@ -98,7 +98,7 @@ fn Reader.run(edit self) {
     if not tasks.is_canceled() { @failure = "{e}" }
   }
 
-  _ = fetch_ended.wait_until(@patience, () => not Desk.is_expecting_table(unheld: none))
+  _ = fetch_ended.wait_until(@patience, () => not Desk.has_table_on_its_way(unheld: none))
 }
 
 // Reading a file or a full pipe never waits, so this gives the other tasks their turn. A cancel is
@@ -123,7 +123,7 @@ fn Reader.handle_line(edit self, number: Int, line: [u8]) {
 
 // Tries all that may make room for the stack, before the area gives up its rarest reports for it.
 fn Reader.seek_room(edit self, stack: Stack) {
-  if Desk.want_table(stack.release) { table_wanted.wake_all() }
+  if Desk.want_for_unheld_report(stack.release) { table_wanted.wake_all() }
   @cut_back_stalled(stack)
   @pause_for_tables(stack)
   if Desk.has_room(stack) { return }
@@ -153,7 +153,7 @@ fn Reader.pause_for_tables(edit self, stack: Stack) {
   if Clock.monotonic() < @wary_until { return @pause_for_new_tables(stack) }
 
   has_ended_in_time = pause_until(@patience, () => {
-    Desk.has_room(stack) or not Desk.is_expecting_table(stack.release)
+    Desk.has_room(stack) or not Desk.has_table_on_its_way(stack.release)
   })
 
   if not has_ended_in_time {
@@ -165,11 +165,11 @@ fn Reader.pause_for_tables(edit self, stack: Stack) {
 
 // One release's bad table says nothing about another's, which still gets its first try.
 fn Reader.pause_for_new_tables(edit self, stack: Stack) {
-  if @spare_patience <= 0s or not Desk.is_expecting_new_table(stack.release) { return }
+  if @spare_patience <= 0s or not Desk.has_new_table_on_its_way(stack.release) { return }
 
   started = Clock.monotonic()
   _ = pause_until(@spare_patience, () => {
-    Desk.has_room(stack) or not Desk.is_expecting_new_table(stack.release)
+    Desk.has_room(stack) or not Desk.has_new_table_on_its_way(stack.release)
   })
 
   if not Desk.has_room(stack) { @spare_patience -= Clock.monotonic() - started }
@@ -179,11 +179,11 @@ fn Reader.pause_for_new_tables(edit self, stack: Stack) {
 // yet. Otherwise it pauses for the tries, unless one helps before the rest have ended.
 fn Reader.ask_again(self, unheld: Release, has_helped: nonblocking fn() -> Bool) -> Bool {
   now = Clock.monotonic()
-  if now < @discouraged_until or not Desk.ask_again(unheld, now) { return false }
+  if now < @discouraged_until or not Desk.choose_urgent_tries(unheld, now) { return false }
 
   table_wanted.wake_all()
-  _ = pause_until(@patience, () => has_helped() or not Desk.is_awaiting_tries())
-  Desk.stop_awaiting_tries()
+  _ = pause_until(@patience, () => has_helped() or not Desk.has_urgent_tries())
+  Desk.end_urgency()
   true
 }
 
