@@ -54,7 +54,7 @@ test "a release that nothing waits for is forgotten, unless it's being fetched" 
   var fetches = wanting([7, 8, 9])
   _ = fetches.start_next(start)
   fetches.keep_only(Set.of([9]))
-  expect fetches.wanted.keys() == [7, 9]
+  expect fetches.wanted.attempts.keys() == [7, 9]
 }
 
 test "a table that's wanted again carries on from its last try, unless that was long ago" {

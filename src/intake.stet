@@ -1,8 +1,9 @@
 // All that a running worker knows. It does no waiting, so the worker's tasks can share it.
 import lru { Lru }
 import sha256
+import ./attempts { Setback }
 import ./causes { Cause }
-import ./fetches { Fetches, Setback }
+import ./fetches { Fetches }
 import ./ledger { Ledger, count_in, is_counted, is_raised, waiting_with }
 import ./reports { Release, Report, Stack }
 import ./symbols { Table }
@@ -99,7 +100,7 @@ pub fn Intake.receive(edit self, report: Report) -> Bool {
 
 // Once tables are being pushed out, good releases' reports keep having to wait for them again. If
 // stalled tables left those no room, each would pause the input for a fetch of its own. `cutoff` is
-// as for `Fetches.is_stalled`.
+// as for `Attempts.is_stalled`.
 pub fn Intake.is_crowded_out(self, stack: Stack, cutoff: MonotonicTime) -> Bool {
   // The last test goes through the whole area, which a flood of hopeless reports can't afford.
   @has_pushed_out_table

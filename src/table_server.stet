@@ -2,7 +2,7 @@
 import cores
 import system
 import web
-import ./fetches { Setback }
+import ./attempts { Setback }
 import ./reports { Release }
 import ./symbols { Table }
 
