@@ -30,6 +30,36 @@ pub WaitingArea is Bytes
 fn size_of_stack(stack: Stack) -> Int { 160 + 8 * stack.addresses.size }
 fn size_of_details(details: Str) -> Int { 48 + details.size }
 
+// The parts of the area's limit that its rules go by, in bytes. `after_giving_up`, `taken_over` and
+// `after_cutting_back` include the newcomer, which is the stack that wants room.
+data Shares {
+  commonest: Size,           // The commonest stacks are never given up, as far as they fit in this.
+  with_details: Size,        // Details are only taken if they leave the area within this.
+  after_giving_up: Size,     // A full area gives up stacks until it's within this.
+  taken_over: Size,          // Some releases have taken the area over if they need more than this.
+  after_cutting_back: Size,  // They're then cut back to this.
+  longest_newcomer: Size,    // They aren't cut back for a stack that needs more than this.
+}
+
+fn Shares.of(limit: Size) -> Shares {
+  // Giving up makes room, and cutting back ends a takeover without touching the commonest stacks.
+  claim result.commonest <= result.after_giving_up <= limit
+  claim result.after_cutting_back <= result.taken_over
+  claim result.commonest + result.longest_newcomer <= result.after_cutting_back
+
+  half = limit / 2
+  quarter = limit / 4
+  eighth = limit / 8
+  Shares {
+    commonest: half,
+    with_details: half,
+    after_giving_up: limit - eighth,
+    taken_over: limit - eighth,
+    after_cutting_back: limit - quarter,
+    longest_newcomer: quarter,
+  }
+}
+
 pub fn WaitingArea.new() -> WaitingArea { WaitingArea {} }
 
 pub fn WaitingArea.bytes(self) -> Int { @stack_bytes + @detail_bytes }
@@ -93,12 +123,13 @@ pub fn WaitingArea.hold(edit self, report: Report, limit: Size) -> Int {
   if not @entries.has(report.stack) {
     needed = size_of_stack(report.stack)
 
-    // Freeing an eighth at once keeps the sorting rare, and gives new stacks time to repeat. But
-    // one report isn't worth the commonest half of the area.
-    kept_bytes = limit - limit / 8 - needed
-    if not @has_room(report.stack, limit) and kept_bytes < limit / 2 { return 1 }
+    // Freeing more than is needed keeps the sorting rare, and gives new stacks time to repeat. But
+    // one report isn't worth the commonest stacks.
+    shares = Shares.of(limit)
+    kept_bytes = shares.after_giving_up - needed
+    if not @has_room(report.stack, limit) and kept_bytes < shares.commonest { return 1 }
     if @bytes() + needed > limit { @discard_details() }
-    if @bytes() + needed > limit { given_up = @discard_rarest(kept_bytes) }
+    if @bytes() + needed > limit { given_up = @give_up_rarest(_ => true, kept_bytes) }
   }
 
   @add(report.stack)
@@ -119,11 +150,11 @@ fn WaitingArea.add(edit self, stack: Stack) {
   @arrivals += 1
 }
 
-// Details are only taken while the area is at most half full, or a flood would have it collecting
-// and discarding them over and over.
+// Details are only taken while the area is far from full, or a flood would have it collecting and
+// discarding them over and over.
 fn WaitingArea.offer_details(edit self, stack: Stack, details: Str, limit: Size) {
   needed = size_of_details(details)
-  if @bytes() + needed > limit / 2 { return }
+  if @bytes() + needed > Shares.of(limit).with_details { return }
 
   edit entry = @entries.get(stack) else panic("its report was just added")
   if entry.details.size >= max_examples or entry.details.has(details) { return }
@@ -145,37 +176,49 @@ fn WaitingArea.discard_details(edit self) {
   @detail_bytes = 0
 }
 
-// Gives up the rarest stacks until the rest fit. Returns how many reports they had.
-fn WaitingArea.discard_rarest(edit self, target_bytes: Size) -> Int {
+// Gives up the chosen releases' rarest stacks, until all the stacks in the area fit in `kept_bytes`
+// or theirs are gone. Returns how many reports they had.
+fn WaitingArea.give_up_rarest(
+  edit self,
+  is_chosen: pure fn(Release) -> Bool,
+  kept_bytes: Int,
+) -> Int {
   claim result >= 0 and @count + result == old @count
-  claim @bytes() <= target_bytes
+  claim @stack_bytes <= kept_bytes or every stack, _ in @entries { not is_chosen(stack.release) }
+  claim @stack_bytes <= old @stack_bytes and @detail_bytes <= old @detail_bytes
   claim every stack: Stack { @count_of(stack) <= (old self).count_of(stack) }
+  claim every stack: Stack {
+    is_chosen(stack.release) or @count_of(stack) == (old self).count_of(stack)
+  }
 
   var ranked = @entries.entry_list()
+  ranked.retain(pair => is_chosen(pair.key.release))
   ranked.sort_by(pair => pair.value.rank())
 
   count_before = @count
   for at, pair in ranked {
-    invariant every stack, _ in @entries { ranked[at..].any(later => later.key == stack) }
+    invariant every stack, _ in @entries {
+      not is_chosen(stack.release) or ranked[at..].any(later => later.key == stack)
+    }
 
-    if @bytes() <= target_bytes { break }
+    if @stack_bytes <= kept_bytes { break }
     _ = @remove(pair.key)
   }
 
   count_before - @count
 }
 
-// Whether `cut_back` can make room for this stack, and still keep the commonest half of the area.
+// Whether `cut_back` can make room for this stack, and still keep the commonest ones.
 pub fn is_worth_cutting_back_for(stack: Stack, limit: Size) -> Bool {
-  size_of_stack(stack) <= limit / 4
+  size_of_stack(stack) <= Shares.of(limit).longest_newcomer
 }
 
-// Whether these releases' stacks leave less than an eighth of the area beside this one.
+// Whether these releases' stacks and this one would leave hardly any room for others.
 pub fn WaitingArea.is_taken_over(self, releases: Set<Release>, stack: Stack, limit: Size) -> Bool {
-  @stack_bytes_of(releases) + size_of_stack(stack) > limit - limit / 8
+  @stack_bytes_of(releases) + size_of_stack(stack) > Shares.of(limit).taken_over
 }
 
-// Gives up these releases' rarest stacks, until they leave a quarter of the area beside this one.
+// Gives up these releases' rarest stacks, until the rest and this one are within their share.
 // Returns how many reports they had.
 pub fn WaitingArea.cut_back(edit self, releases: Set<Release>, stack: Stack, limit: Size) -> Int {
   claim result >= 0 and @count + result == old @count
@@ -185,18 +228,8 @@ pub fn WaitingArea.cut_back(edit self, releases: Set<Release>, stack: Stack, lim
     releases.has(other.release) or @count_of(other) == (old self).count_of(other)
   }
 
-  var ranked = @entries.entry_list().filter(pair => releases.has(pair.key.release))
-  ranked.sort_by(pair => pair.value.rank())
-
-  count_before = @count
-  var excess = @stack_bytes_of(releases) + size_of_stack(stack) - (limit - limit / 4)
-  for pair in ranked {
-    if excess <= 0 { break }
-    excess -= size_of_stack(pair.key)
-    _ = @remove(pair.key)
-  }
-
-  count_before - @count
+  excess = @stack_bytes_of(releases) + size_of_stack(stack) - Shares.of(limit).after_cutting_back
+  @give_up_rarest(release => releases.has(release), @stack_bytes - excess)
 }
 
 fn WaitingArea.stack_bytes_of(self, releases: Set<Release>) -> Int {
