@@ -12,7 +12,7 @@ import ./ledger { Ledger }
 import ./listing { Listing }
 import ./merges { Merges, merge_id }
 import ./reports { Release }
-import ./state_folder { LockedFolder, StateError, StateFolder, nothing_saved }
+import ./state_folder { CheckedFolder, LockedFolder, StateError, StateFolder }
 import ./table_server { TableServer }
 import ./triage
 import ./triage { Depth, Refusal }
@@ -20,11 +20,11 @@ import ./worker
 
 // Groups crash reports into issues.
 type Command =
-  | intake(IntakeOptions)             // read reports from standard input, and then print the issues
-  | list(ListOptions)                 // print the issues
-  | fix(issue: Text, FixOptions)      // record which release fixes an issue
+  | intake(IntakeOptions)  // read reports from standard input, and then print the issues
+  | list(ListOptions)  // print the issues
+  | fix(issue: Text, FixOptions)  // record which release fixes an issue
   | merge(issue: Text, MergeOptions)  // join all the issues that begin with its first functions
-  | unmerge(mid: Text, StateOption)   // end the merge that has this id
+  | unmerge(mid: Text, UnmergeOptions)  // end the merge that has this id
 
 data IntakeOptions {
   state: cli.File,                 // where the issues and the waiting reports are kept
@@ -49,7 +49,7 @@ data MergeOptions {
   depth: Depth,     // how many functions the issues must share, from the crash on
 }
 
-data StateOption {
+data UnmergeOptions {
   state: cli.File,  // the folder that intake was given
 }
 
@@ -67,7 +67,7 @@ IntakeOptions is cli.Cli {
 ListOptions is cli.Cli { state as "--state FOLDER" }
 FixOptions is cli.Cli { state as "--state FOLDER" }
 MergeOptions is cli.Cli { state as "--state FOLDER" }
-StateOption is cli.Cli { state as "--state FOLDER" }
+UnmergeOptions is cli.Cli { state as "--state FOLDER" }
 
 table Exit   | code: u8 {
   refused    | 1
@@ -118,7 +118,7 @@ fn table_server_at(setting: cli.Setting) -> TableServer {
 fn list(options: ListOptions) {
   folder = StateFolder.open(options.state.path())
   print_issues(
-    saved_ledger(folder),
+    folder.saved_ledger(),
     folder,
     is_merged: not options.unmerged,
     release: options.release,
@@ -126,11 +126,8 @@ fn list(options: ListOptions) {
 }
 
 fn fix(id: Str, options: FixOptions) {
-  folder = StateFolder.open(options.state.path())
-  saved = saved_ledger(folder)
-  _ = folder.load_fixes()  // `record_fix` would follow a link, and comes after the id is judged.
-  merges = folder.load_merges()
-  covered = triage.issues_to_fix(merges, saved, id) catch e { fail refused(e, id) }
+  folder = CheckedFolder.open(options.state.path())
+  covered = triage.issues_to_fix(folder.merges, folder.ledger, id) catch e { fail refused(e, id) }
   folder.record_fix(id, options.release) catch io.Error(e) {
     fail Failure { exit: :unwritable, message: "the fix may not have been saved: {e}" }
   }
@@ -146,23 +143,22 @@ fn fix(id: Str, options: FixOptions) {
 
 fn merge(id: Str, options: MergeOptions) {
   // It saves no issue and no fix.
-  claim never uses files except [files.read, StateFolder.change_merges]
+  claim never uses files except [files.read, CheckedFolder.change_merges]
 
-  folder = StateFolder.open(options.state.path())
-  saved = saved_ledger(folder)
+  folder = CheckedFolder.open(options.state.path())
   answer = change_merges(folder, id, (edit merges) => {
-    functions = triage.merge(edit merges, saved, id, options.depth)
-    members = triage.members_of(merges, saved, functions).size
+    functions = triage.merge(edit merges, folder.ledger, id, options.depth)
+    members = triage.members_of(merges, folder.ledger, functions).size
     "{merge_id(functions)} merges {members.with_noun("issue", "issues")}\n"
   })
 
   print(answer)
 }
 
-fn unmerge(id: Str, folder: StateFolder) {
-  claim never uses files except [files.read, StateFolder.change_merges]
+fn unmerge(id: Str, options: UnmergeOptions) {
+  claim never uses files except [files.read, CheckedFolder.change_merges]
 
-  _ = saved_ledger(folder)  // Otherwise a mistyped folder would seem to have no merges.
+  folder = CheckedFolder.open(options.state.path())
   answer = change_merges(folder, id, (edit merges) => {
     triage.unmerge(edit merges, id)
     "{id} is unmerged\n"
@@ -172,18 +168,11 @@ fn unmerge(id: Str, folder: StateFolder) {
 }
 
 fn change_merges(
-  folder: StateFolder,
+  folder: CheckedFolder,
   id: Str,
   change: readonly fn(edit Merges) -> Text fails Refusal,
 ) -> Text {
-  {
-    // As with a fix, a folder that can't be read and a refusal come before any failure to write.
-    _ = folder.load_fixes()
-    var trial = folder.load_merges()
-    _ = change(edit trial)
-
-    folder.change_merges(change)
-  } catch e {
+  folder.change_merges(change) catch e {
     match e {
       Refusal(refusal) => fail refused(refusal, id)
       StateError(failure) => fail failure
@@ -197,8 +186,6 @@ fn change_merges(
 fn refused(refusal: Refusal, id: Str) -> Failure {
   Failure { exit: :refused, message: refusal.message(id) }
 }
-
-fn saved_ledger(folder: StateFolder) -> Ledger { folder.load_ledger() else fail nothing_saved() }
 
 fn print_issues(ledger: Ledger, folder: StateFolder, is_merged: Bool, release: Release? = none) {
   fixes = folder.load_fixes()
@@ -225,7 +212,7 @@ fn run(command: Command) -> u8 {
       :list(options) => list(options)
       :fix(issue, options) => fix(issue, options)
       :merge(issue, options) => merge(issue, options)
-      :unmerge(mid, options) => unmerge(mid, StateFolder.open(options.state.path()))
+      :unmerge(mid, options) => unmerge(mid, options)
     }
 
     0

@@ -12,6 +12,14 @@ pub type StateFolder { path: Path, opened: io.Folder }
 // A lock file can be removed, and a folder's own lock may not reach other machines, so it has both.
 pub type LockedFolder { pub readonly folder: StateFolder, folder_lock: io.Lock, file_lock: io.Lock }
 
+// A folder whose files have all been read, with its ledger and merges as they were then. Fixes and
+// merges can only be changed through one, so no command changes a folder that `list` would refuse.
+pub type CheckedFolder {
+  folder: StateFolder,
+  pub readonly ledger: Ledger,
+  pub readonly merges: Merges,
+}
+
 pub data StateError { message: Text }
 
 // Fixes have a file of their own, so that one can be recorded while a worker holds the ledger.
@@ -25,7 +33,7 @@ data MergesFile { merges: Merges }
 MergesFile is Bytes { is_saved = true }
 
 // A mistyped folder mustn't look like an app that never crashes.
-pub fn nothing_saved() -> StateError {
+fn nothing_saved() -> StateError {
   StateError { message: "no intake has saved anything in that folder" }
 }
 
@@ -51,10 +59,22 @@ pub fn LockedFolder.open(path: Path) -> LockedFolder fails StateError {
   }
 }
 
+pub fn CheckedFolder.open(path: Path) -> CheckedFolder fails StateError {
+  folder = StateFolder.open(path)
+  ledger = folder.saved_ledger()
+  _ = folder.load_fixes()  // A change reads its file again, but by a path that would follow a link.
+  merges = folder.load_merges()
+  CheckedFolder { folder, ledger, merges }
+}
+
 // Returns none if nothing has been saved yet.
 pub fn StateFolder.load_ledger(self) -> Ledger? fails StateError {
   saved = try @read("ledger")
   bytes.try_decode<Ledger>(saved) else fail @damaged("ledger")
+}
+
+pub fn StateFolder.saved_ledger(self) -> Ledger fails StateError {
+  @load_ledger() else fail nothing_saved()
 }
 
 // Takes the result of `Ledger.encode`.
@@ -63,9 +83,9 @@ pub fn LockedFolder.save_ledger(self, encoded: [u8]) { @folder.opened.save("ledg
 pub fn StateFolder.load_fixes(self) -> Fixes fails StateError { @decode_fixes(@read("fixes")) }
 
 // This replaces any earlier fix of the issue.
-pub fn StateFolder.record_fix(self, issue_id: Str, release: Release) {
-  io.update("{@path}/fixes", saved => {
-    var fixes = @decode_fixes(saved)
+pub fn CheckedFolder.record_fix(self, issue_id: Str, release: Release) {
+  io.update("{@folder.path}/fixes", saved => {
+    var fixes = @folder.decode_fixes(saved)
     fixes[issue_id] = release
     bytes.encode(FixesFile { fixes })
   })
@@ -80,13 +100,17 @@ pub fn StateFolder.load_merges(self) -> Merges fails StateError { @decode_merges
 
 // Returns the change's answer. Changes take turns, so that each sees those before it, and nothing
 // is saved for one that fails.
-pub fn StateFolder.change_merges<E>(
+pub fn CheckedFolder.change_merges<E>(
   self,
   change: readonly fn(edit Merges) -> Text fails E,
 ) -> Text {
+  // A change that's refused fails here, before any failure to write could hide that.
+  var trial = copy @merges
+  _ = change(edit trial)
+
   var answer = ""
-  io.update("{@path}/merges", saved => {
-    var merges = @decode_merges(saved)
+  io.update("{@folder.path}/merges", saved => {
+    var merges = @folder.decode_merges(saved)
     answer = change(edit merges)
     bytes.encode(MergesFile { merges })
   })
