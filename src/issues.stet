@@ -38,6 +38,14 @@ pub fn Issue.add(edit self, batch: Batch) {
     other == batch.stack.release or @by_release.get(other) == (old @by_release).get(other)
   }
 
+  // However many crashes come from users who haven't updated, a fixed issue stays fixed. Any crash
+  // from a release that should have the fix reopens it.
+  claim every fixed_in: Release {
+    if (old self).status(fixed_in) is :fixed {
+      @status(fixed_in) == if batch.stack.release < fixed_in { :fixed } else { :reopened }
+    }
+  }
+
   release = batch.stack.release
   @by_release[release] = (@by_release.get(release) else 0) + batch.count
   @count += batch.count
@@ -74,14 +82,4 @@ pub fn Issue.status(self, fixed_in: Release?) -> Status {
 pub fn status_of(by_release: Map<Release, Count>, fixed_in: Release?) -> Status {
   fixing_release = fixed_in else return :open
   if by_release.any((release, _) => release >= fixing_release) { :reopened } else { :fixed }
-}
-
-// However many crashes come from users who haven't updated, a fixed issue stays fixed. Any crash
-// from a release that should have the fix reopens it.
-pub fn only_later_crashes_reopen(take issue: Issue, fixed_in: Release, batch: Batch) -> Bool {
-  require issue.status(fixed_in) is :fixed
-  claim result
-
-  issue.add(batch)
-  issue.status(fixed_in) == if batch.stack.release < fixed_in { :fixed } else { :reopened }
 }
