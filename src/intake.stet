@@ -4,7 +4,7 @@ import sha256
 import ./attempts { Setback }
 import ./causes { Cause }
 import ./fetches { Fetches }
-import ./ledger { Ledger, count_in, is_counted, is_raised, waiting_with }
+import ./ledger { Ledger, issue_count, is_counted, is_raised, waiting_with }
 import ./reports { Release, Report, Stack }
 import ./symbols { Table }
 import ./waiting { is_worth_cutting_back_for }
@@ -36,7 +36,7 @@ pub type Intake {
   // Nothing that the worker does lowers an issue's count.
   claim every method {
     every cause: Cause {
-      count_in(@ledger.issues, cause) >= count_in(old @ledger.issues, cause)
+      issue_count(@ledger.issues, cause) >= issue_count(old @ledger.issues, cause)
     }
   }
 

@@ -19,17 +19,23 @@ pub type Ledger {
   claim @received == @issues.values().sum(issue => issue.count) + @waiting.count + @ungrouped
   // No issue's count ever goes down.
   claim every method {
-    every cause: Cause { count_in(@issues, cause) >= count_in(old @issues, cause) }
+    every cause: Cause {
+      issue_count(@issues, cause) >= issue_count(old @issues, cause)
+    }
   }
 
 pub Ledger is Bytes { is_saved = true }
 
-pub spec fn count_in(issues: Map<Cause, Issue>, cause: Cause) -> Int {
+pub spec fn issue_count(issues: Map<Cause, Issue>, cause: Cause) -> Int {
   issues.get(cause)?.count else 0
 }
 
 // How many of the release's reports are in the cause's issue.
-pub spec fn crashes_in(issues: Map<Cause, Issue>, cause: Cause, release: Release) -> Int {
+pub spec fn issue_count_in_release(
+  issues: Map<Cause, Issue>,
+  cause: Cause,
+  release: Release,
+) -> Int {
   issue = issues.get(cause) else return 0
   issue.by_release.get(release) else 0
 }
@@ -56,9 +62,9 @@ pub spec fn is_raised(
   release: Release,
   added: Int,
 ) -> Bool {
-  count_in(after, cause) == count_in(before, cause) + added and every other: Release {
-    crashes_in(after, cause, other)
-      == crashes_in(before, cause, other) + if other == release { added } else { 0 }
+  issue_count(after, cause) == issue_count(before, cause) + added and every other: Release {
+    issue_count_in_release(after, cause, other)
+      == issue_count_in_release(before, cause, other) + if other == release { added } else { 0 }
   }
 }
 
@@ -101,8 +107,8 @@ pub fn Ledger.encode(self) -> List<u8> { bytes.encode(self) }
 pub fn Ledger.group(edit self, report: Report, symbols: Table) {
   claim @received == old @received + 1
   claim every cause: Cause {
-    count_in(@issues, cause)
-      == count_in(old @issues, cause)
+    issue_count(@issues, cause)
+      == issue_count(old @issues, cause)
         + if cause == cause_of(symbols, report.stack.addresses) { 1 } else { 0 }
   }
 

@@ -1,5 +1,5 @@
 // The program's output: the list of issues, as JSON.
-part proofs/listing
+part specs/listing, proofs/listing
 
 import json { Json }
 import ./causes { Cause, issue_id }
@@ -72,29 +72,6 @@ pub fn Listing.of(ledger: Ledger, fixes: Fixes) -> Listing {
 
 fn sort_commonest_first(edit listed: List<ListedIssue>) {
   listed.sort_by(issue => (-issue.count, issue.id[..]))
-}
-
-spec fn has_counts_of(row: ListedIssue, issue: Issue) -> Bool {
-  row.count == issue.count
-    and row.count == crashes_in_all(row.releases)
-    and row.releases.size == issue.by_release.size
-    and (every crashed in row.releases { issue.by_release.get(crashed.release) == crashed.count })
-    and every release, _ in issue.by_release {
-      any crashed in row.releases { crashed.release == release }
-    }
-}
-
-spec fn grouped_in(ledger: Ledger, release: Release) -> Int {
-  ledger.issues.values().sum(issue => issue.by_release.get(release) else 0)
-}
-
-spec fn has_right_status(row: ListedIssue) -> Bool {
-  fix = row.fixed_in else return row.status is :open
-  if any crashed in row.releases { crashed.release >= fix } {
-    row.status is :reopened
-  } else {
-    row.status is :fixed
-  }
 }
 
 fn list_issue(cause: Cause, issue: Issue, fixes: Fixes) -> ListedIssue {
@@ -172,33 +149,18 @@ pub fn Listing.merged(take self, merges: Merges, fixes: Fixes) -> Listing {
 
 data Groups { alone: List<ListedIssue> = [], by_merge: Map<Cause, List<ListedIssue>> = Map() }
 
-spec fn Groups.are_of(self, unmerged: [ListedIssue], merges: Merges) -> Bool {
-  @alone == unmerged.filter(row => longest_merge(merges, row.functions) is none)
-    and (every merge: Cause {
-      @by_merge.has(merge) or members_in(unmerged, merges, merge).is_empty()
-    })
-    and (every merge, members in @by_merge {
-      members.size >= 1 and members == members_in(unmerged, merges, merge)
-    })
-    and total(@alone) + @by_merge.values().sum(members => total(members)) == total(unmerged)
-}
-
-spec fn Groups.crashes_in(self, release: Release) -> Int {
-  sum_in(@alone, release) + @by_merge.values().sum(members => sum_in(members, release))
-}
-
-spec fn total(rows: [ListedIssue]) -> Int { rows.sum(row => row.count) }
-
 fn group_by_merge(take unmerged: List<ListedIssue>, merges: Merges) -> Groups {
   claim result.are_of(old unmerged, merges)
-  claim every release: Release { result.crashes_in(release) == sum_in(old unmerged, release) }
+  claim every release: Release {
+    result.release_total(release) == sum_in(old unmerged, release)
+  }
 
   index = MergeIndex.of(merges)
   var groups = Groups {}
   for at, row in take unmerged {
     invariant groups.are_of((old unmerged)[..at], merges)
     invariant every release: Release {
-      groups.crashes_in(release) == sum_in((old unmerged)[..at], release)
+      groups.release_total(release) == sum_in((old unmerged)[..at], release)
     }
 
     match index.merge_of(row.functions) {
@@ -214,45 +176,6 @@ fn list_merged_issues(by_merge: Map<Cause, List<ListedIssue>>, fixes: Fixes) -> 
   claim are_rows_of(result, by_merge, fixes)
 
   by_merge.map((merge, members) => list_merged_issue(merge, members, fixes))
-}
-
-spec fn members_in(unmerged: [ListedIssue], merges: Merges, merge: [Text]) -> [ListedIssue] {
-  unmerged.filter(row => longest_merge(merges, row.functions) == merge)
-}
-
-// The row has its members' sums and its own fix, which only their crashes can reopen.
-spec fn is_merge_of(row: ListedIssue, members: [ListedIssue], fixes: Fixes) -> Bool {
-  row.members == members.size
-    and members.size >= 1
-    and row.count == members.sum(member => member.count)
-    and crashes_in_all(row.releases) == members.sum(member => crashes_in_all(member.releases))
-    and (every release: Release {
-      crashes_in(row.releases, release) == sum_in(members, release)
-    })
-    and row.id == merge_id(row.functions)
-    and row.fixed_in == fixes.get(row.id)
-    and row.status == merged_status(members, row.fixed_in)
-}
-
-spec fn crashes_in(releases: [ReleaseCount], release: Release) -> Int {
-  releases.sum(crashed => if crashed.release == release { crashed.count } else { 0 })
-}
-
-spec fn crashes_in_all(releases: [ReleaseCount]) -> Int { releases.sum(crashed => crashed.count) }
-
-spec fn sum_in(members: [ListedIssue], release: Release) -> Int {
-  members.sum(member => crashes_in(member.releases, release))
-}
-
-spec fn merged_status(members: [ListedIssue], fixed_in: Release?) -> Status {
-  fix = fixed_in else return :open
-  if any member in members {
-    any crashed in member.releases { crashed.release >= fix }
-  } {
-    :reopened
-  } else {
-    :fixed
-  }
 }
 
 // The members are in the order of the unmerged list, which settles ties between their examples.
@@ -319,13 +242,13 @@ pub fn Listing.of_release(
 
   // Each number counts the reports that it should, and isn't just what's left over.
   claim total(result.issues) == grouped_in(ledger, release)
-  claim result.waiting == ledger.waiting.count_in(release)
+  claim result.waiting == ledger.waiting.count_of_release(release)
   claim result.other_releases is some(others)
     and others
       == ledger.issues.values().sum(issue => issue.count)
         - grouped_in(ledger, release)
         + ledger.waiting.count
-        - ledger.waiting.count_in(release)
+        - ledger.waiting.count_of_release(release)
 
   claim is_release_list(result.issues, Listing.of(ledger, fixes).issues, release, merges, fixes)
 
@@ -365,81 +288,6 @@ pub proof fn releases_share_out_the_whole_list(
     merges,
     fixes,
   )
-}
-
-spec fn is_share_of(rows: [ListedIssue], whole: [ListedIssue], release: Release) -> Bool {
-  (every row in rows {
-    any issue in whole { is_narrowed(row, issue, release) }
-  })
-    and every issue in whole {
-      issue.count == crashes_in_all(issue.releases)
-        and if has_crash(issue, release) {
-          any row in rows { is_narrowed(row, issue, release) }
-        }
-    }
-}
-
-// The row has crashes from the release, and from no other.
-spec fn is_only_of(row: ListedIssue, release: Release) -> Bool {
-  row.count >= 1
-    and row.count == crashes_in(row.releases, release)
-    and (every other: Release { other == release or crashes_in(row.releases, other) == 0 })
-}
-
-spec fn has_crash(row: ListedIssue, release: Release) -> Bool {
-  crashes_in(row.releases, release) > 0
-}
-
-// The row is the same issue, with the same fix and status, but counts only the release's crashes.
-spec fn is_narrowed(row: ListedIssue, whole: ListedIssue, release: Release) -> Bool {
-  is_only_of(row, release)
-    and row.count == crashes_in(whole.releases, release)
-    and row.id == whole.id
-    and row.functions == whole.functions
-    and row.fixed_in == whole.fixed_in
-    and row.status == whole.status
-}
-
-spec fn is_narrowed_merge(
-  row: ListedIssue,
-  members: [ListedIssue],
-  release: Release,
-  fixes: Fixes,
-) -> Bool {
-  is_only_of(row, release)
-    and row.count == sum_in(members, release)
-    and row.members == members.count(member => has_crash(member, release))
-    and row.id == merge_id(row.functions)
-    and row.fixed_in == fixes.get(row.id)
-    and row.status == merged_status(members, row.fixed_in)
-}
-
-spec fn is_release_list(
-  rows: [ListedIssue],
-  unmerged: [ListedIssue],
-  release: Release,
-  merges: Merges,
-  fixes: Fixes,
-) -> Bool {
-  total(rows) == sum_in(unmerged, release)
-    and (every row in rows {
-      if row.members is none {
-        longest_merge(merges, row.functions) is none
-          and any whole in unmerged { is_narrowed(row, whole, release) }
-      } else {
-        is_narrowed_merge(row, members_in(unmerged, merges, row.functions), release, fixes)
-      }
-    })
-    and (every whole in unmerged {
-      if has_crash(whole, release) and longest_merge(merges, whole.functions) is none {
-        any row in rows { row.members is none and is_narrowed(row, whole, release) }
-      }
-    })
-    and every merge: Cause {
-      if sum_in(members_in(unmerged, merges, merge), release) > 0 {
-        any row in rows { row.members is not none and row.functions == merge }
-      }
-    }
 }
 
 // It groups the whole unmerged list, since a member with no crash from the release can still reopen

@@ -72,7 +72,7 @@ pub spec fn WaitingArea.stacks_of(self, release: Release) -> [Stack] {
 }
 
 // How many reports wait for this release's table.
-pub spec fn WaitingArea.count_in(self, release: Release) -> Int {
+pub spec fn WaitingArea.count_of_release(self, release: Release) -> Int {
   @entries.entry_list().sum(pair => if pair.key.release == release { pair.value.count } else { 0 })
 }
 
@@ -84,7 +84,7 @@ pub fn WaitingArea.releases(self) -> Set<Release> {
 
 pub fn WaitingArea.count_by_release(self) -> Map<Release, Int> {
   claim every stack: Stack { @count_of(stack) == 0 or result.has(stack.release) }
-  claim every release: Release { (result.get(release) else 0) == @count_in(release) }
+  claim every release: Release { (result.get(release) else 0) == @count_of_release(release) }
 
   var counts = Map<Release, Int>()
   for stack, entry in @entries { counts.get_or_insert(stack.release, 0) += entry.count }

@@ -1,21 +1,6 @@
 // The steps behind the claims in listing.stet.
 part of listing
 
-// There's one row for each merge.
-spec fn are_rows_of(
-  rows: [ListedIssue],
-  by_merge: Map<Cause, List<ListedIssue>>,
-  fixes: Fixes,
-) -> Bool {
-  rows.map(row => row.functions) == by_merge.keys()
-    and total(rows) == by_merge.values().sum(members => total(members))
-    and every row in rows {
-      row.members is not none
-        and by_merge.get(row.functions) is some(members)
-        and (members.is_empty() or is_merge_of(row, members, fixes))
-    }
-}
-
 proof fn each_is_listed_once(
   listed: [ListedIssue],
   unmerged: [ListedIssue],
@@ -57,43 +42,6 @@ proof fn each_is_listed_once(
   }
 }
 
-// They're the rows that have a crash from the release, each narrowed to it.
-spec fn are_narrowed(narrowed: [ListedIssue], rows: [ListedIssue], release: Release) -> Bool {
-  total(narrowed) == sum_in(rows, release)
-    and narrowed.size == rows.count(row => has_crash(row, release))
-    and (every row in narrowed {
-      any whole in rows {
-        is_narrowed(row, whole, release) and row.members == whole.members
-      }
-    })
-    and every whole in rows {
-      if has_crash(whole, release) {
-        any row in narrowed {
-          is_narrowed(row, whole, release) and row.members == whole.members
-        }
-      }
-    }
-}
-
-// There's a row for each merge whose members have a crash from the release.
-spec fn are_narrowed_merges(
-  rows: [ListedIssue],
-  by_merge: Map<Cause, List<ListedIssue>>,
-  release: Release,
-  fixes: Fixes,
-) -> Bool {
-  total(rows) == by_merge.values().sum(members => sum_in(members, release))
-    and (every row in rows {
-      by_merge.get(row.functions) is some(members)
-        and is_narrowed_merge(row, members, release, fixes)
-    })
-    and every merge, members in by_merge {
-      if sum_in(members, release) > 0 {
-        any row in rows { row.functions == merge }
-      }
-    }
-}
-
 proof fn merge_is_only_of(
   row: ListedIssue,
   members: [ListedIssue],
@@ -121,7 +69,7 @@ proof fn each_crash_is_listed(
 ) {
   require every row in unmerged { row.members is none }
   require groups.are_of(unmerged, merges)
-  require groups.crashes_in(release) == sum_in(unmerged, release)
+  require groups.release_total(release) == sum_in(unmerged, release)
   require are_narrowed(alone, groups.alone, release)
   require are_narrowed_merges(merged, groups.by_merge, release, fixes)
   require is_permutation(listed, alone + merged)
