@@ -1,4 +1,4 @@
-// The steps behind the claims in listing.stet.
+// The steps behind the claims about the lists.
 part of listing
 
 proof fn each_is_listed_once(
