@@ -52,14 +52,17 @@ pub fn Issue.add(edit self, batch: Batch) {
   offer_examples(edit @examples, batch)
 }
 
-// Prefers later releases, so that an issue which reopens shows a crash that reopened it. Within a
-// release it prefers examples that have details, and then those that came first.
+// Examples with a lower rank are preferred. Later releases come first, so that an issue which
+// reopens shows a crash that reopened it. Within a release, those that have details do.
+pub fn example_rank(release: Release, details: Text?) -> (Int, Bool) { (-release, details is none) }
+
+// Among examples of the same rank, it keeps those that came first.
 fn offer_examples(edit examples: List<Report>, batch: Batch) {
   claim examples.size <= max_examples
 
   if batch.details.is_empty() { examples.push_unique(Report { stack: batch.stack }) }
   for details in batch.details { examples.push_unique(Report { stack: batch.stack, details }) }
-  examples.sort_by(example => (-example.stack.release, example.details is none))
+  examples.sort_by(example => example_rank(example.stack.release, example.details))
   examples.truncate(max_examples)
 }
 

@@ -4,7 +4,7 @@ part merged_listing, release_listing, specs/listing, proofs/listing
 
 import json { Json }
 import ./causes { Cause, issue_id }
-import ./issues { Count, Fixes, Issue, Status, max_examples, status_of }
+import ./issues { Count, Fixes, Issue, Status, example_rank, max_examples, status_of }
 import ./ledger { Ledger }
 import ./merges { MergeIndex, Merges, longest_merge, merge_id }
 import ./reports { Address, Release }

@@ -115,6 +115,6 @@ fn best_examples(members: [ListedIssue]) -> List<Example> {
     for example in member.examples { examples.push(example) }
   }
 
-  examples.sort_by(example => (-example.release, example.details is none))
+  examples.sort_by(example => example_rank(example.release, example.details))
   examples.first_items(max_examples).map(example => copy example)
 }
