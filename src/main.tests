@@ -46,16 +46,18 @@ fn intake_command(options: Str = "") -> Text {
   "intake --state s --tables {peer_address("tables")} {options}"
 }
 
-// A report's line. `places` are the last two digits of where the crash and each call are. A caller
-// is sent as the address after its call.
-fn crash(release: Int, places: Str) -> Text {
-  var addresses = List<Text>()
-  for at, place in places.words().list() {
-    digits = place.parse_digits(16) else panic("a place is hex")
-    addresses.push("\"0x{release}{(if at == 0 { digits } else { digits + 1 }).hex(2)}\"")
-  }
+// A report's line, with just these addresses.
+fn report_line(release: Int, addresses: Str, details: Text? = none) -> Text {
+  quoted = addresses.words().map(address => "\"{address}\"").join(",")
+  last_field = if details is some(text) { ",\"details\":{json.encode(text)}" } else { "" }
+  "\{\"release\":{release},\"addresses\":[{quoted}]{last_field}\}\n"
+}
 
-  "\{\"release\":{release},\"addresses\":[{addresses.join(",")}],\"details\":\"at {places}\"\}\n"
+// The same in short, for the table that `table_json` gives the release. Each place is the last two
+// digits of an address, so "10 01" is a crash in draw, called by main.
+fn crash(release: Int, places: Str) -> Text {
+  addresses = places.words().map(place => "0x{release}{place}").join(" ")
+  report_line(release, addresses, "at {places}")
 }
 
 fn summary(output: Str) -> Text {
@@ -75,7 +77,7 @@ fn summary_of_intake(input: Str, options: Str = "") -> Text {
 
 test "reports are grouped across releases, and each table is fetched once" with scenarios {
   with_tool(() => {
-    input = crash(1, "10 00") + crash(2, "31 1f 32 14 05") + crash(1, "20 00") + crash(1, "11 01")
+    input = crash(1, "10 01") + crash(2, "31 20 33 15 06") + crash(1, "20 01") + crash(1, "11 02")
     expect summary_of_intake(input) == "3 open draw<main, 1 open save<main"
     expect Peers.requested.sorted() == [1, 2]
   })
@@ -90,7 +92,7 @@ test "a table that's missing, broken or stuck holds up no other release" with sc
   )
 
   with_tool(() => {
-    ran = run_command(intake_command(), input: crash(1, "10 00") + crash(2, "20 00"))
+    ran = run_command(intake_command(), input: crash(1, "10 01") + crash(2, "20 01"))
     expect summary(ran.stdout) == "1 open save<main, 1 waiting"
     expect ran.stderr.count("release 1 is waiting for its table") == 1
   })
@@ -108,7 +110,7 @@ test "a table that's uploaded late gets the reports that waited for it" with sce
   Peers.responses[1] = FakeResponse { status: 404 }
   with_tool(() => {
     process = start_command(intake_command())
-    process.type_text(crash(1, "10 00"))
+    process.type_text(crash(1, "10 01"))
     wait(2m)
     Peers.responses.clear()
     wait(31s)
@@ -120,7 +122,7 @@ test "a table that's uploaded late gets the reports that waited for it" with sce
 
 // 256 crashes in draw, each with a different stack.
 fn flood(release: Int) -> Text {
-  List.filled_by(256, n => crash(release, "1{(n / 16).hex(1)} 0{(n % 16).hex(1)}")).join("")
+  List.filled_by(256, n => crash(release, "1{(n / 16).hex(1)} {(1 + n % 16).hex(2)}")).join("")
 }
 
 test "a full area pauses the input for a table that's on its way" with scenarios {
@@ -206,7 +208,7 @@ test "while the area has room, a bad table doesn't delay another release at all"
   )
   with_tool(() => {
     process = start_command(intake_command())
-    process.type_text(flood(1) + crash(2, "20 00"))
+    process.type_text(flood(1) + crash(2, "20 01"))
     expect is_read_within(100ms, 2)
     wait(2100ms)  // for the next save
     expect listed() == "1 open save<main, 256 waiting"
@@ -219,7 +221,7 @@ test "with a full area, a stuck table delays another release by one pause" with 
   (option, patience) = each(("", 30s), ("--patience 4s", 4s))
   with_tool(() => {
     process = start_command(intake_command("--waiting-kib 2 {option}"))
-    process.type_text(flood(1) + crash(2, "20 00"))
+    process.type_text(flood(1) + crash(2, "20 01"))
     expect not is_read_within(patience - 100ms, 2)
     expect is_read_within(200ms, 2)
     wait(2100ms)
@@ -233,11 +235,11 @@ test "a table that outlasts a pause gets no other for ten times as long" with sc
     process = start_command(intake_command("--waiting-kib 2"))
     process.type_text(flood(1))
     wait(30s + 299s)
-    process.type_text(flood(1) + crash(2, "20 00"))
+    process.type_text(flood(1) + crash(2, "20 01"))
     expect is_read_within(100ms, 2)
 
     wait(2s)
-    process.type_text(flood(1) + crash(3, "20 00"))
+    process.type_text(flood(1) + crash(3, "20 01"))
     expect not is_read_within(30s - 100ms, 3)
     expect is_read_within(200ms, 3)
   })
@@ -263,7 +265,7 @@ test "a missing table doesn't count as new again when its reports are all given 
   room = each(0, 2)
   with_tool(() => {
     process = start_command(intake_command("--waiting-kib {room}"))
-    process.type_text((flood(1) + flood(3)).repeat(10) + crash(2, "20 00"))
+    process.type_text((flood(1) + flood(3)).repeat(10) + crash(2, "20 01"))
 
     // Two first tries take 2 seconds each, and release 1's second try then has 1 to go.
     expect is_read_after(5s, 2)
@@ -278,7 +280,7 @@ test "a table that never answers takes one of the eight fetches for ten seconds"
   for release in 1..=stuck { Peers.responses[release] = never_answers }
   with_tool(() => {
     process = start_command(intake_command())
-    process.type_text(List.filled_by(stuck, n => crash(n + 1, "00")).join("") + crash(0, "20 00"))
+    process.type_text(List.filled_by(stuck, n => crash(n + 1, "00")).join("") + crash(0, "20 01"))
     expect is_read_within(delay + 100ms, 0)
     wait(2100ms)
     expect listed() == "1 open save<main, {stuck} waiting"
@@ -293,14 +295,14 @@ test "a table that failed once is tried again amid a stream of made-up releases"
 
   with_tool(() => {
     process = start_command(intake_command())
-    process.type_text(crash(1, "10 00"))
+    process.type_text(crash(1, "10 01"))
     wait(100ms)
     Peers.responses.swap_remove(1)
 
     // Ten new releases a second are more than the eight fetches can keep up with.
     for second in 0..30 {
       made_up = List.filled_by(10, n => crash(100 + 10 * second + n, "00")).join("")
-      process.type_text(made_up + crash(1, "10 00"))
+      process.type_text(made_up + crash(1, "10 01"))
       wait(1s)
     }
 
@@ -320,7 +322,7 @@ test "made-up releases that an earlier run left waiting don't hold back real one
 
     // There's time to try fewer than half of the tables.
     Peers.responses.swap_remove(1)
-    expect summary_of_intake(crash(2, "20 00"), "--patience 5s")
+    expect summary_of_intake(crash(2, "20 01"), "--patience 5s")
       == "256 open draw<main, 1 open save<main, 100 waiting"
   })
 }
@@ -329,7 +331,7 @@ test "a flood of one crash keeps its whole count, however long its table takes" 
   Peers.responses[1] = FakeResponse { status: 404 }
   with_tool(() => {
     process = start_command(intake_command("--waiting-kib 1"))
-    process.type_text(crash(1, "10 00").repeat(2000))
+    process.type_text(crash(1, "10 01").repeat(2000))
     wait(1m)
     Peers.responses.clear()
     wait(1m)
@@ -632,8 +634,8 @@ test "a fix that's recorded while a worker runs applies to its waiting reports" 
 }
 
 // Both begin and end at addresses that are in none of `app_table_json`'s functions.
-const crash_under_draw = `{"release":1,"addresses":["0x0","0x1120","0x1008","0x7f00"]}` + "\n"
-const crash_under_save = `{"release":2,"addresses":["0x0","0x1220","0x1008","0x7f00"]}` + "\n"
+const crash_under_draw = report_line(1, "0x0 0x1120 0x1008 0x7f00")
+const crash_under_save = report_line(2, "0x0 0x1220 0x1008 0x7f00")
 
 test "a fix isn't undone by another crash that's also between unknown addresses" with scenarios {
   for release in [1, 2] {
@@ -662,12 +664,6 @@ fn upload(entries: [Function]) {
   Peers.responses[1] = FakeResponse { body: "\{\"functions\":{json.encode(copy entries)}\}" }
 }
 
-// A report's line, from release 1.
-fn crash_at(addresses: Str) -> Text {
-  quoted = addresses.words().map(address => "\"{address}\"").join(",")
-  "\{\"release\":1,\"addresses\":[{quoted}]\}\n"
-}
-
 fn only_issue(input: [u8]) -> ListedIssue {
   ran = run_command(intake_command(), input: input)
   expect ran.exit_code == 0
@@ -689,7 +685,7 @@ test "a call that ends its function is blamed on that function" with scenarios {
 
   upload(app + [function("top", 0xffffffffffffff00, 0xffffffffffffffff)])
   with_tool(() => {
-    issue = only_issue(crash_at(addresses))
+    issue = only_issue(report_line(1, addresses))
     expect issue.functions.join(" ") == functions and issue.id == id
     expect issue.examples[0].addresses.map(address => address.text()).join(" ") == addresses
   })
@@ -700,7 +696,7 @@ const end_marker = function("_end", 0x1300, 0x1300)
 test "a table with none of the app's functions leaves its reports for a mended one" with scenarios {
   upload(each(List<Function>(), [abort], [abort, end_marker]))
   with_tool(() => {
-    input = crash_at("0x1120 0x1008") + crash_at("0x1220 0x1008")
+    input = report_line(1, "0x1120 0x1008") + report_line(1, "0x1220 0x1008")
     ran = run_command(intake_command(), input: input)
     expect ran.exit_code == 0 and summary(ran.stdout) == "2 waiting"
     expect ran.stderr.contains("release 1 is waiting for its table: its table is broken")
@@ -714,7 +710,7 @@ test "an empty table is tried again while the worker runs" with scenarios {
   upload([])
   with_tool(() => {
     process = start_command(intake_command())
-    process.type_text(crash_at("0x1120 0x1008"))
+    process.type_text(report_line(1, "0x1120 0x1008"))
     wait(1m)
     upload(app)
     wait(33s)  // for the next try, and the next save
@@ -725,7 +721,7 @@ test "an empty table is tried again while the worker runs" with scenarios {
 test "an alias or an empty symbol doesn't have a table refused" with scenarios {
   upload(app + [each(function("draw_alias", 0x1100, 0x1200), end_marker)])
   with_tool(() => {
-    expect summary_of_intake(crash_at("0x1120 0x1008")) == "1 open draw<main"
+    expect summary_of_intake(report_line(1, "0x1120 0x1008")) == "1 open draw<main"
   })
 }
 
@@ -742,7 +738,7 @@ test "aliases are one function, under the app's name that sorts first" with scen
   with_tool(() => {
     ran = run_command(
       intake_command(),
-      input: crash_at("0x1150 0x1008") + crash_at("0x1220 0x1008"),
+      input: report_line(1, "0x1150 0x1008") + report_line(1, "0x1220 0x1008"),
     )
     expect summary(ran.stdout) == "1 open draw<main, 1 open Store<main"
     expect json.decode<Listing>(ran.stdout).issues[1].id == "6e4bbabc34a0bf08"
@@ -753,7 +749,7 @@ test "any other overlap, or an end before its start, breaks a table" with scenar
   entry = each(function("part", 0x1100, 0x1180), function("backwards", 0x1400, 0x1300))
   upload(app + [entry])
   with_tool(() => {
-    ran = run_command(intake_command(), input: crash_at("0x1120 0x1008"))
+    ran = run_command(intake_command(), input: report_line(1, "0x1120 0x1008"))
     expect ran.exit_code == 0 and summary(ran.stdout) == "1 waiting"
     expect ran.stderr.contains("its table is broken") and ran.stderr.contains(entry.name)
   })
@@ -824,7 +820,7 @@ test "odd reports that can be read wait for their table, and the others don't" w
   with_tool(() => {
     ran = run_command(
       without_tables,
-      input: crash_at("0x1120 0x0") + crash_at("0x0 0xffffffffffffffff"),
+      input: report_line(1, "0x1120 0x0") + report_line(1, "0x0 0xffffffffffffffff"),
     )
     expect ran.exit_code == 0 and ran.stdout == no_issues(received: 2, waiting: 2, ungrouped: 0)
 
@@ -835,7 +831,7 @@ test "odd reports that can be read wait for their table, and the others don't" w
     expect accepted.exit_code == 0 and accepted.stdout == three_waiting
 
     cut_short = `{"release":1,"addresses":["0x1120"],"details":"caf` + "\n"
-    rejected = run_command(without_tables, input: crash_at("0x11\u{fffd}20") + cut_short)
+    rejected = run_command(without_tables, input: report_line(1, "0x11\u{fffd}20") + cut_short)
     expect rejected.exit_code == 1 and rejected.stdout == three_waiting
     expect rejected.stderr.contains("rejected 2 lines")
     expect run_command("list --state s") == CommandResult { stdout: three_waiting }
@@ -903,7 +899,7 @@ test "whatever fails, a fix is recorded whole or not at all" with scenarios {
 test "every report is counted once while the server fails and fetches overlap" with scenarios {
   with_tool(() => {
     set_peer("tables", :flaky(40), optional: true)
-    input = List.filled_by(36, n => crash(n % 12, "1{n / 12} 00")).join("")
+    input = List.filled_by(36, n => crash(n % 12, "1{n / 12} 01")).join("")
     _ = simulate(only: [], () => summary_of_intake(input, "--waiting-kib 2 --patience 2s"))
 
     set_peer("tables", :ok)
@@ -917,7 +913,7 @@ test "a signal during a pause leaves no report ungrouped" with scenarios {
   with_tool(() => {
     set_peer("tables", :slow(5s))
     process = start_command(intake_command("--waiting-kib 0"))
-    process.type_text(crash(1, "10 00") + crash(1, "11 00"))
+    process.type_text(crash(1, "10 01") + crash(1, "11 01"))
     wait(1s)
     process.signal(:term)
     expect process.wait_for_exit(5s) == 0
@@ -930,7 +926,7 @@ test "of the signals that follow the first, only Ctrl-C cuts a pause short" with
   with_tool(() => {
     set_peer("tables", :slow(5s))
     process = start_command(intake_command("--waiting-kib 0"))
-    process.type_text(crash(1, "10 00"))
+    process.type_text(crash(1, "10 01"))
     for kind in [:int, second] {
       wait(1s)
       process.signal(kind)
@@ -973,7 +969,7 @@ test "the worker waits only for a table that's on its way and has a report for i
   is_held = each(false, true)
   does_input_end = each(false, true)
   with_tool(() => {
-    too_long = "00 ".repeat(200)
+    too_long = "01 ".repeat(200)
     process = start_command(intake_command("--waiting-kib 1"))
     process.type_text(crash(1, if is_held { "00" } else { too_long[..] }))
     wait(10m)  // for any pause, and the wariness after it
@@ -994,8 +990,8 @@ test "a run with a smaller area keeps the waiting reports until it needs room" w
   Peers.responses[1] = FakeResponse { status: 404 }
   with_tool(() => {
     expect summary_of_intake(flood(1)) == "256 waiting"
-    expect summary_of_intake(crash(1, "10 00"), "--waiting-kib 2") == "257 waiting"
-    expect summary_of_intake(crash(1, "20 00"), "--waiting-kib 2") == "11 waiting, 247 ungrouped"
+    expect summary_of_intake(crash(1, "10 01"), "--waiting-kib 2") == "257 waiting"
+    expect summary_of_intake(crash(1, "20 01"), "--waiting-kib 2") == "11 waiting, 247 ungrouped"
   })
 }
 
@@ -1006,7 +1002,7 @@ const empty_table = FakeResponse { body: `{"functions":[]}` }
 fn draw_flood(release: Int, stacks: Size) -> Text {
   List
     .filled_by(stacks, n => {
-      crash_in(release, "0x{(0x1100 + n % 256).hex(4)} 0x{(0x1001 + n / 256).hex(4)}")
+      report_line(release, "0x{(0x1100 + n % 256).hex(4)} 0x{(0x1001 + n / 256).hex(4)}")
     })
     .join("")
 }
@@ -1024,7 +1020,7 @@ test "a flood that comes after its table was uploaded is all grouped" with scena
   (others, waiting) = each((0, ""), (100, ", 100 waiting"))
   with_tool(() => {
     process = start_command(intake_command("--waiting-kib 64"))
-    process.type_text(draw_flood(0, others) + crash_at("0x1120 0x1008"))
+    process.type_text(draw_flood(0, others) + report_line(1, "0x1120 0x1008"))
     wait(4s)
     upload(app)
     wait(1s)
@@ -1050,7 +1046,7 @@ test "no report is given up once its table has been on the server for a second" 
   with_tool(() => {
     process = start_command(intake_command("--waiting-kib {room}"))
     for at, stacks in rivals { process.type_text(draw_flood(2 + at, Int(stacks) / 8)) }
-    process.type_text(crash(1, "20 00"))
+    process.type_text(crash(1, "20 01"))
     wait(1s + 200ms * Int(missing_for))
 
     Peers.responses[1] = FakeResponse { body: table_json(1), delay_ms: 20 * Int(download_time) }
@@ -1066,7 +1062,7 @@ test "asking again in vain rules out another pause for ten times as long" with s
   Peers.responses[1] = not_found
   with_tool(() => {
     process = start_command(intake_command("--waiting-kib 2 --patience {patience}"))
-    process.type_text(crash(1, "10 00"))
+    process.type_text(crash(1, "10 01"))
     wait(65s)  // The usual tries come at about 61 and 91 seconds.
 
     Peers.responses[1] = FakeResponse { status: 404, delay_ms: answer_ms }
@@ -1096,7 +1092,7 @@ test "a table that meets an outage when it's asked for again is waited for" with
   Peers.responses[1] = not_found
   with_tool(() => {
     process = start_command(intake_command("--waiting-kib 2"))
-    process.type_text(crash(1, "10 00"))
+    process.type_text(crash(1, "10 01"))
     wait(5s)
     Peers.responses[1] = FakeResponse { status: 503 }
     process.type_text(flood(1))
@@ -1110,7 +1106,7 @@ test "a missing table that often meets an outage doesn't keep the input blocked"
   Peers.responses[1] = not_found
   with_tool(() => {
     process = start_command(intake_command("--waiting-kib 2"))
-    process.type_text(crash(1, "10 00"))
+    process.type_text(crash(1, "10 01"))
     wait(65s)
 
     // The extra try is refused, so the input pauses until the usual one, at about 91 seconds.
@@ -1140,8 +1136,8 @@ test "asking again for many slow, missing tables stops no other release" with sc
 
     // A stack that never fits has the worker ask again whenever it may.
     for second in 0..60 {
-      process.type_text(crash(10, "00 ".repeat(2100)))
-      if second == 30 { process.type_text(crash(1, "10 00")) }
+      process.type_text(crash(10, "01 ".repeat(2100)))
+      if second == 30 { process.type_text(crash(1, "10 01")) }
       wait(1s)
     }
 
@@ -1154,7 +1150,7 @@ test "200 missing tables hardly delay a release that has its table" with scenari
   with_tool(() => {
     process = start_command(intake_command("--waiting-kib 64"))
     for n in 0..10_000 {
-      process.type_text(crash_in(100 + n % 200, "0x{n.hex(1)}") + crash(1, "10 00"))
+      process.type_text(report_line(100 + n % 200, "0x{n.hex(1)}") + crash(1, "10 01"))
     }
 
     process.close_input()
@@ -1171,7 +1167,7 @@ fn upload_many(last: Int) {
 }
 
 fn crashes_in_turn(reports: Size, releases: Int) -> Text {
-  List.filled_by(reports, n => crash(1 + n % releases, "10 00")).join("")
+  List.filled_by(reports, n => crash(1 + n % releases, "10 01")).join("")
 }
 
 test "a missing table that has filled the area doesn't slow down 100 others" with scenarios {
@@ -1193,7 +1189,7 @@ data Backlog { tables: Few, stacks: u8, answer: Few }
 fn Backlog.size(self) -> Size { 600 + 4 * Int(@stacks) }
 
 fn Backlog.crashes(self, from: Size, count: Size) -> List<Text> {
-  List.filled_by(count, n => crash_in(200 + n % @tables, "0x{(from + n).hex(1)} 0x1"))
+  List.filled_by(count, n => report_line(200 + n % @tables, "0x{(from + n).hex(1)} 0x1"))
 }
 
 // The tables are missing, overloaded or broken, and stay that way.
@@ -1256,7 +1252,7 @@ test "the log says that a table is broken, though it was missing at first" with 
   Peers.responses[1] = not_found
   with_tool(() => {
     process = start_command(intake_command())
-    process.type_text(crash_at("0x1120 0x1008"))
+    process.type_text(report_line(1, "0x1120 0x1008"))
     wait(2s)  // The tries come after 0, 1, 3, 7 and 15 seconds.
     upload([])
     wait(10s)
@@ -1346,11 +1342,6 @@ const id_split = "m3e2a8f9b8e617731"  // the merge of draw save
 
 const d_and_e = "1 open drawAll<main, 1 open <unknown><draw<main"
 
-fn crash_in(release: Int, addresses: Str, details: Text? = none) -> Text {
-  quoted = addresses.words().map(address => "\"{address}\"").join(",")
-  "\{\"release\":{release},\"addresses\":[{quoted}],\"details\":{json.encode(details)}\}\n"
-}
-
 // Gives releases 1 to 3 one table.
 fn upload_five_functions() {
   entries = app + [function("load", 0x1300, 0x1400), function("drawAll", 0x1400, 0x1500)]
@@ -1364,12 +1355,12 @@ fn with_five_issues(scene: fn()) {
   upload_five_functions()
   with_tool(() => {
     _ = summary_of_intake(
-      crash_in(1, "0x1120 0x1008").repeat(3)
-        + crash_in(1, "0x1120 0x1208 0x1008", "b")
-        + crash_in(2, "0x1120 0x1208 0x1008")
-        + crash_in(1, "0x1120 0x1208 0x1308 0x1008", "c")
-        + crash_in(1, "0x1420 0x1008")
-        + crash_in(1, "0x7000 0x1108 0x1008")
+      report_line(1, "0x1120 0x1008").repeat(3)
+        + report_line(1, "0x1120 0x1208 0x1008", "b")
+        + report_line(2, "0x1120 0x1208 0x1008")
+        + report_line(1, "0x1120 0x1208 0x1308 0x1008", "c")
+        + report_line(1, "0x1420 0x1008")
+        + report_line(1, "0x7000 0x1108 0x1008")
     )
     scene()
   })
@@ -1443,14 +1434,14 @@ test "a merge whose issues all have longer ones stays in force for later issues"
     expect listed() == "3 open draw<save, 3 open draw<main, {d_and_e}"
     expect_refused("merge {id_wide} --depth 1", "there's no issue {id_wide}")
 
-    expect summary_of_intake(crash_in(1, "0x1120 0x1308 0x1008"))
+    expect summary_of_intake(report_line(1, "0x1120 0x1308 0x1008"))
       == "3 open draw<save, 3 open draw<main, {d_and_e}, 1 open draw"
   })
 }
 
 test "reports that wait for their table have no issue to merge yet" with scenarios {
   with_tool(() => {
-    input = crash_at("0x1120 0x1008") + crash_at("0x1120 0x1208 0x1008")
+    input = report_line(1, "0x1120 0x1008") + report_line(1, "0x1120 0x1208 0x1008")
     two_waiting = no_issues(received: 2, waiting: 2, ungrouped: 0)
     ran = run_command(without_tables, input: input)
     expect ran.exit_code == 0 and ran.stdout == two_waiting
@@ -1518,9 +1509,9 @@ test "a merge and its fix cover later issues, and the fix outlasts an unmerge" w
       _ = output_of(command)
     }
 
-    expect summary_of_intake(crash_in(2, "0x1120 0x1308 0x1008")) == "7 fixed draw, {d_and_e}"
+    expect summary_of_intake(report_line(2, "0x1120 0x1308 0x1008")) == "7 fixed draw, {d_and_e}"
     expect listed_issues()[0].members == 4
-    expect summary_of_intake(crash_in(3, "0x1120 0x1408 0x1008")) == "8 reopened draw, {d_and_e}"
+    expect summary_of_intake(report_line(3, "0x1120 0x1408 0x1008")) == "8 reopened draw, {d_and_e}"
     expect listed_issues()[0].members == 5
     first = listed_issues()[0].examples[0]
     expect first.release == 3 and "{first.addresses[1]}" == "0x1408"
@@ -1652,7 +1643,7 @@ test "unreadable fixes fail an intake after it has saved, and then a fix" with s
   with_tool(() => {
     write_file(if each(false, true) { "s/fixes/x" } else { "s/fixes" }, "not a saved file")
     for command in [without_tables, "fix {id_a} --state s --release 5"] {
-      ran = run_command(command, input: crash_at("0x1120 0x1008"))
+      ran = run_command(command, input: report_line(1, "0x1120 0x1008"))
       expect ran.exit_code == 2 and ran.stdout == "" and ran.stderr.contains("fixes")
     }
   })
@@ -1661,7 +1652,7 @@ test "unreadable fixes fail an intake after it has saved, and then a fix" with s
 test "damaged merges fail an intake after it has saved" with scenarios {
   with_tool(() => {
     write_file("s/merges", "not a saved file")
-    ran = run_command(without_tables, input: crash_at("0x1120 0x1008"))
+    ran = run_command(without_tables, input: report_line(1, "0x1120 0x1008"))
     expect ran.exit_code == 2 and ran.stdout == "" and ran.stderr.contains("s/merges is damaged")
     expect output_of("list --unmerged") == no_issues(received: 1, waiting: 1, ungrouped: 0)
   })
@@ -1670,17 +1661,19 @@ test "damaged merges fail an intake after it has saved" with scenarios {
 test "an intake prints no list if the ledger is damaged" with scenarios {
   with_tool(() => {
     write_file("s/ledger", "not a saved file")
-    ran = run_command(without_tables, input: crash_at("0x1120 0x1008"))
+    ran = run_command(without_tables, input: report_line(1, "0x1120 0x1008"))
     expect ran.exit_code == 2 and ran.stdout == "" and ran.stderr.contains("s/ledger is damaged")
   })
 }
 
 test "a run with no room keeps what waits, and has no issue to fix" with scenarios {
   with_tool(() => {
-    first = run_command(without_tables, input: crash_at("0x1120 0x1008"))
+    first = run_command(without_tables, input: report_line(1, "0x1120 0x1008"))
     expect first.exit_code == 0 and first.stdout == no_issues(received: 1, waiting: 1, ungrouped: 0)
 
-    input = crash_in(2, "0x1120 0x1008") + crash_at("0x1120 0x1008") + crash_in(2, "0x1220 0x1008")
+    input = report_line(2, "0x1120 0x1008")
+      + report_line(1, "0x1120 0x1008")
+      + report_line(2, "0x1220 0x1008")
     second = run_command("{without_tables} --waiting-kib 0", input: input)
     expect second.exit_code == 0
     expect second.stdout == no_issues(received: 4, waiting: 2, ungrouped: 2)
@@ -1735,7 +1728,7 @@ test "several commands beside a running worker all take effect" with scenarios {
   with_five_issues(() => {
     for id in [id_b, id_d] { _ = output_of("merge {id} --depth 1") }
     process = start_command(intake_command())
-    process.type_text(crash_in(3, "0x1120 0x1208 0x1408 0x1008"))
+    process.type_text(report_line(3, "0x1120 0x1208 0x1408 0x1008"))
     simulate(only: [], () => {
       commands = [
         "merge {id_b} --depth 2",
@@ -1771,12 +1764,14 @@ fn with_four_releases(scene: fn()) {
   Peers.responses[4] = FakeResponse { status: 404 }
   with_tool(() => {
     _ = summary_of_intake(
-      crash_in(1, "0x1120 0x1008", "a").repeat(5)
-        + crash_in(1, "0x1120 0x1208 0x1008")
-        + ["b1", "b2", "b3"].map(details => crash_in(2, "0x1120 0x1208 0x1008", details)).join("")
-        + crash_in(1, "0x1320 0x1008").repeat(2)
-        + crash_in(2, "0x1320 0x1008").repeat(4)
-        + crash_in(4, "0x1120 0x1008").repeat(2)
+      report_line(1, "0x1120 0x1008", "a").repeat(5)
+        + report_line(1, "0x1120 0x1208 0x1008")
+        + ["b1", "b2", "b3"]
+          .map(details => report_line(2, "0x1120 0x1208 0x1008", details))
+          .join("")
+        + report_line(1, "0x1320 0x1008").repeat(2)
+        + report_line(2, "0x1320 0x1008").repeat(4)
+        + report_line(4, "0x1120 0x1008").repeat(2)
     )
     scene()
   })
@@ -1840,18 +1835,18 @@ fn no_issues_in_release(received: Int, waiting: Int, ungrouped: Int, others: Int
 
 test "a release's list has its own waiting reports, and everyone's ungrouped ones" with scenarios {
   with_tool(() => {
-    input = crash_in(1, "0x1120 0x1008").repeat(2) + crash_in(1, "0x1320 0x1008")
+    input = report_line(1, "0x1120 0x1008").repeat(2) + report_line(1, "0x1320 0x1008")
     first = run_command(without_tables, input: input)
     expect first.exit_code == 0 and first.stdout == no_issues(received: 3, waiting: 3, ungrouped: 0)
     expect output_of("list --release 1")
       == no_issues_in_release(received: 3, waiting: 3, ungrouped: 0, others: 0)
 
-    second = run_command(without_tables, input: crash_in(2, "0x1120 0x1008").repeat(2))
+    second = run_command(without_tables, input: report_line(2, "0x1120 0x1008").repeat(2))
     expect second.exit_code == 0
       and second.stdout == no_issues(received: 5, waiting: 5, ungrouped: 0)
 
     whole = no_issues(received: 6, waiting: 5, ungrouped: 1)
-    third = run_command("{without_tables} --waiting-kib 0", input: crash_in(2, "0x1220 0x1008"))
+    third = run_command("{without_tables} --waiting-kib 0", input: report_line(2, "0x1220 0x1008"))
     expect third.exit_code == 0 and third.stdout == whole
     expect output_of("list --release 2")
       == no_issues_in_release(received: 6, waiting: 2, ungrouped: 1, others: 3)
@@ -1878,7 +1873,8 @@ test "blank lines, CR LF, odd fields and the extreme releases are all accepted" 
 
 test "an address of over 64 bits is rejected, even once lines are no longer logged" with scenarios {
   with_tool(() => {
-    input = "nonsense\n".repeat(11) + crash_at("0x10000000000000000") + crash_at("0x1120")
+    input =
+      "nonsense\n".repeat(11) + report_line(1, "0x10000000000000000") + report_line(1, "0x1120")
     ran = run_command(without_tables, input: input)
     expect ran.exit_code == 1 and ran.stdout == no_issues(received: 1, waiting: 1, ungrouped: 0)
     expect ran.stderr.ends_with("crashes: rejected 12 lines\n")
@@ -1887,8 +1883,11 @@ test "an address of over 64 bits is rejected, even once lines are no longer logg
 
 test "a full area gives up the rarest stacks, and keeps a common one" with scenarios {
   with_tool(() => {
-    rare = List.filled_by(6, n => crash_in(2, "0x{2 + n}")).join("")
-    ran = run_command("{without_tables} --waiting-kib 1", input: crash_at("0x1").repeat(5) + rare)
+    rare = List.filled_by(6, n => report_line(2, "0x{2 + n}")).join("")
+    ran = run_command(
+      "{without_tables} --waiting-kib 1",
+      input: report_line(1, "0x1").repeat(5) + rare,
+    )
     expect ran.exit_code == 0 and ran.stdout == no_issues(received: 11, waiting: 9, ungrouped: 2)
     expect output_of("list --release 1")
       == no_issues_in_release(received: 11, waiting: 5, ungrouped: 2, others: 4)
@@ -1970,7 +1969,7 @@ test "the list matches a model through late tables, fixes and restarts" (events:
         :crash(function, release, depth) => {
           // The function calls itself through the library's sort.
           process.type_text(
-            crash(release, "3{depth} {Int(function) + 1}{depth} ".repeat(depth) + "00")
+            crash(release, "3{depth} {Int(function) + 1}{depth} ".repeat(depth) + "01")
           )
           model.crashes.push((function, release))
         }
@@ -2133,9 +2132,8 @@ fn MergeModel.expect_releases_listed(self, unmerged: [ListedIssue]) {
   expect totals == Map.of(listed_issues(), issue => (issue.id, issue.count))
 }
 
-fn crash_on(path: Str, release: Int, has_details: Bool) -> Text {
-  addresses = path.replace("main", "0x1008").replace("draw", "0x1108").replace("save", "0x1208")
-  crash_in(release, addresses, if has_details { copy path } else { none })
+fn addresses_of(path: Str) -> Text {
+  path.replace("main", "0x1008").replace("draw", "0x1108").replace("save", "0x1208")
 }
 
 test "the list matches a model through crashes, merges and fixes in any order" (steps: Triages)
@@ -2143,16 +2141,15 @@ test "the list matches a model through crashes, merges and fixes in any order" (
   upload_five_functions()
   with_tool(() => {
     var model = MergeModel {}, process = start_command(intake_command())
-    for at in [1, 3] {
-      process.type_text(crash_on(paths[at], 1, has_details: false))
-    }
+    for at in [1, 3] { process.type_text(report_line(1, addresses_of(paths[at]))) }
 
     wait(3s)  // for the first save
     for step in steps {
       before = unmerged_issues()
       match step {
         :crash(at, release, has_details) => {
-          process.type_text(crash_on(paths[at], release, has_details))
+          details: Text? = if has_details { copy paths[at] } else { none }
+          process.type_text(report_line(release, addresses_of(paths[at]), details))
           wait(3s)
         }
         :merge(at, depth, is_merged_id) => {
