@@ -1,4 +1,4 @@
-import ./symbols { Function }
+import ./symbols { Function, app, encode_table }
 
 // Gives each function 16 addresses. Those whose names begin with "lib" are a library's.
 pub fn table_of(names: Str, first_address: u64 = 0) -> Table {
@@ -49,15 +49,8 @@ test "a table's own <unknown> is grouped like an unknown address" {
     == "<unknown> draw <unknown>"
 }
 
-// It lists the app's functions, but not the system's.
-pub const app_table_json = `{"functions":[`
-  + `{"name":"main","start":"0x1000","end":"0x1100"},`
-  + `{"name":"draw","start":"0x1100","end":"0x1200"},`
-  + `{"name":"save","start":"0x1200","end":"0x1300"},`
-  + `{"name":"memcpy","start":"0x9000","end":"0x9100","library":true}]}`
-
 fn issue_at(addresses: [u64]) -> Text {
-  cause = cause_of(symbols.parse(app_table_json), addresses.map(value => Address { value }))
+  cause = cause_of(symbols.parse(encode_table(app)), addresses.map(value => Address { value }))
   "{cause.join(" ")}: {issue_id(cause)}"
 }
 

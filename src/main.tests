@@ -3,9 +3,9 @@ import codec
 import file_details
 import json
 import unix
-import ./causes { app_table_json, issue_id }
+import ./causes { issue_id }
 import ./listing { Example, ListedIssue, ReleaseCount }
-import ./symbols { Function, function }
+import ./symbols { Function, abort, app, encode_table, function }
 import server/scenarios {
   CommandResult, FakeResponse, PeerRequest, Peers, main_host, peer_address, run_command,
   check_all_or_nothing, check_concurrent, set_peer, becomes_true, start_command, wait, power_loss,
@@ -85,7 +85,7 @@ test "reports are grouped across releases, and each table is fetched once" with 
 
 test "a table that's missing, broken or stuck holds up no other release" with scenarios {
   Peers.responses[1] = each(
-    FakeResponse { status: 404 },
+    not_found,
     FakeResponse { status: 500 },
     FakeResponse { body: table_json(1)[..50] },
     FakeResponse { body: table_json(1), delay_ms: 3_600_000 },
@@ -107,7 +107,7 @@ test "tables are fetched side by side" with scenarios {
 }
 
 test "a table that's uploaded late gets the reports that waited for it" with scenarios {
-  Peers.responses[1] = FakeResponse { status: 404 }
+  Peers.responses[1] = not_found
   with_tool(() => {
     process = start_command(intake_command())
     process.type_text(crash(1, "10 01"))
@@ -154,10 +154,11 @@ test "a new release loses no report after another's table has outlasted a pause"
   })
 }
 
+const not_found = FakeResponse { status: 404 }
 const never_answers = FakeResponse { delay_ms: 3_600_000 }
 
 const bad_answers = [
-  FakeResponse { status: 404 },
+  not_found,
   FakeResponse { status: 503 },
   FakeResponse { body: "broken" },
   never_answers,
@@ -200,12 +201,8 @@ fn is_read_after(delay: Duration, release: Int) -> Bool {
 }
 
 test "while the area has room, a bad table doesn't delay another release at all" with scenarios {
-  Peers.responses[1] = each(
-    FakeResponse { status: 404 },
-    FakeResponse { status: 503 },
-    FakeResponse { body: "broken" },
-    never_answers,
-  )
+  Peers.responses[1] =
+    each(not_found, FakeResponse { status: 503 }, FakeResponse { body: "broken" }, never_answers)
   with_tool(() => {
     process = start_command(intake_command())
     process.type_text(flood(1) + crash(2, "20 01"))
@@ -259,7 +256,7 @@ test "a dead server costs two pauses, however many new releases crash" with scen
 
 test "a missing table doesn't count as new again when its reports are all given up" with scenarios {
   for release in [1, 3] {
-    Peers.responses[release] = FakeResponse { status: 404, delay_ms: 2000 }
+    Peers.responses[release] = FakeResponse { ..not_found, delay_ms: 2000 }
   }
 
   room = each(0, 2)
@@ -290,7 +287,7 @@ test "a table that never answers takes one of the eight fetches for ten seconds"
 test "a table that failed once is tried again amid a stream of made-up releases" with scenarios {
   Peers.responses[1] = FakeResponse { status: 503 }
   for release in 100..400 {
-    Peers.responses[release] = FakeResponse { status: 404, delay_ms: 1000 }
+    Peers.responses[release] = FakeResponse { ..not_found, delay_ms: 1000 }
   }
 
   with_tool(() => {
@@ -311,9 +308,9 @@ test "a table that failed once is tried again amid a stream of made-up releases"
 }
 
 test "made-up releases that an earlier run left waiting don't hold back real ones" with scenarios {
-  Peers.responses[1] = FakeResponse { status: 404 }
+  Peers.responses[1] = not_found
   for release in 100..200 {
-    Peers.responses[release] = FakeResponse { status: 404, delay_ms: 1000 }
+    Peers.responses[release] = FakeResponse { ..not_found, delay_ms: 1000 }
   }
 
   with_tool(() => {
@@ -328,7 +325,7 @@ test "made-up releases that an earlier run left waiting don't hold back real one
 }
 
 test "a flood of one crash keeps its whole count, however long its table takes" with scenarios {
-  Peers.responses[1] = FakeResponse { status: 404 }
+  Peers.responses[1] = not_found
   with_tool(() => {
     process = start_command(intake_command("--waiting-kib 1"))
     process.type_text(crash(1, "10 01").repeat(2000))
@@ -369,7 +366,7 @@ fn listed() -> Text {
 }
 
 test "the next run carries on with the counts and the waiting reports" with scenarios {
-  Peers.responses[2] = FakeResponse { status: 404 }
+  Peers.responses[2] = not_found
   with_tool(() => {
     expect summary_of_intake(crash(1, "00") + crash(2, "00")) == "1 open main, 1 waiting"
     expect listed() == "1 open main, 1 waiting"
@@ -614,7 +611,7 @@ test "a fix lasts until a crash from its release or a later one" with scenarios 
 }
 
 test "a fix that's recorded while a worker runs applies to its waiting reports" with scenarios {
-  for release in [4, 5] { Peers.responses[release] = FakeResponse { status: 404 } }
+  for release in [4, 5] { Peers.responses[release] = not_found }
   with_tool(() => {
     process = start_command(intake_command())
     process.type_text(crash(3, "10") + crash(4, "10") + crash(5, "10"))
@@ -633,15 +630,12 @@ test "a fix that's recorded while a worker runs applies to its waiting reports" 
   })
 }
 
-// Both begin and end at addresses that are in none of `app_table_json`'s functions.
+// Both begin and end at addresses that are in none of `app`'s functions.
 const crash_under_draw = report_line(1, "0x0 0x1120 0x1008 0x7f00")
 const crash_under_save = report_line(2, "0x0 0x1220 0x1008 0x7f00")
 
 test "a fix isn't undone by another crash that's also between unknown addresses" with scenarios {
-  for release in [1, 2] {
-    Peers.responses[release] = FakeResponse { body: app_table_json }
-  }
-
+  for release in [1, 2] { upload(release, app) }
   with_tool(() => {
     _ = summary_of_intake(crash_under_draw)
     expect run_command("fix cf208f4f880a953b --state s --release 2").exit_code == 0
@@ -650,18 +644,8 @@ test "a fix isn't undone by another crash that's also between unknown addresses"
   })
 }
 
-const abort = function("abort", 0x9000, 0x9100, is_library: true)
-
-const app: List<Function> = [
-  function("main", 0x1000, 0x1100),
-  function("draw", 0x1100, 0x1200),
-  function("save", 0x1200, 0x1300),
-  abort,
-]
-
-// Makes these the entries of release 1's table.
-fn upload(entries: [Function]) {
-  Peers.responses[1] = FakeResponse { body: "\{\"functions\":{json.encode(copy entries)}\}" }
+fn upload(release: Int, entries: [Function]) {
+  Peers.responses[release] = FakeResponse { body: encode_table(entries) }
 }
 
 fn only_issue(input: [u8]) -> ListedIssue {
@@ -683,7 +667,7 @@ test "a call that ends its function is blamed on that function" with scenarios {
     ("0x1120 0xffffffffffffffff", "draw top", "d5f54e3fa02e30a1"),
   )
 
-  upload(app + [function("top", 0xffffffffffffff00, 0xffffffffffffffff)])
+  upload(1, app + [function("top", 0xffffffffffffff00, 0xffffffffffffffff)])
   with_tool(() => {
     issue = only_issue(report_line(1, addresses))
     expect issue.functions.join(" ") == functions and issue.id == id
@@ -694,32 +678,32 @@ test "a call that ends its function is blamed on that function" with scenarios {
 const end_marker = function("_end", 0x1300, 0x1300)
 
 test "a table with none of the app's functions leaves its reports for a mended one" with scenarios {
-  upload(each(List<Function>(), [abort], [abort, end_marker]))
+  upload(1, each(List<Function>(), [abort], [abort, end_marker]))
   with_tool(() => {
     input = report_line(1, "0x1120 0x1008") + report_line(1, "0x1220 0x1008")
     ran = run_command(intake_command(), input: input)
     expect ran.exit_code == 0 and summary(ran.stdout) == "2 waiting"
     expect ran.stderr.contains("release 1 is waiting for its table: its table is broken")
 
-    upload(app)
+    upload(1, app)
     expect summary_of_intake("") == "1 open draw<main, 1 open save<main"
   })
 }
 
 test "an empty table is tried again while the worker runs" with scenarios {
-  upload([])
+  upload(1, [])
   with_tool(() => {
     process = start_command(intake_command())
     process.type_text(report_line(1, "0x1120 0x1008"))
     wait(1m)
-    upload(app)
+    upload(1, app)
     wait(33s)  // for the next try, and the next save
     expect listed() == "1 open draw<main"
   })
 }
 
 test "an alias or an empty symbol doesn't have a table refused" with scenarios {
-  upload(app + [each(function("draw_alias", 0x1100, 0x1200), end_marker)])
+  upload(1, app + [each(function("draw_alias", 0x1100, 0x1200), end_marker)])
   with_tool(() => {
     expect summary_of_intake(report_line(1, "0x1120 0x1008")) == "1 open draw<main"
   })
@@ -734,7 +718,7 @@ test "aliases are one function, under the app's name that sorts first" with scen
   ]
 
   if each(false, true) { entries.reverse() }
-  upload(entries)
+  upload(1, entries)
   with_tool(() => {
     ran = run_command(
       intake_command(),
@@ -747,7 +731,7 @@ test "aliases are one function, under the app's name that sorts first" with scen
 
 test "any other overlap, or an end before its start, breaks a table" with scenarios {
   entry = each(function("part", 0x1100, 0x1180), function("backwards", 0x1400, 0x1300))
-  upload(app + [entry])
+  upload(1, app + [entry])
   with_tool(() => {
     ran = run_command(intake_command(), input: report_line(1, "0x1120 0x1008"))
     expect ran.exit_code == 0 and summary(ran.stdout) == "1 waiting"
@@ -798,7 +782,7 @@ test "reports whose addresses had to be given up count as ungrouped" with scenar
 test "a report whose details aren't UTF-8 is counted" with scenarios {
   // The first is Latin-1, and the others are cut off in the middle of a character.
   bad_bytes = each([0xe9], "é".bytes[..1], "€".bytes[..2], "😀".bytes[..3])
-  upload(app)
+  upload(1, app)
   with_tool(() => {
     start = `{"release":1,"addresses":["0x1120","0x1008"],"details":"caf`
     issue = only_issue(concat([start, bad_bytes, `"}`]))
@@ -808,7 +792,7 @@ test "a report whose details aren't UTF-8 is counted" with scenarios {
 }
 
 test "a byte that isn't UTF-8 in an address still gets its line rejected" with scenarios {
-  upload(app)
+  upload(1, app)
   with_tool(() => {
     input = concat([`{"release":1,"addresses":["0x11`, [0xe9], `20"]}`])
     ran = run_command(intake_command(), input: input)
@@ -849,10 +833,7 @@ const earlier_ledger =
 const earlier_fixes = "8149b262503732303731383431653936393832393502"
 
 test "saved issues and fixes stay as they are, whatever rule grouped them" with scenarios {
-  for release in [1, 2] {
-    Peers.responses[release] = FakeResponse { body: app_table_json }
-  }
-
+  for release in [1, 2] { upload(release, app) }
   with_tool(() => {
     write_file("s/ledger", codec.from_hex(earlier_ledger) else panic("it's hex"))
     write_file("s/fixes", codec.from_hex(earlier_fixes) else panic("it's hex"))
@@ -965,7 +946,7 @@ test "the worker doesn't wait at the end for a table whose reports were given up
 test "the worker waits only for a table that's on its way and has a report for it" with scenarios {
   (answer, is_on_its_way) = each((0, false), (1, true), (2, false), (3, true))
   Peers.responses[1] = bad_answers[answer]
-  Peers.responses[2] = FakeResponse { status: 404 }
+  Peers.responses[2] = not_found
   is_held = each(false, true)
   does_input_end = each(false, true)
   with_tool(() => {
@@ -987,7 +968,7 @@ test "the worker waits only for a table that's on its way and has a report for i
 }
 
 test "a run with a smaller area keeps the waiting reports until it needs room" with scenarios {
-  Peers.responses[1] = FakeResponse { status: 404 }
+  Peers.responses[1] = not_found
   with_tool(() => {
     expect summary_of_intake(flood(1)) == "256 waiting"
     expect summary_of_intake(crash(1, "10 01"), "--waiting-kib 2") == "257 waiting"
@@ -995,7 +976,6 @@ test "a run with a smaller area keeps the waiting reports until it needs room" w
   })
 }
 
-const not_found = FakeResponse { status: 404 }
 const empty_table = FakeResponse { body: `{"functions":[]}` }
 
 // Different stacks that are all draw and main, in the table `app`.
@@ -1022,7 +1002,7 @@ test "a flood that comes after its table was uploaded is all grouped" with scena
     process = start_command(intake_command("--waiting-kib 64"))
     process.type_text(draw_flood(0, others) + report_line(1, "0x1120 0x1008"))
     wait(4s)
-    upload(app)
+    upload(1, app)
     wait(1s)
     process.type_text(draw_flood(1, 5000))
     expect summary_at_end(process) == "5001 open draw<main{waiting}"
@@ -1065,7 +1045,7 @@ test "asking again in vain rules out another pause for ten times as long" with s
     process.type_text(crash(1, "10 01"))
     wait(65s)  // The usual tries come at about 61 and 91 seconds.
 
-    Peers.responses[1] = FakeResponse { status: 404, delay_ms: answer_ms }
+    Peers.responses[1] = FakeResponse { ..not_found, delay_ms: answer_ms }
     process.type_text(flood(1) + crash(2, "00"))
     expect is_read_after(pause, 2)
 
@@ -1125,7 +1105,7 @@ test "a missing table that often meets an outage doesn't keep the input blocked"
 
 test "asking again for many slow, missing tables stops no other release" with scenarios {
   for release in 10..50 {
-    Peers.responses[release] = FakeResponse { status: 404, delay_ms: 2000 + 37 * release }
+    Peers.responses[release] = FakeResponse { ..not_found, delay_ms: 2000 + 37 * release }
   }
 
   patience = each(0s, 100ms, 30s)
@@ -1242,7 +1222,7 @@ test "many releases don't cost a table its reports if it has come, or soon will"
     process.type_text(draw_flood(0, 744))  // These just fill the area.
     wait(9s)
 
-    Peers.responses[0] = FakeResponse { body: app_table_json, delay_ms: 500 }
+    Peers.responses[0] = FakeResponse { body: encode_table(app), delay_ms: 500 }
     process.type_text(crashes_in_turn(200, releases: 100))
     expect summary_at_end(process) == "1044 open draw<main"
   })
@@ -1254,9 +1234,9 @@ test "the log says that a table is broken, though it was missing at first" with 
     process = start_command(intake_command())
     process.type_text(report_line(1, "0x1120 0x1008"))
     wait(2s)  // The tries come after 0, 1, 3, 7 and 15 seconds.
-    upload([])
+    upload(1, [])
     wait(10s)
-    upload(app + [function("part", 0x1100, 0x1180)])
+    upload(1, app + [function("part", 0x1100, 0x1180)])
     wait(10s)
 
     expect Peers.requested.size == 5
@@ -1345,9 +1325,7 @@ const d_and_e = "1 open drawAll<main, 1 open <unknown><draw<main"
 // Gives releases 1 to 3 one table.
 fn upload_five_functions() {
   entries = app + [function("load", 0x1300, 0x1400), function("drawAll", 0x1400, 0x1500)]
-  for release in 1..=3 {
-    Peers.responses[release] = FakeResponse { body: "\{\"functions\":{json.encode(entries)}\}" }
-  }
+  for release in 1..=3 { upload(release, entries) }
 }
 
 // The scene begins with the issues A to E.
@@ -1761,7 +1739,7 @@ fn examples_of(issue: ListedIssue) -> Text {
 // The scene begins with 17 reports. Release 3 has none, and release 4 has no table.
 fn with_four_releases(scene: fn()) {
   upload_five_functions()
-  Peers.responses[4] = FakeResponse { status: 404 }
+  Peers.responses[4] = not_found
   with_tool(() => {
     _ = summary_of_intake(
       report_line(1, "0x1120 0x1008", "a").repeat(5)
@@ -1960,7 +1938,7 @@ fn Model.expect_listed_in(self, release: Release) {
 
 test "the list matches a model through late tables, fixes and restarts" (events: Events)
     with scenarios {
-  for release in 1..=3 { Peers.responses[release] = FakeResponse { status: 404 } }
+  for release in 1..=3 { Peers.responses[release] = not_found }
   with_tool(() => {
     var model = Model {}, process = start_command(intake_command())
     wait(3s)  // for the first save

@@ -4,6 +4,18 @@ pub fn function(name: Str, start: u64, end: u64, is_library: Bool = false) -> Fu
   Function { name, start: Address { value: start }, end: Address { value: end }, is_library }
 }
 
+pub const abort = function("abort", 0x9000, 0x9100, is_library: true)
+
+// An app's table. It has one library function, and leaves out the rest of the system's.
+pub const app: List<Function> = [
+  function("main", 0x1000, 0x1100),
+  function("draw", 0x1100, 0x1200),
+  function("save", 0x1200, 0x1300),
+  abort,
+]
+
+pub fn encode_table(entries: [Function]) -> Text { json.encode(TableFile { functions: entries }) }
+
 fn Table.name_at(self, value: u64) -> Text { @function_at(Address { value })?.name else "nothing" }
 
 test "a function has its start but not its end, in whatever order it's listed" {
