@@ -208,7 +208,7 @@ test "while the area has room, a bad table doesn't delay another release at all"
     process.type_text(flood(1) + crash(2, "20 01"))
     expect is_read_within(100ms, 2)
     wait(2100ms)  // for the next save
-    expect listed() == "1 open save<main, 256 waiting"
+    expect summary_of_list() == "1 open save<main, 256 waiting"
   })
 }
 
@@ -222,7 +222,7 @@ test "with a full area, a stuck table delays another release by one pause" with 
     expect not is_read_within(patience - 100ms, 2)
     expect is_read_within(200ms, 2)
     wait(2100ms)
-    expect listed() == "1 open save<main, 10 waiting, 246 ungrouped"
+    expect summary_of_list() == "1 open save<main, 10 waiting, 246 ungrouped"
   })
 }
 
@@ -248,9 +248,9 @@ test "a dead server costs two pauses, however many new releases crash" with scen
     process = start_command(intake_command("--waiting-kib 0"))
     process.type_text(List.filled_by(20, n => crash(n + 1, "00")).join(""))
     wait(60s - 100ms)
-    expect listed() == "3 ungrouped"
+    expect summary_of_list() == "3 ungrouped"
     wait(2200ms)
-    expect listed() == "20 ungrouped"
+    expect summary_of_list() == "20 ungrouped"
   })
 }
 
@@ -267,7 +267,7 @@ test "a missing table doesn't count as new again when its reports are all given 
     // Two first tries take 2 seconds each, and release 1's second try then has 1 to go.
     expect is_read_after(5s, 2)
     wait(1m)
-    expect listed().starts_with("1 open save<main, ")
+    expect summary_of_list().starts_with("1 open save<main, ")
     expect process.stderr().count("is waiting for its table") == 2
   })
 }
@@ -280,7 +280,7 @@ test "a table that never answers takes one of the eight fetches for ten seconds"
     process.type_text(List.filled_by(stuck, n => crash(n + 1, "00")).join("") + crash(0, "20 01"))
     expect is_read_within(delay + 100ms, 0)
     wait(2100ms)
-    expect listed() == "1 open save<main, {stuck} waiting"
+    expect summary_of_list() == "1 open save<main, {stuck} waiting"
   })
 }
 
@@ -303,7 +303,7 @@ test "a table that failed once is tried again amid a stream of made-up releases"
       wait(1s)
     }
 
-    expect listed().contains("open draw<main")
+    expect summary_of_list().contains("open draw<main")
   })
 }
 
@@ -359,17 +359,13 @@ test "a wrong command line is refused" with scenarios {
   })
 }
 
-fn listed() -> Text {
-  ran = run_command("list --state s")
-  expect ran.exit_code == 0
-  summary(ran.stdout)
-}
+fn summary_of_list(options: Str = "") -> Text { summary(output_of("list {options}")) }
 
 test "the next run carries on with the counts and the waiting reports" with scenarios {
   Peers.responses[2] = not_found
   with_tool(() => {
     expect summary_of_intake(crash(1, "00") + crash(2, "00")) == "1 open main, 1 waiting"
-    expect listed() == "1 open main, 1 waiting"
+    expect summary_of_list() == "1 open main, 1 waiting"
     Peers.responses.clear()
     expect summary_of_intake("") == "2 open main"
   })
@@ -381,7 +377,7 @@ test "a running worker's counts can be listed, and survive a power cut" with sce
     for count in 1..=2 {
       process.type_text(crash(1, "00"))
       wait(3s)
-      expect listed() == "{count} open main"
+      expect summary_of_list() == "{count} open main"
     }
 
     power_loss()
@@ -459,7 +455,7 @@ test "counting goes on while the disk is full" with scenarios {
 
     set_disk_fault(:ok)
     wait(3s)
-    expect listed() == "1 open main"
+    expect summary_of_list() == "1 open main"
   })
 }
 
@@ -518,7 +514,7 @@ test "the reports that came before the input broke off are counted" with scenari
     input = crash(1, "00").repeat(2)
     ran = simulate(replay: failing_input, () => run_command(intake_command(), input: input))
     expect ran.exit_code == 2 and summary(ran.stdout) == "1 open main"
-    expect listed() == "1 open main"
+    expect summary_of_list() == "1 open main"
   })
 }
 
@@ -606,7 +602,7 @@ test "a fix lasts until a crash from its release or a later one" with scenarios 
 
     expect run_command(fix_command("draw", later)).stdout.contains("is reopened")
     expect run_command(fix_command("draw", 7)).exit_code == 0
-    expect listed() == "3 fixed draw, 1 open save"
+    expect summary_of_list() == "3 fixed draw, 1 open save"
   })
 }
 
@@ -620,7 +616,7 @@ test "a fix that's recorded while a worker runs applies to its waiting reports" 
 
     Peers.responses.swap_remove(4)
     wait(1m)
-    expect listed() == "2 fixed draw, 1 waiting"
+    expect summary_of_list() == "2 fixed draw, 1 waiting"
 
     Peers.responses.swap_remove(5)
     wait(1m)
@@ -698,7 +694,7 @@ test "an empty table is tried again while the worker runs" with scenarios {
     wait(1m)
     upload(1, app)
     wait(33s)  // for the next try, and the next save
-    expect listed() == "1 open draw<main"
+    expect summary_of_list() == "1 open draw<main"
   })
 }
 
@@ -837,9 +833,9 @@ test "saved issues and fixes stay as they are, whatever rule grouped them" with 
   with_tool(() => {
     write_file("s/ledger", codec.from_hex(earlier_ledger) else panic("it's hex"))
     write_file("s/fixes", codec.from_hex(earlier_fixes) else panic("it's hex"))
-    expect listed() == "2 fixed <unknown>, 1 waiting"
-    expect listed_in(1) == "2 fixed <unknown>, 1 in other releases"
-    expect listed_in(2) == "1 waiting, 2 in other releases"
+    expect summary_of_list() == "2 fixed <unknown>, 1 waiting"
+    expect summary_of_list("--release 1") == "2 fixed <unknown>, 1 in other releases"
+    expect summary_of_list("--release 2") == "1 waiting, 2 in other releases"
 
     ran = run_command(intake_command(), input: crash_under_draw)
     expect summary(ran.stdout)
@@ -914,7 +910,7 @@ test "of the signals that follow the first, only Ctrl-C cuts a pause short" with
     }
 
     expect process.wait_for_exit(5s) == exit_code
-    if exit_code == 0 { expect listed() == "1 open draw<main" }
+    if exit_code == 0 { expect summary_of_list() == "1 open draw<main" }
   })
 }
 
@@ -1121,7 +1117,7 @@ test "asking again for many slow, missing tables stops no other release" with sc
       wait(1s)
     }
 
-    expect listed().starts_with("1 open draw<main, 80 waiting")
+    expect summary_of_list().starts_with("1 open draw<main, 80 waiting")
   })
 }
 
@@ -1312,15 +1308,18 @@ test "the log has each try whose reason differs from its table's last, and no ot
   })
 }
 
-const id_a = "426432afb25caf4b"       // draw main
-const id_b = "cff287f24cbe6468"       // draw save main
-const id_c = "6dcbed1e0a2d6c0d"       // draw save load main
-const id_d = "005c8a5df33ed0ef"       // drawAll main
-const id_e = "a6fa69f8a962929a"       // <unknown> draw main
-const id_wide = "m6781cd29ff814aa9"   // the merge of draw
-const id_split = "m3e2a8f9b8e617731"  // the merge of draw save
+// Each id is named for its issue's functions.
+const draw_main = "426432afb25caf4b"
+const draw_save_main = "cff287f24cbe6468"
+const draw_save_load_main = "6dcbed1e0a2d6c0d"
+const draw_all_main = "005c8a5df33ed0ef"
+const unknown_draw_main = "a6fa69f8a962929a"
+const load_main = "5c6812e3cad44192"
+const draw_merge = "m6781cd29ff814aa9"
+const draw_save_merge = "m3e2a8f9b8e617731"
 
-const d_and_e = "1 open drawAll<main, 1 open <unknown><draw<main"
+// The summary of the two issues, among the five, that `draw_merge` doesn't fit.
+const other_two = "1 open drawAll<main, 1 open <unknown><draw<main"
 
 // Gives releases 1 to 3 one table.
 fn upload_five_functions() {
@@ -1328,7 +1327,7 @@ fn upload_five_functions() {
   for release in 1..=3 { upload(release, entries) }
 }
 
-// The scene begins with the issues A to E.
+// The scene begins with five issues, of which three begin with draw.
 fn with_five_issues(scene: fn()) {
   upload_five_functions()
   with_tool(() => {
@@ -1351,11 +1350,9 @@ fn output_of(command: Str) -> Text {
   ran.stdout
 }
 
-fn listing(options: Str = "") -> Listing {
+fn parsed_list(options: Str = "") -> Listing {
   json.decode<Listing>(output_of("list {options}")) catch e { panic("{e}") }
 }
-
-fn listed_issues() -> List<ListedIssue> { listing().issues }
 
 fn saved_files() -> List<List<u8>?> {
   ["ledger", "fixes", "merges"].map(name => read_file_bytes("s/{name}"))
@@ -1370,16 +1367,16 @@ fn expect_refused(command: Str, message: Str) {
 
 test "a merged issue is listed in place of its members, which stay as they were" with scenarios {
   with_five_issues(() => {
-    _ = output_of("fix {id_a} --release 2")
+    _ = output_of("fix {draw_main} --release 2")
     before = output_of("list")
-    for id in [id_b, id_b, id_a, id_wide] {
-      expect output_of("merge {id} --depth 1") == "{id_wide} merges 3 issues\n"
-      expect listed() == "6 open draw, {d_and_e}"
+    for id in [draw_save_main, draw_save_main, draw_main, draw_merge] {
+      expect output_of("merge {id} --depth 1") == "{draw_merge} merges 3 issues\n"
+      expect summary_of_list() == "6 open draw, {other_two}"
       expect output_of("list --unmerged") == before
     }
 
-    issues = listed_issues()
-    expect issues.map(issue => issue.id) == [id_wide, id_d, id_e]
+    issues = parsed_list().issues
+    expect issues.map(issue => issue.id) == [draw_merge, draw_all_main, unknown_draw_main]
     expect issues.map(issue => issue.members) == [3, none, none]
     expect issues[0].releases.map(row => (row.release, row.count)) == [(1, 5), (2, 1)]
     expect issues[0].examples.map(example => "{example.release}{example.details else ""}")
@@ -1390,30 +1387,30 @@ test "a merged issue is listed in place of its members, which stay as they were"
 test "a merge needs an issue with enough functions, and not just an unknown one" with scenarios {
   with_five_issues(() => {
     expect_refused("merge abc --depth 1", "there's no issue abc")
-    expect_refused("merge {id_wide} --depth 1", "there's no issue {id_wide}")
-    expect_refused("merge {id_a} --depth 3", "{id_a} has only 2 functions")
+    expect_refused("merge {draw_merge} --depth 1", "there's no issue {draw_merge}")
+    expect_refused("merge {draw_main} --depth 3", "{draw_main} has only 2 functions")
     expect_refused(
-      "merge {id_e} --depth 1",
-      "merging {id_e} by <unknown> alone would join unrelated crashes",
+      "merge {unknown_draw_main} --depth 1",
+      "merging {unknown_draw_main} by <unknown> alone would join unrelated crashes",
     )
 
-    _ = output_of("merge {id_b} --depth 1")
-    expect_refused("merge {id_wide} --depth 2", "{id_wide} has only 1 function")
+    _ = output_of("merge {draw_save_main} --depth 1")
+    expect_refused("merge {draw_merge} --depth 2", "{draw_merge} has only 1 function")
 
-    expect output_of("merge {id_e} --depth 2") == "mff858848960fbade merges 1 issue\n"
-    expect listed() == "6 open draw, 1 open drawAll<main, 1 open <unknown><draw"
+    expect output_of("merge {unknown_draw_main} --depth 2") == "mff858848960fbade merges 1 issue\n"
+    expect summary_of_list() == "6 open draw, 1 open drawAll<main, 1 open <unknown><draw"
   })
 }
 
 test "a merge whose issues all have longer ones stays in force for later issues" with scenarios {
   with_five_issues(() => {
-    for id in [id_a, id_b] { _ = output_of("merge {id} --depth 2") }
-    expect output_of("merge {id_split} --depth 1") == "{id_wide} merges 0 issues\n"
-    expect listed() == "3 open draw<save, 3 open draw<main, {d_and_e}"
-    expect_refused("merge {id_wide} --depth 1", "there's no issue {id_wide}")
+    for id in [draw_main, draw_save_main] { _ = output_of("merge {id} --depth 2") }
+    expect output_of("merge {draw_save_merge} --depth 1") == "{draw_merge} merges 0 issues\n"
+    expect summary_of_list() == "3 open draw<save, 3 open draw<main, {other_two}"
+    expect_refused("merge {draw_merge} --depth 1", "there's no issue {draw_merge}")
 
     expect summary_of_intake(report_line(1, "0x1120 0x1308 0x1008"))
-      == "3 open draw<save, 3 open draw<main, {d_and_e}, 1 open draw"
+      == "3 open draw<save, 3 open draw<main, {other_two}, 1 open draw"
   })
 }
 
@@ -1424,8 +1421,8 @@ test "reports that wait for their table have no issue to merge yet" with scenari
     ran = run_command(without_tables, input: input)
     expect ran.exit_code == 0 and ran.stdout == two_waiting
 
-    expect_refused("merge {id_a} --depth 1", "there's no issue {id_a}")
-    expect_refused("unmerge {id_wide}", "there's no merge {id_wide} in force")
+    expect_refused("merge {draw_main} --depth 1", "there's no issue {draw_main}")
+    expect_refused("unmerge {draw_merge}", "there's no merge {draw_merge} in force")
     expect output_of("list --unmerged") == two_waiting
   })
 }
@@ -1433,7 +1430,7 @@ test "reports that wait for their table have no issue to merge yet" with scenari
 test "a depth must be a whole number of at least 1" with scenarios {
   option = each("", "--depth", "--depth 0", "--depth -1", "--depth 1.5", "--depth two")
   with_five_issues(() => {
-    ran = run_command("merge {id_a} --state s {option}")
+    ran = run_command("merge {draw_main} --state s {option}")
     expect ran.exit_code == 2 and ran.stdout == "" and ran.stderr.contains("depth")
   })
 }
@@ -1441,86 +1438,93 @@ test "a depth must be a whole number of at least 1" with scenarios {
 test "a member can't be fixed, and its merged issue's fix is no fix of it" with scenarios {
   with_five_issues(() => {
     unmerged = output_of("list --unmerged")
-    expect_refused("fix {id_wide} --release 3", "there's no issue {id_wide}")
-    _ = output_of("merge {id_b} --depth 1")
+    expect_refused("fix {draw_merge} --release 3", "there's no issue {draw_merge}")
+    _ = output_of("merge {draw_save_main} --depth 1")
     expect_refused(
-      "fix {id_b} --release 3",
-      "{id_b} is a member of {id_wide}, so fix that issue instead",
+      "fix {draw_save_main} --release 3",
+      "{draw_save_main} is a member of {draw_merge}, so fix that issue instead",
     )
 
-    expect output_of("fix {id_wide} --release 3") == "{id_wide} is fixed in release 3\n"
-    expect listed() == "6 fixed draw, {d_and_e}"
+    expect output_of("fix {draw_merge} --release 3") == "{draw_merge} is fixed in release 3\n"
+    expect summary_of_list() == "6 fixed draw, {other_two}"
     expect output_of("list --unmerged") == unmerged
-    expect output_of("fix {id_d} --release 2") == "{id_d} is fixed in release 2\n"
+    expect output_of("fix {draw_all_main} --release 2") == "{draw_all_main} is fixed in release 2\n"
   })
 }
 
 test "only its present members reopen a merged issue, and it needs one to be fixed" with scenarios {
   with_five_issues(() => {
-    _ = output_of("merge {id_b} --depth 1")
-    expect output_of("fix {id_wide} --release 2")
-      == "{id_wide} is reopened, since it has already crashed release 2 or a later one\n"
-    expect listed() == "6 reopened draw, {d_and_e}"
+    _ = output_of("merge {draw_save_main} --depth 1")
+    expect output_of("fix {draw_merge} --release 2")
+      == "{draw_merge} is reopened, since it has already crashed release 2 or a later one\n"
+    expect summary_of_list() == "6 reopened draw, {other_two}"
 
-    expect output_of("merge {id_c} --depth 2") == "{id_split} merges 2 issues\n"
-    expect listed() == "3 open draw<save, 3 fixed draw, {d_and_e}"
-    expect listed_issues().map(issue => (issue.id, issue.members else 0))
-      == [(id_split, 2), (id_wide, 1), (id_d, 0), (id_e, 0)]
-    expect output_of("fix {id_wide} --release 2") == "{id_wide} is fixed in release 2\n"
+    expect output_of("merge {draw_save_load_main} --depth 2")
+      == "{draw_save_merge} merges 2 issues\n"
+    expect summary_of_list() == "3 open draw<save, 3 fixed draw, {other_two}"
+    expect parsed_list().issues.map(issue => (issue.id, issue.members else 0))
+      == [(draw_save_merge, 2), (draw_merge, 1), (draw_all_main, 0), (unknown_draw_main, 0)]
+    expect output_of("fix {draw_merge} --release 2") == "{draw_merge} is fixed in release 2\n"
 
-    expect output_of("merge {id_a} --depth 2") == "m{id_a} merges 1 issue\n"
-    expect listed() == "3 open draw<save, 3 open draw<main, {d_and_e}"
-    expect_refused("fix {id_wide} --release 3", "there's no issue {id_wide}")
+    expect output_of("merge {draw_main} --depth 2") == "m{draw_main} merges 1 issue\n"
+    expect summary_of_list() == "3 open draw<save, 3 open draw<main, {other_two}"
+    expect_refused("fix {draw_merge} --release 3", "there's no issue {draw_merge}")
 
-    for id in ["m{id_a}", id_split] { expect output_of("unmerge {id}") == "{id} is unmerged\n" }
-    expect listed() == "6 reopened draw, {d_and_e}" and listed_issues()[0].members == 3
+    for id in ["m{draw_main}", draw_save_merge] {
+      expect output_of("unmerge {id}") == "{id} is unmerged\n"
+    }
+
+    expect summary_of_list() == "6 reopened draw, {other_two}"
+      and parsed_list().issues[0].members == 3
   })
 }
 
 test "a merge and its fix cover later issues, and the fix outlasts an unmerge" with scenarios {
   with_five_issues(() => {
     for command in [
-      "fix {id_a} --release 2",
-      "merge {id_b} --depth 1",
-      "fix {id_wide} --release 3",
+      "fix {draw_main} --release 2",
+      "merge {draw_save_main} --depth 1",
+      "fix {draw_merge} --release 3",
     ] {
       _ = output_of(command)
     }
 
-    expect summary_of_intake(report_line(2, "0x1120 0x1308 0x1008")) == "7 fixed draw, {d_and_e}"
-    expect listed_issues()[0].members == 4
-    expect summary_of_intake(report_line(3, "0x1120 0x1408 0x1008")) == "8 reopened draw, {d_and_e}"
-    expect listed_issues()[0].members == 5
-    first = listed_issues()[0].examples[0]
+    expect summary_of_intake(report_line(2, "0x1120 0x1308 0x1008")) == "7 fixed draw, {other_two}"
+    expect parsed_list().issues[0].members == 4
+    expect summary_of_intake(report_line(3, "0x1120 0x1408 0x1008"))
+      == "8 reopened draw, {other_two}"
+    expect parsed_list().issues[0].members == 5
+    first = parsed_list().issues[0].examples[0]
     expect first.release == 3 and "{first.addresses[1]}" == "0x1408"
 
-    expect output_of("unmerge {id_wide}") == "{id_wide} is unmerged\n"
+    expect output_of("unmerge {draw_merge}") == "{draw_merge} is unmerged\n"
     expect output_of("list") == output_of("list --unmerged")
-    issues = listed_issues()
-    expect issues[0].id == id_a and issues[0].status is :fixed and issues[0].fixed_in == 2
+    issues = parsed_list().issues
+    expect issues[0].id == draw_main and issues[0].status is :fixed and issues[0].fixed_in == 2
     expect issues.size == 7 and issues[1..].all(issue => issue.status is :open)
-    expect_refused("unmerge {id_wide}", "there's no merge {id_wide} in force")
+    expect_refused("unmerge {draw_merge}", "there's no merge {draw_merge} in force")
 
-    expect output_of("merge {id_a} --depth 1") == "{id_wide} merges 5 issues\n"
-    expect listed() == "8 reopened draw, {d_and_e}" and listed_issues()[0].fixed_in == 3
+    expect output_of("merge {draw_main} --depth 1") == "{draw_merge} merges 5 issues\n"
+    expect summary_of_list() == "8 reopened draw, {other_two}"
+      and parsed_list().issues[0].fixed_in == 3
   })
 }
 
 test "a merge can be ended while it isn't listed, and an issue can't" with scenarios {
   with_five_issues(() => {
-    for id in [id_a, id_b] { _ = output_of("merge {id} --depth 2") }
-    _ = output_of("merge {id_a} --depth 1")
-    for id in [id_a, id_d] {
+    for id in [draw_main, draw_save_main] { _ = output_of("merge {id} --depth 2") }
+    _ = output_of("merge {draw_main} --depth 1")
+    for id in [draw_main, draw_all_main] {
       expect_refused("unmerge {id}", "there's no merge {id} in force")
     }
 
-    for id in [id_wide, id_split, "m{id_a}"] { _ = output_of("unmerge {id}") }
+    for id in [draw_merge, draw_save_merge, "m{draw_main}"] { _ = output_of("unmerge {id}") }
     expect output_of("list") == output_of("list --unmerged")
   })
 }
 
 test "merge and unmerge need a folder that an intake has saved in" with scenarios {
-  command = each("merge {id_a} --depth 1", "unmerge {id_wide}")
+  command = each("merge {draw_main} --depth 1", "unmerge {draw_merge}")
   with_tool(() => {
     write_file("empty/other", "")
     for folder in ["nowhere", "empty"] {
@@ -1535,15 +1539,15 @@ test "merge and unmerge need a folder that an intake has saved in" with scenario
 test "a folder with a damaged file is refused and left alone" with scenarios {
   name = each("ledger", "fixes", "merges")
   with_five_issues(() => {
-    _ = output_of("merge {id_b} --depth 1")
+    _ = output_of("merge {draw_save_main} --depth 1")
     write_file("s/{name}", "damaged")
     before = saved_files()
     for command in [
       "list",
       "list --release 1",
-      "merge {id_b} --depth 2",
-      "unmerge {id_wide}",
-      "fix {id_d} --release 2",
+      "merge {draw_save_main} --depth 2",
+      "unmerge {draw_merge}",
+      "fix {draw_all_main} --release 2",
     ] {
       ran = run_command("{command} --state s")
       expect ran.exit_code == 2 and ran.stdout == "" and ran.stderr.contains("s/{name} is damaged")
@@ -1559,14 +1563,14 @@ test "a folder with a damaged file is refused and left alone" with scenarios {
 
 test "a fix doesn't write through a link that list refuses" with scenarios {
   with_five_issues(() => {
-    _ = output_of("fix {id_a} --release 3")
+    _ = output_of("fix {draw_main} --release 3")
     main_host().run_function(() => {
       io.rename("s/fixes", "s/real")
       file_details.make_symlink("real", "s/fixes")
     })
 
     before = read_file_bytes("s/real")
-    ran = run_command("fix {id_a} --state s --release 5")
+    ran = run_command("fix {draw_main} --state s --release 5")
     expect ran.exit_code == 2 and ran.stdout == "" and read_file_bytes("s/real") == before
   })
 }
@@ -1602,13 +1606,16 @@ test "what list can't read, every change refuses in the same words, whatever the
   name = each("ledger", "fixes", "merges")
   spoiling = each(Spoiling.all)
   with_five_issues(() => {
-    for command in ["fix {id_d} --release 3", "merge {id_b} --depth 1"] { _ = output_of(command) }
+    for command in ["fix {draw_all_main} --release 3", "merge {draw_save_main} --depth 1"] {
+      _ = output_of(command)
+    }
+
     spoil(name, spoiling)
     before = all_files()
     refusal = run_command("list --state s")
     expect refusal.exit_code == 2 and refusal.stdout == "" and refusal.stderr.contains(name)
 
-    for id in [id_d, id_wide, id_b, "abc"] {
+    for id in [draw_all_main, draw_merge, draw_save_main, "abc"] {
       for command in ["fix {id} --release 5", "merge {id} --depth 2", "unmerge {id}"] {
         expect run_command("{command} --state s") == refusal
         expect all_files() == before
@@ -1620,7 +1627,7 @@ test "what list can't read, every change refuses in the same words, whatever the
 test "unreadable fixes fail an intake after it has saved, and then a fix" with scenarios {
   with_tool(() => {
     write_file(if each(false, true) { "s/fixes/x" } else { "s/fixes" }, "not a saved file")
-    for command in [without_tables, "fix {id_a} --state s --release 5"] {
+    for command in [without_tables, "fix {draw_main} --state s --release 5"] {
       ran = run_command(command, input: report_line(1, "0x1120 0x1008"))
       expect ran.exit_code == 2 and ran.stdout == "" and ran.stderr.contains("fixes")
     }
@@ -1655,64 +1662,64 @@ test "a run with no room keeps what waits, and has no issue to fix" with scenari
     second = run_command("{without_tables} --waiting-kib 0", input: input)
     expect second.exit_code == 0
     expect second.stdout == no_issues(received: 4, waiting: 2, ungrouped: 2)
-    expect_refused("fix {id_a} --release 5", "there's no issue {id_a}")
+    expect_refused("fix {draw_main} --release 5", "there's no issue {draw_main}")
   })
 }
 
 test "a change to the merges that can't be saved is reported, unless it's refused" with scenarios {
   with_five_issues(() => {
-    _ = output_of("merge {id_b} --depth 1")
+    _ = output_of("merge {draw_save_main} --depth 1")
     set_disk_fault(:full)
-    for command in ["merge {id_b} --depth 2", "unmerge {id_wide}"] {
+    for command in ["merge {draw_save_main} --depth 2", "unmerge {draw_merge}"] {
       ran = run_command("{command} --state s")
       expect ran.exit_code == 3 and ran.stdout == ""
       expect ran.stderr.contains("may not have been saved")
     }
 
-    expect_refused("unmerge {id_split}", "there's no merge {id_split} in force")
-    expect listed() == "6 open draw, {d_and_e}"
+    expect_refused("unmerge {draw_save_merge}", "there's no merge {draw_save_merge} in force")
+    expect summary_of_list() == "6 open draw, {other_two}"
   })
 }
 
 const both_lists: List<Text> = ["list --state s", "list --state s --unmerged"]
 
 test "whatever fails, a merge or an unmerge is recorded whole or not at all" with scenarios {
-  command = each("merge {id_b} --depth 2", "unmerge {id_wide}")
+  command = each("merge {draw_save_main} --depth 2", "unmerge {draw_merge}")
   with_five_issues(() => {
-    _ = output_of("merge {id_b} --depth 1")
+    _ = output_of("merge {draw_save_main} --depth 1")
     check_all_or_nothing("{command} --state s", reads: both_lists)
   })
 }
 
 test "two commands at once act as if one came first" with scenarios {
   (first, second) = each(
-    ("merge {id_b} --depth 2", "merge {id_c} --depth 3"),
-    ("merge {id_b} --depth 2", "unmerge {id_wide}"),
-    ("merge {id_wide} --depth 1", "unmerge {id_wide}"),
-    ("unmerge {id_wide}", "unmerge {id_wide}"),
-    ("unmerge {id_wide}", "merge {id_d} --depth 1"),
-    ("fix {id_wide} --release 2", "merge {id_b} --depth 2"),
-    ("fix {id_wide} --release 3", "unmerge {id_wide}"),
-    ("fix {id_d} --release 3", "merge {id_d} --depth 1"),
+    ("merge {draw_save_main} --depth 2", "merge {draw_save_load_main} --depth 3"),
+    ("merge {draw_save_main} --depth 2", "unmerge {draw_merge}"),
+    ("merge {draw_merge} --depth 1", "unmerge {draw_merge}"),
+    ("unmerge {draw_merge}", "unmerge {draw_merge}"),
+    ("unmerge {draw_merge}", "merge {draw_all_main} --depth 1"),
+    ("fix {draw_merge} --release 2", "merge {draw_save_main} --depth 2"),
+    ("fix {draw_merge} --release 3", "unmerge {draw_merge}"),
+    ("fix {draw_all_main} --release 3", "merge {draw_all_main} --depth 1"),
   )
 
   with_five_issues(() => {
-    _ = output_of("merge {id_b} --depth 1")
+    _ = output_of("merge {draw_save_main} --depth 1")
     check_concurrent("{first} --state s", "{second} --state s", reads: both_lists)
   })
 }
 
 test "several commands beside a running worker all take effect" with scenarios {
   with_five_issues(() => {
-    for id in [id_b, id_d] { _ = output_of("merge {id} --depth 1") }
+    for id in [draw_save_main, draw_all_main] { _ = output_of("merge {id} --depth 1") }
     process = start_command(intake_command())
     process.type_text(report_line(3, "0x1120 0x1208 0x1408 0x1008"))
     simulate(only: [], () => {
       commands = [
-        "merge {id_b} --depth 2",
-        "merge {id_e} --depth 2",
+        "merge {draw_save_main} --depth 2",
+        "merge {unknown_draw_main} --depth 2",
         "unmerge m{issue_id(["drawAll"])}",
-        "fix {id_wide} --release 2",
+        "fix {draw_merge} --release 2",
       ]
 
       for running in commands.map(command => start_command("{command} --state s")) {
@@ -1727,10 +1734,6 @@ test "several commands beside a running worker all take effect" with scenarios {
     expect output_of("list") == process.stdout()
   })
 }
-
-const id_load = "5c6812e3cad44192"  // load main
-
-fn listed_in(release: Int) -> Text { summary(output_of("list --release {release}")) }
 
 fn examples_of(issue: ListedIssue) -> Text {
   issue.examples.map(example => "{example.release}{example.details else ""}").join(" ")
@@ -1757,35 +1760,38 @@ fn with_four_releases(scene: fn()) {
 
 test "a release's list has its own counts, order and examples" with scenarios {
   with_four_releases(() => {
-    expect listed_in(2) == "4 open load<main, 3 open draw<save<main, 10 in other releases"
-    expect listing("--release 2").issues.map(issue => (issue.id, examples_of(issue)))
-      == [(id_load, "2"), (id_b, "2b1 2b2 2b3")]
+    expect summary_of_list("--release 2")
+      == "4 open load<main, 3 open draw<save<main, 10 in other releases"
+    expect parsed_list("--release 2").issues.map(issue => (issue.id, examples_of(issue)))
+      == [(load_main, "2"), (draw_save_main, "2b1 2b2 2b3")]
 
-    expect listed_in(1)
+    expect summary_of_list("--release 1")
       == "5 open draw<main, 2 open load<main, 1 open draw<save<main, 9 in other releases"
-    expect listing("--release 1").issues.map(issue => (issue.id, examples_of(issue)))
-      == [(id_a, "1a"), (id_load, "1"), (id_b, "")]
+    expect parsed_list("--release 1").issues.map(issue => (issue.id, examples_of(issue)))
+      == [(draw_main, "1a"), (load_main, "1"), (draw_save_main, "")]
   })
 }
 
 test "a release whose table is missing doesn't look like one with no crashes" with scenarios {
   with_four_releases(() => {
-    expect listed_in(4) == "2 waiting, 15 in other releases"
-    for release in [0, 3, Int.max_value()] { expect listed_in(release) == "17 in other releases" }
+    expect summary_of_list("--release 4") == "2 waiting, 15 in other releases"
+    for release in [0, 3, Int.max_value()] {
+      expect summary_of_list("--release {release}") == "17 in other releases"
+    }
   })
 }
 
 test "in a release's list, a merged issue has just the members that crashed it" with scenarios {
   with_four_releases(() => {
     before = [1, 2].map(release => output_of("list --release {release}"))
-    expect output_of("merge {id_a} --depth 1") == "{id_wide} merges 2 issues\n"
+    expect output_of("merge {draw_main} --depth 1") == "{draw_merge} merges 2 issues\n"
 
-    expect listed_in(1) == "6 open draw, 2 open load<main, 9 in other releases"
-    first = listing("--release 1").issues[0]
-    expect first.id == id_wide and first.members == 2 and examples_of(first) == "1a"
+    expect summary_of_list("--release 1") == "6 open draw, 2 open load<main, 9 in other releases"
+    first = parsed_list("--release 1").issues[0]
+    expect first.id == draw_merge and first.members == 2 and examples_of(first) == "1a"
 
-    expect listed_in(2) == "4 open load<main, 3 open draw, 10 in other releases"
-    expect listing("--release 2").issues.map(issue => issue.members) == [none, 1]
+    expect summary_of_list("--release 2") == "4 open load<main, 3 open draw, 10 in other releases"
+    expect parsed_list("--release 2").issues.map(issue => issue.members) == [none, 1]
     expect [1, 2].map(release => output_of("list --unmerged --release {release}")) == before
   })
 }
@@ -1793,16 +1799,18 @@ test "in a release's list, a merged issue has just the members that crashed it" 
 test "a release's list shows each issue's fix, and its status in the whole list" with scenarios {
   with_four_releases(() => {
     for command in [
-      "merge {id_a} --depth 1",
-      "fix {id_load} --release 3",
-      "fix {id_wide} --release 2",
+      "merge {draw_main} --depth 1",
+      "fix {load_main} --release 3",
+      "fix {draw_merge} --release 2",
     ] {
       _ = output_of(command)
     }
 
-    expect listed_in(2) == "4 fixed load<main, 3 reopened draw, 10 in other releases"
-    expect listing("--release 2").issues.map(issue => issue.fixed_in) == [3, 2]
-    expect listed_in(1) == "6 reopened draw, 2 fixed load<main, 9 in other releases"
+    expect summary_of_list("--release 2")
+      == "4 fixed load<main, 3 reopened draw, 10 in other releases"
+    expect parsed_list("--release 2").issues.map(issue => issue.fixed_in) == [3, 2]
+    expect summary_of_list("--release 1")
+      == "6 reopened draw, 2 fixed load<main, 9 in other releases"
   })
 }
 
@@ -1875,7 +1883,7 @@ test "a full area gives up the rarest stacks, and keeps a common one" with scena
 test "a release to list must be a whole number, as for a fix" with scenarios {
   release = each("", "1.2.3", "-1", "1.5", "two", "9223372036854775808")
   with_four_releases(() => {
-    for command in ["list", "list --unmerged", "fix {id_a}"] {
+    for command in ["list", "list --unmerged", "fix {draw_main}"] {
       ran = run_command("{command} --state s --release {release}")
       expect ran.exit_code == 2 and ran.stdout == "" and ran.stderr.contains("release")
     }
@@ -1921,7 +1929,7 @@ fn Model.expect_listed(self, output: Str) {
 }
 
 fn Model.expect_listed_in(self, release: Release) {
-  listed = listing("--release {release}")
+  listed = parsed_list("--release {release}")
   own = @crashes.filter(pair => pair.1 == release)
   expect listed.received == @crashes.size and listed.ungrouped == 0
   expect listed.waiting == if @uploaded.has(release) { 0 } else { own.size }
@@ -2096,18 +2104,16 @@ fn expect_answer(command: Str, expected: Text?) {
   expect ran.stdout == (expected else "")
 }
 
-fn unmerged_issues() -> List<ListedIssue> { listing("--unmerged").issues }
-
 fn MergeModel.expect_releases_listed(self, unmerged: [ListedIssue]) {
   var totals = Map<Text, Int>()
   for release in 1..=3 {
-    expect listing("--unmerged --release {release}").issues == unmerged_in(release, unmerged)
-    issues = listing("--release {release}").issues
+    expect parsed_list("--unmerged --release {release}").issues == unmerged_in(release, unmerged)
+    issues = parsed_list("--release {release}").issues
     expect issues == @listed_in(release, unmerged)
     for issue in issues { totals.get_or_insert(issue.id, 0) += issue.count }
   }
 
-  expect totals == Map.of(listed_issues(), issue => (issue.id, issue.count))
+  expect totals == Map.of(parsed_list().issues, issue => (issue.id, issue.count))
 }
 
 fn addresses_of(path: Str) -> Text {
@@ -2123,7 +2129,7 @@ test "the list matches a model through crashes, merges and fixes in any order" (
 
     wait(3s)  // for the first save
     for step in steps {
-      before = unmerged_issues()
+      before = parsed_list("--unmerged").issues
       match step {
         :crash(at, release, has_details) => {
           details: Text? = if has_details { copy paths[at] } else { none }
@@ -2143,10 +2149,10 @@ test "the list matches a model through crashes, merges and fixes in any order" (
         }
       }
 
-      after = unmerged_issues()
+      after = parsed_list("--unmerged").issues
       if step is :merge(_, _, _) | :unmerge(_) { expect after == before }
       expect after.all(issue => issue.fixed_in == model.fixes.get(issue.id))
-      expect listed_issues() == model.listed(after)
+      expect parsed_list().issues == model.listed(after)
       model.expect_releases_listed(after)
     }
   })
