@@ -62,7 +62,7 @@ def in_turn(releases):
 server = Server(("127.0.0.1", 0), Tables)
 threading.Thread(target=server.serve_forever, daemon=True).start()
 
-# This takes half a second. The limit allows for a busy machine, and main.tests holds it to 3.
+# This takes half a second. The limit allows for a busy machine, and a simulated test holds it to 3.
 mixed = [crash(1000 + n % 200, n) + crash(1, 0x1120, 0x1008) for n in range(200_000)]
 assert intake("mixed", 64, mixed, seconds=15)[:2] == (400_000, [200_000])
 
