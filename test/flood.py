@@ -5,15 +5,15 @@ Release 1's table is large, release 2's is uploaded late, and release 3's never 
 Usage: flood.py [REPORTS_PER_RELEASE [WAITING_KIB]]
 """
 import collections
-import http.server
 import json
 import os
 import random
 import signal
 import subprocess
 import sys
-import threading
 import time
+
+import table_server
 
 PROGRAM = os.environ["PROGRAM"]
 PER_RELEASE = int(sys.argv[1]) if len(sys.argv) > 1 else 30_000
@@ -40,19 +40,7 @@ def upload(release):
         for n in range(FUNCTIONS)
     ]
     random.shuffle(functions)
-    tables[f"/{release}.json"] = json.dumps({"functions": functions}).encode()
-
-
-class Tables(http.server.BaseHTTPRequestHandler):
-    def do_GET(self):
-        body = tables.get(self.path, b"")
-        self.send_response(200 if body else 404)
-        self.send_header("content-length", str(len(body)))
-        self.end_headers()
-        self.wfile.write(body)
-
-    def log_message(self, *_):
-        pass
+    tables[release] = json.dumps({"functions": functions}).encode()
 
 
 def send(release, cause, depth=1, spread=1):
@@ -81,9 +69,7 @@ def wait_until_listed(test):
 
 
 upload(1)
-server = http.server.ThreadingHTTPServer(("127.0.0.1", 0), Tables)
-threading.Thread(target=server.serve_forever, daemon=True).start()
-address = f"http://127.0.0.1:{server.server_port}"
+address = table_server.serve(tables.get)
 worker = subprocess.Popen(
     [PROGRAM, "intake", "--state", "state", "--tables", address, "--waiting-kib", WAITING_KIB],
     stdin=subprocess.PIPE,

@@ -8,13 +8,13 @@ Usage: merges.py [CALLERS]
 import collections
 import concurrent.futures
 import hashlib
-import http.server
 import json
 import os
 import resource
 import subprocess
 import sys
-import threading
+
+import table_server
 
 PROGRAM = os.environ["PROGRAM"]
 CALLERS = int(sys.argv[1]) if len(sys.argv) > 1 else 100
@@ -27,17 +27,6 @@ TABLE = json.dumps({
         for n in range(CHAIN + MERGES + CALLERS)
     ]
 }).encode()
-
-
-class Tables(http.server.BaseHTTPRequestHandler):
-    def do_GET(self):
-        self.send_response(200)
-        self.send_header("content-length", str(len(TABLE)))
-        self.end_headers()
-        self.wfile.write(TABLE)
-
-    def log_message(self, *_):
-        pass
 
 
 def run(*args, input=b""):
@@ -57,7 +46,6 @@ def intake(stacks, release=1):
     reports = [
         {"release": release, "addresses": [hex(16 * n + 1) for n in stack]} for stack in stacks
     ]
-    address = f"http://127.0.0.1:{server.server_port}"
     run("intake", "--tables", address, input="\n".join(map(json.dumps, reports)).encode())
 
 
@@ -73,8 +61,7 @@ def cpu_seconds(*args):
     return resource.getrusage(resource.RUSAGE_CHILDREN).ru_utime - start
 
 
-server = http.server.ThreadingHTTPServer(("127.0.0.1", 0), Tables)
-threading.Thread(target=server.serve_forever, daemon=True).start()
+address = table_server.serve(lambda _: TABLE)
 
 # Four merges run at a time, and nearly all of their members come later.
 intake(bug(n) for n in range(MERGES))

@@ -1,12 +1,12 @@
 #!/usr/bin/env python3
 """Times the built program, $PROGRAM, while missing tables' reports fill its waiting area."""
-import http.server
 import json
 import os
 import shutil
 import subprocess
-import threading
 import time
+
+import table_server
 
 PROGRAM = os.environ["PROGRAM"]
 TABLE = json.dumps({"functions": [
@@ -15,24 +15,12 @@ TABLE = json.dumps({"functions": [
 ]}).encode()
 
 
-class Tables(http.server.BaseHTTPRequestHandler):
-    """Releases 1 to 100 have a table, which takes 50 ms. The others answer 404 at once."""
-
-    def do_GET(self):
-        body = TABLE if 1 <= int(self.path[1:].removesuffix(".json")) <= 100 else b""
-        if body:
-            time.sleep(0.05)
-        self.send_response(200 if body else 404)
-        self.send_header("content-length", str(len(body)))
-        self.end_headers()
-        self.wfile.write(body)
-
-    def log_message(self, *_):
-        pass
-
-
-class Server(http.server.ThreadingHTTPServer):
-    request_queue_size = 64  # With the default, some of eight connections wait a second.
+def table_of(release):
+    """Releases 1 to 100 have a table, which takes 50 ms. The others are missing at once."""
+    if not 1 <= release <= 100:
+        return None
+    time.sleep(0.05)
+    return TABLE
 
 
 def crash(release, *addresses):
@@ -43,7 +31,7 @@ def intake(state, waiting_kib, reports, seconds):
     """Returns received, the issues' counts, waiting and ungrouped."""
     options = ["--state", state, "--waiting-kib", str(waiting_kib)]
     ran = subprocess.run(
-        [PROGRAM, "intake", "--tables", f"http://127.0.0.1:{server.server_port}", *options],
+        [PROGRAM, "intake", "--tables", address, *options],
         input="".join(reports).encode(),
         capture_output=True,
         timeout=seconds,
@@ -59,8 +47,7 @@ def in_turn(releases):
     return [crash(1 + n % releases, 0x1120, 0x1008) for n in range(2000)]
 
 
-server = Server(("127.0.0.1", 0), Tables)
-threading.Thread(target=server.serve_forever, daemon=True).start()
+address = table_server.serve(table_of)
 
 # This takes half a second. The limit allows for a busy machine, and a simulated test holds it to 3.
 mixed = [crash(1000 + n % 200, n) + crash(1, 0x1120, 0x1008) for n in range(200_000)]

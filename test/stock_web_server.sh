@@ -1,5 +1,6 @@
 #!/bin/sh
-# Runs the built program, $PROGRAM, against a real web server. It starts in an empty folder.
+# Checks that the built program, $PROGRAM, gets its tables from a stock web server, and that `list`
+# then prints what `intake` did. It starts in an empty folder.
 set -eu
 
 mkdir tables
