@@ -3,8 +3,8 @@
 ## Rules that must always hold
 1. Every report is counted exactly once: in an issue, as waiting, or as ungrouped. A grouped one is
    in just one issue of the whole list, and in that issue in its own release's list, whatever order
-   the merges and reports came in. So each list's numbers add up to `received`, and an issue's counts
-   in the lists of all its releases add up to its count in the whole list.
+   the merges and reports came in. So each list's numbers add up to `received`, and an issue's
+   counts in the lists of all its releases add up to its count in the whole list.
 2. The same function sequence lands in the same issue, whatever its addresses and release were, and
    in the unmerged list different sequences never share one. That holds even where a call is the
    last thing in its function, and whatever follows that function in the release.
@@ -58,9 +58,9 @@
 - A saved issue is never regrouped, even if an earlier version grouped it by another rule.
 
 **Examples**
-- Examples from later releases are preferred, then those with details, and then the earliest. Reports
-  that waited for their table are as early as the last of them that had the same addresses. An
-  example whose details were discarded still has its release and addresses.
+- Examples from later releases are preferred, then those with details, and then the earliest.
+  Reports that waited for their table are as early as the last of them that had the same addresses.
+  An example whose details were discarded still has its release and addresses.
 - A merged issue chooses three of its members' examples in the same way, but ties go by the order of
   the unmerged list. With `--release N`, it chooses from all that its members have kept from release
   N, and ties go by `list --unmerged --release N`.
@@ -104,6 +104,7 @@
   input may reject the rest of a half-read line, and so exit with 1. After the last save, a signal
   can cut the printing short. A kill, a power cut or a second Ctrl-C loses the reports that were
   read since the last save.
-- Only one `intake` may use a state folder at a time. If a save fails, it carries on and tries again.
-  It keeps to the folder that it started with, even if that's moved, and can't save if that's removed.
+- Only one `intake` may use a state folder at a time. If a save fails, it carries on and tries
+  again. It keeps to the folder that it started with, even if that's moved, and can't save if that's
+  removed.
 - A state folder may be reached through a link, but the files in it can't be links.

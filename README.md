@@ -1,17 +1,93 @@
 # Crash report intake
 
-A worker that reads crash reports, translates their addresses with a table that it fetches for each
-release, and groups them into issues. It reads, fetches and saves at the same time.
+This program is for the people who look after an app. After a bad release, its users may send
+thousands of crash reports a minute, and most of those come from just a few bugs. The program sorts
+the reports by cause and counts them, so that you can see what to fix first, and whether a fix held.
+
+A **report** has a release number and a list of code addresses, which differ from one release to the
+next. So for each release you put a **table** on a web server, which says which function each
+address is in. The program fetches that table and turns the addresses into function names. It
+ignores library functions and collapses recursion, and the names that are left are the report's
+**cause**. All the reports with one cause make up an **issue**, which has a count and a few
+examples.
+
+A report waits if its table hasn't come yet. If a flood leaves no room to wait, the program discards
+details, and at worst gives up the rarest reports, which it then counts as **ungrouped**.
 
 ## Try it
 
-    stet build
-    timeout 10 python3 -m http.server 8000 --bind 127.0.0.1 --directory example/tables &
-    tmp/main intake --state tmp/state --tables http://127.0.0.1:8000 < example/reports.jsonl
-    tmp/main fix 426432afb25caf4b --state tmp/state --release 3
-    tmp/main list --state tmp/state
+Run these from the top of the project. They build the program, serve the example's two tables for
+five minutes, and wait until that server answers:
 
-The first two reports become one issue, `draw` called by `main`. The third waits for its table.
+    stet build
+    timeout 300 python3 -m http.server 8000 --bind 127.0.0.1 --directory example/tables \
+      > /dev/null 2>&1 &
+    curl -fs --retry 5 --retry-connrefused -o /dev/null http://127.0.0.1:8000/1.json
+
+The main job is `intake`, which is also called the worker. Give it the three reports in
+[example/reports.jsonl](example/reports.jsonl), and a new folder to keep its state in:
+
+    $ tmp/main intake --state tmp/state --tables http://127.0.0.1:8000 < example/reports.jsonl
+    release 3 is waiting for its table: answered 404
+    {
+      "received": 3,
+      "waiting": 1,
+      "ungrouped": 0,
+      "issues": [
+        {
+          "id": "426432afb25caf4b",
+          "status": "open",
+          "count": 2,
+          "functions": [
+            "draw",
+            "main"
+          ],
+          "releases": [
+            {
+              "release": 1,
+              "count": 1
+            },
+            {
+              "release": 2,
+              "count": 1
+            }
+          ],
+          "examples": [
+            {
+              "release": 2,
+              "addresses": [
+                "0x2040",
+                "0x2080",
+                "0x2080",
+                "0x2104"
+              ],
+              "details": "on a tablet"
+            },
+            {
+              "release": 1,
+              "addresses": [
+                "0x9010",
+                "0x1120",
+                "0x1008"
+              ],
+              "details": "while opening a photo"
+            }
+          ]
+        }
+      ]
+    }
+
+The first two reports have different addresses, but both are a crash in `draw`, called by `main`, so
+they're one issue. The third waits, because the server has no table for release 3. The line that
+says so goes to standard error.
+
+Once you've fixed the bug, say which release has the fix. The issue is then listed as fixed, until
+that release or a later one crashes in the same way:
+
+    $ tmp/main fix 426432afb25caf4b --state tmp/state --release 3
+    426432afb25caf4b is fixed in release 3
+    $ tmp/main list --state tmp/state | grep status
+          "status": "fixed",
 
 ## Commands
 
@@ -23,8 +99,8 @@ The first two reports become one issue, `draw` called by `main`. The third waits
 - `fix` records which release fixes an issue that `list` shows.
 - `merge` joins the issues of one bug, and `unmerge` undoes that. See [Merging](#merging).
 
-All but `intake` work while a worker is running. Fixes, merges and unmerges that run at the same time
-all take effect.
+All but `intake` work while a worker is running. Fixes, merges and unmerges that run at the same
+time all take effect.
 
 The exit code is 1 if a line, a fix, a merge or an unmerge was refused, 2 for a wrong option or
 something that can't be read, and 3 if a save or the output failed. If several apply, it's the
@@ -110,8 +186,9 @@ with the same addresses share one entry and a count. If it fills up, the worker 
    delays the reports of every release.
 3. It asks again for up to eight missing or broken tables, in case they've been uploaded, and pauses
    for those tries too. If that makes no room, it doesn't do so again for at least a second.
-4. It gives up the rarest lists of addresses, and counts their reports as `ungrouped`. The commonest,
-   up to half of the area, are always kept, so a very long list may be given up in their place.
+4. It gives up the rarest lists of addresses, and counts their reports as `ungrouped`. The
+   commonest, up to half of the area, are always kept, so a very long list may be given up in their
+   place.
 
 Only 64 tables are kept in memory. With more releases than that, their reports keep needing room
 while a table is fetched again. So if tables that aren't coming have nearly all of a full area, the
@@ -156,7 +233,17 @@ cover tables or issues.
 
 ## What's proved
 
-**Causes.** A report's cause is the list of functions that it's grouped by.
+The three promises of [SPEC.md](SPEC.md) are proved:
+
+1. The same sequence of functions lands in the same issue, whatever its addresses were.
+2. Discarding an example never lowers an issue's count.
+3. A fixed issue reopens only for a crash from the fixing release or a later one.
+
+The proofs cover the work that's done in memory. They begin once a report or a table has been read,
+and end before the list is written as JSON. Reading, fetching, saving and printing are
+[only tested](#whats-only-tested). The rest of this section gives all that's proved in more detail.
+
+**Causes**
 - A table's entries are accepted exactly when they aren't broken by the rules above. It then has
   just the functions that those rules give, and their order makes no difference to either.
 - Every table that translates a report has one of the app's functions, and no address is in two.
@@ -219,8 +306,9 @@ that's waiting or ungrouped reopens nothing.
 - The issues' counts add up to the release's grouped reports, `waiting` is its waiting ones, and
   `other_releases` is the rest of both. With the folder's `ungrouped`, they add up to `received`.
 
-The proofs cover the work that's done in memory. They begin once a report or a table has been read,
-and end before the list is written as JSON. These are only tested:
+## What's only tested
+
+Tests cover the following, and no proof does:
 - reading reports and tables, including bytes that aren't UTF-8
 - handing each report over once, and asking for the right table's URL
 - that each command applies the rules above to the folder and the options that it's given
@@ -241,3 +329,7 @@ list too.
 
 When saved counts are loaded, the program checks that their totals add up. Other damage to a saved
 file, such as a changed name, may go unnoticed.
+
+`stet prove` checks the proofs, and `stet test --scripts` runs the tests. Those in src/scenes/ run
+the whole program on a simulated machine, with a file for each subject. The scripts in test/ run the
+built program, for what a simulation can't show, such as its speed.
