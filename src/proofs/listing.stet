@@ -54,6 +54,8 @@ proof fn merge_is_only_of(
   claim is_only_of(row, release) and row.count == total(unsorted)
 
   prove every member in members { is_only_of(member, release) }
+
+  // So the merged row, which has their sums, has no crash from another release either.
   prove every other: Release { other == release or sum_in(members, other) == 0 }
 }
 
