@@ -11,9 +11,12 @@ pub type Fetches {
   // Tables that failed lately, and that no report waits for now. They aren't fetched. If one is
   // wanted again it carries on from its last try, or it would count as on its way and pause the
   // input every time.
-  set_aside: Map<Release, Attempts> = Map(),
+  set_aside: Map<Release, SetAside> = Map(),
 }
   claim @set_aside.size <= max_set_aside
+
+// An old failure says nothing, since the table may have been uploaded by now.
+data SetAside { attempts: Attempts, expires: MonotonicTime }
 
 // Starts with the tables that an earlier run's reports wait for, given how many wait for each.
 pub fn Fetches.new(left_over: Map<Release, Int> = Map()) -> Fetches {
@@ -52,7 +55,7 @@ fn Fetches.add_demand(edit self, release: Release, is_held: Bool) -> Bool {
     return false
   }
 
-  var attempts = @set_aside.swap_remove(release) else Attempts {}
+  var attempts = @set_aside.swap_remove(release)?.attempts else Attempts {}
   attempts.add_demand(is_held)
   @wanted.add(release, attempts)
   true
@@ -77,7 +80,7 @@ pub fn Fetches.forget_unneeded(edit self, except: Release?) {
 
     attempts = @remove(release) else panic("it was just looked up")
     if attempts.failures is not none and @set_aside.size < max_set_aside {
-      @set_aside[release] = attempts
+      @set_aside[release] = SetAside { attempts, expires: attempts.due() + longest_delay }
     }
   }
 }
@@ -144,8 +147,7 @@ pub fn Fetches.end_urgency(edit self) { @urgent.clear() }
 
 // The caller has to report the outcome by `arrived` or `failed`.
 pub fn Fetches.start_next(edit self, now: MonotonicTime) -> Release? {
-  // An old failure says nothing, since the table may have been uploaded by now.
-  @set_aside.retain((_, attempts) => now < attempts.due() + longest_delay)
+  @set_aside.retain((_, table) => now < table.expires)
 
   next: Release = @urgent.first_where(release => not @wanted.attempts[release].is_running)
     else return @wanted.start_next_in_turn(now)

@@ -31,7 +31,17 @@ pub fn Turns.new() -> Turns { Turns {} }
 
 // A table that's here already keeps its ticket.
 pub fn Turns.put(edit self, release: Release, standing: Standing) {
-  ticket = @places.get(release)?.ticket else @tickets
+  var ticket = @tickets
+  if edit @places.get(release) is some(place) {
+    // A flood puts a resting table here for each report, and it needn't move if it's due as before.
+    if @resting.has((standing.due, release)) {
+      place.standing = standing
+      return
+    }
+
+    ticket = place.ticket
+  }
+
   @tickets += 1
   @remove(release)
   @places[release] = Place { standing, ticket }
