@@ -24,6 +24,12 @@ pub fn Fetches.new(left_over: Map<Release, Int> = Map()) -> Fetches {
 
   var wanted = WantedTables.new()
   for release, demand in left_over {
+    // The prover can find this by itself, but it takes a long search.
+    invariant every other: Release {
+      wanted.attempts.has(other) == (left_over.has(other) and not _rest.has(other))
+        and not wanted.index.unneeded.has(other)
+    }
+
     wanted.add(release, Attempts { is_needed: true, demand, is_left_over: true })
   }
 
